@@ -1,0 +1,61 @@
+// Where every panel is.
+import json { Json }
+import ./block { Place, Slot }
+import ./panels { PanelId, home_of, panel_count }
+
+// There's one entry for each panel, so none can be lost or be in two places at once.
+pub type Layout { pub readonly places: List<Place> } where places.size == panel_count
+  // No two panels share a position on a rack.
+  claim every a in 0..panel_count {
+    every b in 0..panel_count {
+      if @places[a] is :rack(_) and @places[a] == @places[b] { a == b }
+    }
+  }
+
+pub Layout is Json
+
+// The block as the storm left it, with the pallet in stock.
+pub fn Layout.as_found() -> Layout {
+  claim every panel in 0..panel_count { result.places[panel] == home_of(panel) }
+
+  Layout { places: List.filled_by(panel_count, panel => home_of(panel)) }
+}
+
+pub fn Layout.panel_at(self, slot: Slot) -> PanelId? {
+  claim every panel in 0..panel_count { (result == some(panel)) == (@places[panel] == :rack(slot)) }
+
+  PanelId(try @places.find_where(place => place is :rack(other) and other == slot))
+}
+
+pub fn Layout.panels_in(self, place: Place) -> List<PanelId> {
+  var found = List<PanelId>()
+  for panel in 0..panel_count {
+    if @places[panel] == place { found.push(panel) }
+  }
+
+  found
+}
+
+// Stock and scrap always have room.
+pub fn Layout.has_room(self, place: Place) -> Bool {
+  claim result == (place is not :rack(_) or not @places.has(place))
+
+  if place is :rack(slot) { @panel_at(slot) is none } else { true }
+}
+
+pub fn Layout.move(edit self, panel: PanelId, to: Place) {
+  require @has_room(to)
+  claim @places[panel] == to
+  claim every other in 0..panel_count { other == panel or @places[other] == old @places[other] }
+
+  @places[panel] = to
+}
+
+pub fn Layout.swap(edit self, a: PanelId, b: PanelId) {
+  claim @places[a] == old @places[b] and @places[b] == old @places[a]
+  claim every other in 0..panel_count {
+    other == a or other == b or @places[other] == old @places[other]
+  }
+
+  @places.swap(a, b)
+}

@@ -1,0 +1,17 @@
+import json
+
+test "a panel that's moved leaves a gap behind it" {
+  var layout = Layout.as_found()
+  expect not layout.has_room(:rack(5))
+  layout.move(5, :scrap)
+  layout.move(6, :rack(5))
+  expect layout.panel_at(5) == 6 and layout.panel_at(6) is none
+  expect layout.panels_in(:scrap) == [5] and layout.panels_in(:stock).size == 32
+}
+
+test "a saved layout isn't read if it doubles up a position or loses a panel" {
+  saved = json.encode(Layout.as_found())
+  expect json.try_decode<Layout>(saved) == Layout.as_found()
+  expect json.try_decode<Layout>(saved.replace(`{"rack":1},`, `{"rack":0},`)) is none
+  expect json.try_decode<Layout>(saved.replace(`{"rack":1},`, "")) is none
+}

@@ -1,0 +1,36 @@
+// The panels, as the survey after the storm found them.
+import json { Json }
+import ./block { Place, slot_count, string_length }
+
+pub const pallet_size = 4 * string_length
+pub const panel_count = slot_count + pallet_size
+pub const new_watts = 410
+
+// An original panel has the number of the slot that it was found in. The new ones come after them.
+pub type PanelId = Int where 0 <= it < panel_count
+
+pub type Watts = Int where 1 <= it <= new_watts
+
+// A broken panel keeps the rating that it had before the storm.
+pub data Panel { watts: Watts, is_broken: Bool = false }
+pub Panel is Json
+
+// Every panel, by its id.
+pub type Survey = List<Panel> where it.size == panel_count
+
+pub fn is_new(panel: PanelId) -> Bool { panel >= slot_count }
+
+// Where a panel is before the crew starts.
+pub fn home_of(panel: PanelId) -> Place {
+  if panel < slot_count { :rack(panel) } else { :stock }
+}
+
+pub fn serial(panel: PanelId) -> Text {
+  if is_new(panel) {
+    "N{(panel - slot_count + 1).zero_pad(2)}"
+  } else {
+    "P{(panel + 1).zero_pad(3)}"
+  }
+}
+
+expect serial(0) == "P001" and serial(191) == "P192" and serial(192) == "N01"
