@@ -14,6 +14,8 @@ pub type Slot = Int where 0 <= it < slot_count
 // Strings count from 0 in the same order, and each is wired through neighboring slots.
 pub type StringId = Int where 0 <= it < string_count
 
+pub const strings = List.filled_by(string_count, string => StringId(string))
+
 pub type Place = rack(Slot) | stock | scrap
 pub Place is Json
 

@@ -1,0 +1,19 @@
+// A block whose figures are easy to work out by hand.
+import ./panels { Panel, Survey, is_new, new_watts, panel_count }
+
+// Every original is 300 W, except that string 1A is all 320 W, and P010 in string 1B is 280 W.
+// Three are broken: P003 in string 1A, and P009 and P016 in string 1B.
+pub fn sample_survey() -> Survey {
+  List.filled_by(panel_count, panel => Panel {
+    watts: if is_new(panel) {
+      new_watts
+    } else if panel < 8 {
+      320
+    } else if panel == 9 {
+      280
+    } else {
+      300
+    },
+    is_broken: panel is 2 | 8 | 15,
+  })
+}
