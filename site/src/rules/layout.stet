@@ -44,10 +44,10 @@ pub fn Layout.has_room(self, place: Place) -> Bool {
 }
 
 pub fn Layout.move(edit self, panel: PanelId, to: Place) {
-  require @has_room(to)
   claim @places[panel] == to
   claim every other in 0..panel_count { other == panel or @places[other] == old @places[other] }
 
+  if not @has_room(to) { panic("a position has to be cleared before it's filled") }
   @places[panel] = to
 }
 

@@ -1,0 +1,129 @@
+// The crew's move sheet. It's worked out from the map alone, and not from the edits that led to it,
+// so an undone or roundabout edit leaves no trace here.
+import ./block { Place, slot_count }
+import ./layout { Layout }
+import ./panels { PanelId, home_of, panel_count }
+import ./walking
+
+pub data Move { panel: PanelId, from: Place, to: Place }
+
+// The crew does these in order, as far as there's room to.
+pub table Job | label: Str {
+  scrap       | "Scrap"
+  set_aside   | "Set aside"
+  relocate    | "Relocate"
+  fit_new     | "Fit new"
+}
+
+pub fn Move.job(self) -> Job {
+  match @to {
+    :scrap => :scrap
+    :stock => :set_aside
+    :rack(_) => if panels.is_new(@panel) { :fit_new } else { :relocate }
+  }
+}
+
+pub fn Move.meters(self) -> Int { walking.meters(@from, @to) }
+
+// Where a panel is once the crew has made these moves.
+spec fn place_after(moves: [Move], panel: PanelId) -> Place {
+  last = moves.last() else return home_of(panel)
+  if last.panel == panel { last.to } else { place_after(moves[..moves.size - 1], panel) }
+}
+
+// Whether each move, in its turn, finds its panel where it says, and finds no panel in its way.
+spec fn can_be_followed(moves: [Move]) -> Bool {
+  last = moves.last() else return true
+  earlier = moves[..moves.size - 1]
+  is_vacant = every panel in 0..panel_count { place_after(earlier, panel) != last.to }
+
+  can_be_followed(earlier)
+    and place_after(earlier, last.panel) == last.from
+    and (last.to is not :rack(_) or is_vacant)
+}
+
+pub fn moves_for(drawn: Layout) -> List<Move> {
+  claim terminates
+  claim never panics
+  claim can_be_followed(result)
+  claim every panel in 0..panel_count { place_after(result, panel) == drawn.places[panel] }
+
+  // The crew never touches a panel that's staying where it is, or scraps one that's still wanted.
+  claim every move in result { drawn.places[move.panel] != home_of(move.panel) }
+  claim every move in result {
+    if move.to == :scrap { drawn.places[move.panel] == :scrap }
+  }
+
+  var ground = Layout.as_found(), moves = List<Move>()
+  loop {
+    invariant can_be_followed(moves)
+    invariant every panel in 0..panel_count { place_after(moves, panel) == ground.places[panel] }
+    invariant every panel in 0..panel_count {
+      if drawn.places[panel] == home_of(panel) { ground.places[panel] == home_of(panel) }
+    }
+
+    decreases range_list(0, panel_count).sum(panel => lifts_left(ground, drawn, panel))
+
+    move = next_move(ground, drawn) else return moves
+    spec before = ground
+    ground.move(move.panel, move.to)
+    moves.push(move)
+    proof sum_differs_at(
+      range_list(0, panel_count),
+      move.panel,
+      panel => lifts_left(before, drawn, panel),
+      panel => lifts_left(ground, drawn, panel),
+    )
+  }
+}
+
+// The most times that a panel may yet be lifted.
+spec fn lifts_left(ground: Layout, drawn: Layout, panel: Int) -> Int {
+  now = ground.places.get(panel)
+  if now == drawn.places.get(panel) { 0 } else if now is some(:rack(_)) { 2 } else { 1 }
+}
+
+fn next_move(ground: Layout, drawn: Layout) -> Move? {
+  claim if result is some(move) {
+    move.from == ground.places[move.panel]
+      and ground.has_room(move.to)
+      and move.from != drawn.places[move.panel]
+      and (move.to == drawn.places[move.panel] or (move.from is :rack(_) and move.to == :stock))
+  } else {
+    every panel in 0..panel_count { ground.places[panel] == drawn.places[panel] }
+  }
+
+  var best: Move? = none, blocked: Move? = none
+  for panel in 0..panel_count {
+    invariant every seen in 0..panel {
+      if best is none and blocked is none and ground.places[seen] != drawn.places[seen] {
+        ground.places[seen] is not :rack(_)
+          and drawn.places[seen] is :rack(_)
+          and ground.places.has(drawn.places[seen])
+      }
+    }
+
+    move = Move { panel, from: ground.places[panel], to: drawn.places[panel] }
+    if move.from == move.to { continue }
+    if best is some(other) and other.rank() <= move.rank() { continue }
+
+    if ground.has_room(move.to) {
+      best = move
+    } else if blocked is none and move.from is :rack(_) {
+      blocked = move
+    }
+  }
+
+  // If none can go, they're waiting on each other in a ring, so one of them waits in stock.
+  best else Move { ..try blocked, to: :stock }
+}
+
+// Each job is done in order of the position that it fills, or else of the panel that it clears.
+fn Move.rank(self) -> Int { Int(@job()) * slot_count + (@to.slot() else 0) }
+
+// The block once the crew has made these moves, which have to be the start of a sheet.
+pub fn layout_after(moves: [Move]) -> Layout {
+  var ground = Layout.as_found()
+  for move in moves { ground.move(move.panel, move.to) }
+  ground
+}

@@ -1,0 +1,39 @@
+expect moves_for(Layout.as_found()).is_empty()
+
+test "a position is cleared before it's filled" {
+  var drawn = Layout.as_found()
+  drawn.move(9, :stock)
+  drawn.move(192, :rack(9))
+  drawn.move(2, :scrap)
+  drawn.move(9, :rack(2))
+  expect moves_for(drawn) == [
+    Move { panel: 2, from: :rack(2), to: :scrap },
+    Move { panel: 9, from: :rack(9), to: :rack(2) },
+    Move { panel: 192, from: :stock, to: :rack(9) },
+  ]
+}
+
+test "a ring of three takes four moves, since one panel waits in stock" {
+  var drawn = Layout.as_found()
+  drawn.swap(0, 1)
+  drawn.swap(1, 2)
+  expect moves_for(drawn) == [
+    Move { panel: 0, from: :rack(0), to: :stock },
+    Move { panel: 2, from: :rack(2), to: :rack(0) },
+    Move { panel: 1, from: :rack(1), to: :rack(2) },
+    Move { panel: 0, from: :stock, to: :rack(1) },
+  ]
+}
+
+test "no panel is lifted more than twice" (
+  swaps: List<(PanelId, PanelId)>,
+  scrapped: List<PanelId>,
+) {
+  var drawn = Layout.as_found()
+  for panel in scrapped { drawn.move(panel, :scrap) }
+  for (a, b) in swaps { drawn.swap(a, b) }
+
+  moves = moves_for(drawn)
+  expect layout_after(moves) == drawn
+  expect moves.all(move => moves.count(other => other.panel == move.panel) <= 2)
+}
