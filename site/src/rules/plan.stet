@@ -1,0 +1,96 @@
+// The manager's plan, and the edits that she can make to it.
+import json { Json }
+import ./block { Place, Slot, StringId }
+import ./layout { Layout }
+import ./output
+import ./panels { PanelId, Survey, home_of, is_new, panel_count }
+import ./storm { StormNumber, survey_after }
+
+pub type Plan {
+  pub readonly storm: StormNumber,
+  pub readonly survey: Survey,
+  pub readonly layout: Layout,
+  pub readonly stripped: List<StringId> = [],
+}
+  // A broken panel is never fitted somewhere else, or put in stock.
+  claim every panel in 0..panel_count {
+    not @survey[panel].is_broken
+      or @layout.places[panel] == home_of(panel)
+      or @layout.places[panel] == :scrap
+  }
+
+pub Plan is Json
+
+pub fn Plan.new(storm: StormNumber, take survey: Survey) -> Plan {
+  Plan { storm, survey, layout: Layout.as_found() }
+}
+
+pub fn Plan.for_storm(storm: StormNumber) -> Plan { Plan(storm, survey_after(storm)) }
+
+pub fn Plan.untouched(self) -> Plan { Plan(@storm, @survey) }
+
+pub fn Plan.string_watts(self, string: StringId) -> Int {
+  output.string_watts(@survey, @layout, string)
+}
+
+// What putting a panel in a place would do. The last three name the panel that's in its way.
+pub type Outcome = stays | refused | moves | scraps(PanelId) | swaps(PanelId) | sets_aside(PanelId)
+
+pub fn Plan.outcome(self, panel: PanelId, to: Place) -> Outcome {
+  from = @layout.places[panel]
+  if from == to { return :stays }
+  if @survey[panel].is_broken and to != :scrap and to != home_of(panel) { return :refused }
+
+  other = @layout.panel_at(to.slot() else return :moves) else return :moves
+  if @survey[other].is_broken { return :scraps(other) }
+  if from is :rack(_) { :swaps(other) } else { :sets_aside(other) }
+}
+
+pub fn Plan.put(edit self, panel: PanelId, to: Place) {
+  spec is_allowed = not (old @survey)[panel].is_broken or to == :scrap or to == home_of(panel)
+  claim if is_allowed { @layout.places[panel] == to } else { identical(self, old self) }
+
+  // The only other panel to move is one that was in the way, and it's only scrapped if it's broken.
+  claim every other in 0..panel_count {
+    if other != panel and @layout.places[other] != old @layout.places[other] {
+      to is :rack(_)
+        and old @layout.places[other] == to
+        and (@layout.places[other] == :scrap) == @survey[other].is_broken
+    }
+  }
+
+  match @outcome(panel, to) {
+    :stays | :refused => return
+    :swaps(other) => return @layout.swap(panel, other)
+    :scraps(other) => @layout.move(other, :scrap)
+    :sets_aside(other) => @layout.move(other, :stock)
+    :moves => {}
+  }
+
+  @layout.move(panel, to)
+}
+
+// Stripping a string only marks it. Its survivors stay where they are until they're wanted.
+pub fn Plan.set_stripped(edit self, string: StringId, is_stripped: Bool) {
+  @stripped.retain(other => other != string)
+  if is_stripped { @stripped.push(string) }
+}
+
+// Whether a slot is empty or has a broken panel.
+pub fn Plan.is_hole(self, slot: Slot) -> Bool { output.slot_level(@survey, @layout, slot) == 0 }
+
+pub fn Plan.pallet(self) -> List<PanelId> { @layout.panels_in(:stock).filter(is_new) }
+
+pub fn Plan.slots_without_new(self, string: StringId) -> List<Slot> {
+  block.slots_of(string).filter(slot => @layout.panel_at(slot).map(is_new) != true)
+}
+
+// Any survivors that are still in the string go to stock. If the pallet hasn't enough for the whole
+// string, this changes nothing and returns false.
+pub fn Plan.fill_with_new(edit self, string: StringId) -> ignorable Bool {
+  (slots, pallet) = (@slots_without_new(string), @pallet())
+  if pallet.size < slots.size { return false }
+
+  for i, slot in slots { @put(pallet[i], :rack(slot)) }
+  true
+}

@@ -1,0 +1,50 @@
+import json
+import ./samples { sample_survey }
+
+fn sample() -> Plan { Plan(1, sample_survey()) }
+
+test "a panel that's in the way is scrapped, swapped or set aside" {
+  var plan = sample()
+  plan.put(10, :rack(2))
+  expect plan.layout.places[10] == :rack(2) and plan.layout.places[2] == :scrap
+  plan.put(10, :rack(30))
+  expect plan.layout.places[10] == :rack(30) and plan.layout.places[30] == :rack(2)
+  plan.put(192, :rack(30))
+  expect plan.layout.places[192] == :rack(30) and plan.layout.places[10] == :stock
+}
+
+test "a broken panel only goes to scrap, or back where it was found" {
+  var plan = sample()
+  expect plan.outcome(2, :stock) == :refused and plan.outcome(2, :rack(3)) == :refused
+  plan.put(2, :scrap)
+  expect plan.outcome(2, :rack(8)) == :refused
+  plan.put(2, :rack(2))
+  expect plan == sample()
+}
+
+test "filling a string scraps what's broken, stocks the survivors and keeps what's new" {
+  var plan = sample()
+  plan.put(200, :rack(12))
+  expect plan.fill_with_new(1)
+  expect plan.string_watts(1) == 3280 and plan.layout.panel_at(12) == 200
+  expect plan.layout.panels_in(:scrap) == [8, 15]
+  expect plan.layout.panels_in(:stock)[..6] == [9, 10, 11, 12, 13, 14]
+  expect plan.pallet().size == 24
+}
+
+test "a string isn't half filled when the pallet runs short" {
+  var plan = sample()
+  plan.put(192, :rack(2))
+  for string in 1..=3 { expect plan.fill_with_new(string) }
+  before = plan
+  expect not plan.fill_with_new(4)
+  expect plan == before
+  expect plan.fill_with_new(0)
+}
+
+test "a saved plan isn't read if it has a broken panel in stock" {
+  saved = json.encode(sample())
+  expect json.try_decode<Plan>(saved) == sample()
+  expect json.try_decode<Plan>(saved.replace(`{"rack":1},`, `"stock",`)) is not none
+  expect json.try_decode<Plan>(saved.replace(`{"rack":2},`, `"stock",`)) is none
+}
