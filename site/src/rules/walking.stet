@@ -6,7 +6,7 @@ import ./block { Place, row_count, string_length, strings_per_row }
 pub const row_spacing = 5
 pub const aisle_spacing = string_length + 1
 
-const aisles = List.filled_by(strings_per_row + 1, aisle => aisle * aisle_spacing)
+pub const aisles = List.filled_by(strings_per_row + 1, aisle => aisle * aisle_spacing)
 
 // The stock and the scrap are in a yard, where a further row would be.
 const yard_south = row_count * row_spacing

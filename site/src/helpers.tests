@@ -1,0 +1,20 @@
+// Steps and questions that the page tests share. Rows and positions count from 1, as on the map.
+import json
+import test_tabs { BrowserTab, css, open_blank_tab }
+import ./rules/plan { Plan }
+import ./rules/samples { sample_survey }
+
+pub fn open_sample() -> BrowserTab {
+  tab = open_blank_tab()
+  tab.store(:local, "plan", json.encode(Plan(1, sample_survey())))
+  tab.visit("/")
+  tab
+}
+
+pub fn at(row: Int, position: Int) -> Text { css("#slot-{(row - 1) * 24 + position - 1}") }
+
+// What the map says is in a position, such as "P001, 320 W" or "gap".
+pub fn held_at(tab: BrowserTab, row: Int, position: Int) -> Text {
+  name = tab.name_of(at(row, position))
+  name.strip_prefix("Row {row}, pos {position}: ") else panic("the position is mislabeled")
+}

@@ -1,0 +1,12 @@
+.map-frame { overflow-x: auto }
+#map { display: block; width: 100%; min-width: 740px; max-width: none; user-select: none }
+
+text { font: 11px var(--lettering); fill: var(--pencil) }
+
+.grid text { text-anchor: middle }
+.grid .row-number { font-size: 13px; font-weight: 700; fill: var(--ink) }
+.grid circle { fill: none; stroke: var(--ink) }
+.grid line { stroke: var(--rule); stroke-dasharray: 14 4 2 4 }
+
+.tag .name { font-weight: 700; fill: var(--ink) }
+.tag.dead, .tag.dead .name { fill: var(--broken) }

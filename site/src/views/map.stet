@@ -1,0 +1,68 @@
+// The block, seen from above.
+import ../rules/block { Place, Slot, StringId, row_count, row_length }
+import ../rules/plan { Plan }
+import ../rules/walking { Spot }
+import ./drawing
+import ./symbol { Symbol }
+
+pub view BlockMap(plan: Plan) {
+  <div class="map-frame">
+    <svg
+      id="map"
+      viewBox="0 0 {drawing.width} {drawing.height}"
+      role="group"
+      aria-label="Map of the block"
+    >
+      <Grid/>
+      for string in block.strings { <StringGroup plan={plan} string={string}/> }
+    </svg>
+  </div>
+}
+
+// The numbers of the rows and positions, and the aisles.
+view Grid() {
+  <g class="grid" aria-hidden="true">
+    for column in 0..row_length {
+      <text x={drawing.center_of(:rack(column)).x} y="19">"{column + 1}"</text>
+    }
+    <text x="25" y="19">"POS"</text>
+    for row in 0..row_count {
+      y = drawing.center_of(:rack(row * row_length)).y
+      <circle cx="25" cy={y} r="12"/>
+      <text class="row-number" x="25" y={y + 4}>"{row + 1}"</text>
+    }
+    <text x="25" y={drawing.height - 16}>"ROW"</text>
+    for east in walking.aisles {
+      x = drawing.point_of(Spot { east, south: 0 }).x
+      <line x1={x} y1="10" x2={x} y2={drawing.height}/>
+    }
+  </g>
+}
+
+view StringGroup(plan: Plan, string: StringId) {
+  live corner = drawing.corner_of(string)
+  live watts = plan.string_watts(string)
+
+  <g role="group" aria-label="String {block.string_name(string)}">
+    <text class="tag" class.dead={@watts == 0} x={@corner.x + 1} y={@corner.y - 7}>
+      <tspan class="name">"{block.string_name(string)} "</tspan>
+      "{@watts.with_commas()} W"
+    </text>
+    for slot in block.slots_of(string) { <Position plan={plan} slot={slot}/> }
+  </g>
+}
+
+view Position(plan: Plan, slot: Slot) {
+  live center = drawing.center_of(:rack(slot))
+  live panel = plan.layout.panel_at(slot)
+
+  <g
+    id="slot-{slot}"
+    class="position"
+    transform="translate({@center.x} {@center.y})"
+    role="img"
+    aria-label="{Place.rack(slot).label()}: {symbol.describe(plan, @panel)}"
+  >
+    <Symbol look={symbol.look_of(plan, @panel)}/>
+  </g>
+}
