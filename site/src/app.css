@@ -7,6 +7,10 @@ main { display: grid; grid-template-columns: minmax(0, 1fr) 360px; gap: 14px; al
 
 .record { background: var(--paper); border: 2px solid var(--ink) }
 
+.margin { background: var(--paper); border: 1px solid var(--ink) }
+.margin > :global(section) { padding: 12px 14px }
+.margin > :global(section + section) { border-top: 1px solid var(--ink) }
+
 @media (max-width: 1000px) {
   .page { padding-inline: 8px }
   main { grid-template-columns: minmax(0, 1fr) }

@@ -10,3 +10,10 @@ text { font: 11px var(--lettering); fill: var(--pencil) }
 
 .tag .name { font-weight: 700; fill: var(--ink) }
 .tag.dead, .tag.dead .name { fill: var(--broken) }
+
+.position { cursor: pointer; outline: none }
+.position:hover :global(rect), .position:focus-visible :global(rect) { stroke-width: 2 }
+
+.outline, .cursor { fill: none; stroke: var(--ink); pointer-events: none }
+.outline { stroke-width: 2.5 }
+.cursor { stroke-width: 2 }

@@ -2,6 +2,7 @@
 import ../rules/block { Place, Slot, StringId, row_count, row_length }
 import ../rules/plan { Plan }
 import ../rules/walking { Spot }
+import ../state/selection
 import ./drawing
 import ./symbol { Symbol }
 
@@ -15,6 +16,7 @@ pub view BlockMap(plan: Plan) {
     >
       <Grid/>
       for string in block.strings { <StringGroup plan={plan} string={string}/> }
+      if selection.slot is some(slot) { <Outline slot={slot}/> }
     </svg>
   </div>
 }
@@ -44,7 +46,7 @@ view StringGroup(plan: Plan, string: StringId) {
   live watts = plan.string_watts(string)
 
   <g role="group" aria-label="String {block.string_name(string)}">
-    <text class="tag" class.dead={@watts == 0} x={@corner.x + 1} y={@corner.y - 7}>
+    <text class="tag" class.dead={@watts == 0} x={@corner.x + 1} y={@corner.y - 8}>
       <tspan class="name">"{block.string_name(string)} "</tspan>
       "{@watts.with_commas()} W"
     </text>
@@ -56,13 +58,47 @@ view Position(plan: Plan, slot: Slot) {
   live center = drawing.center_of(:rack(slot))
   live panel = plan.layout.panel_at(slot)
 
+  fn press_key(event: KeyEvent) {
+    selection.focus(selection.neighbor(slot, event.key) else return)
+    event.prevent_default()
+  }
+
   <g
     id="slot-{slot}"
     class="position"
     transform="translate({@center.x} {@center.y})"
-    role="img"
+    role="button"
+    tabindex={if slot == (selection.slot else 0) { 0 } else { -1 }}
     aria-label="{Place.rack(slot).label()}: {symbol.describe(plan, @panel)}"
+    on.click={selection.focus(slot)}
+    on.keydown={press_key(event)}
   >
     <Symbol look={symbol.look_of(plan, @panel)}/>
   </g>
+}
+
+// A heavy line goes round the whole string, and a lighter one round the selected position.
+view Outline(slot: Slot) {
+  live corner = drawing.corner_of(block.string_of(slot))
+
+  <rect
+    class="outline"
+    x={@corner.x - 3}
+    y={@corner.y - 4}
+    width={drawing.string_width + 6}
+    height={drawing.panel_height + 8}
+  />
+  <Frame slot={slot} class="cursor"/>
+}
+
+view Frame(slot: Slot, ...rect) {
+  live center = drawing.center_of(:rack(slot))
+
+  <rect
+    x={@center.x - drawing.panel_width / 2}
+    y={@center.y - drawing.panel_height / 2}
+    width={drawing.panel_width}
+    height={drawing.panel_height}
+    ...
+  />
 }

@@ -1,0 +1,20 @@
+.inspector { display: grid; gap: 8px }
+
+header { display: flex; justify-content: space-between; align-items: baseline }
+header:not(:first-child) { margin-top: 4px; padding-top: 10px; border-top: 1px solid var(--rule) }
+strong { font: 700 14px var(--lettering) }
+p { margin: 0; font-size: 13px }
+
+.bars {
+  position: relative;
+  display: flex;
+  align-items: end;
+  gap: 4px;
+  height: 64px;
+  border-bottom: 1px solid var(--ink);
+}
+
+.bar { position: relative; flex: 1; background: var(--face); border: 1px solid var(--edge) }
+.bar.selected { outline: 2px solid var(--ink); outline-offset: -1px }
+.bar span { position: absolute; inset: auto 0 3px; text-align: center; font: 11px var(--lettering); color: var(--figure) }
+.level { position: absolute; inset-inline: -5px; border-top: 2px dashed var(--donor) }

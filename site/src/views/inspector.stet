@@ -1,0 +1,58 @@
+// The selected string, and what holds it back.
+import ../rules/block { Place, Slot, StringId, string_length }
+import ../rules/output
+import ../rules/panels { new_watts }
+import ../rules/plan { Plan }
+import ./symbol
+
+pub view Inspector(plan: Plan, slot: Slot) {
+  live string = block.string_of(slot)
+
+  <section class="inspector" aria-label="Selected string">
+    <header>
+      <h2 class="caption">"String {block.string_name(@string)}"</h2>
+      <strong>"{plan.string_watts(@string).with_commas()} W"</strong>
+    </header>
+    <Bars plan={plan} selected={slot}/>
+    <p class="verdict">{verdict(plan, @string)}</p>
+    <header>
+      <h3 class="caption">{Place.rack(slot).label()}</h3>
+      <strong>{symbol.describe(plan, plan.layout.panel_at(slot))}</strong>
+    </header>
+  </section>
+}
+
+// A bar for each panel's rating, with a line across them at the level that the string runs at.
+view Bars(plan: Plan, selected: Slot) {
+  live string = block.string_of(selected)
+  live running_level = plan.string_watts(@string) / string_length
+
+  <div class="bars" aria-hidden="true">
+    for slot in block.slots_of(@string) {
+      look = symbol.look_of(plan, plan.layout.panel_at(slot))
+      <div
+        class="bar tone-{look.tone.name}"
+        class.selected={slot == selected}
+        style.height="{look.watts * 100 / new_watts}%"
+      >
+        <span>"{look.watts}"</span>
+      </div>
+    }
+    if @running_level > 0 {
+      <div class="level" style.bottom="{@running_level * 100 / new_watts}%"></div>
+    }
+  </div>
+}
+
+fn verdict(plan: Plan, string: StringId) -> Text {
+  slots = block.slots_of(string)
+  holes = slots.count(slot => plan.is_hole(slot))
+  if holes > 0 {
+    return "It counts for nothing until it has {holes.with_noun("more sound panel", "more sound panels")}."
+  }
+
+  watts = plan.string_watts(string)
+  wasted = slots.sum(slot => output.slot_level(plan.survey, plan.layout, slot)) - watts
+  if wasted == 0 { return "It's perfectly matched, and wastes nothing." }
+  "It runs at its weakest panel's {watts / string_length} W, which wastes {wasted.with_commas()} W."
+}

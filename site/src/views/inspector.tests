@@ -1,0 +1,32 @@
+import test_tabs { css }
+import ../helpers { at, open_sample }
+
+with test_tabs
+
+test "selecting any panel outlines its whole string, and no other" {
+  tab = open_sample()
+  expect tab.count(css(".outline")) == 0
+  tab.click(at(3, 12))
+  outline = tab.bounding_box(css(".outline"))
+  for slot, box in tab.bounding_boxes(css(".position")) {
+    expect outline.overlaps(box) == (56 <= slot < 64)
+  }
+}
+
+test "the inspector says why a string gives what it does" {
+  tab = open_sample()
+  tab.click(at(1, 10))
+  expect tab.texts(css(".inspector strong")) == ["0 W", "P010, 280 W"]
+  expect tab.texts(css(".bar")) == ["0", "280", "300", "300", "300", "300", "300", "0"]
+  expect tab.is_visible("It counts for nothing until it has 2 more sound panels.")
+  tab.click(at(1, 17))
+  expect tab.texts(css(".inspector strong")) == ["2,400 W", "P017, 300 W"]
+  expect tab.is_visible("It's perfectly matched, and wastes nothing.")
+}
+
+test "the arrow keys move the selection, and stop at the edges" {
+  tab = open_sample()
+  tab.click(at(1, 24))
+  for key in ["right", "up", "down", "left"] { tab.press(key) }
+  expect tab.is_focused(at(2, 23)) and tab.is_visible("P047, 300 W")
+}
