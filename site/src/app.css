@@ -5,7 +5,7 @@ h1 { margin: 0; font: 700 16px var(--lettering); letter-spacing: 0.06em; text-tr
 
 main { display: grid; grid-template-columns: minmax(0, 1fr) 360px; gap: 14px; align-items: start }
 
-.record { background: var(--paper); border: 2px solid var(--ink) }
+.alert { margin-bottom: 10px }
 
 .margin { background: var(--paper); border: 1px solid var(--ink) }
 .margin > :global(section) { padding: 12px 14px }

@@ -1,18 +1,24 @@
 // A map for planning which panels move where after a hailstorm, and the crew's sheet for doing it.
 import ./state/desk
+import ./state/keys
 import ./state/selection
 import ./views/inspector { Inspector }
-import ./views/map { BlockMap }
+import ./views/record { Record }
+import ./views/toolbar { Toolbar }
 
 view Page() {
-  <div class="page">
+  <div class="page" on.keydown={keys.press(event)}>
     <header>
       <h1>"Solar Panel Reshuffle Map"</h1>
+      <Toolbar/>
     </header>
+    if desk.is_unreadable {
+      <p class="alert warning" role="alert">
+        "The saved plan couldn't be read, so this is a fresh one."
+      </p>
+    }
     <main>
-      <section class="record" aria-label="Drawing">
-        <BlockMap plan={desk.current}/>
-      </section>
+      <Record plan={desk.current}/>
       <aside class="margin">
         if selection.slot is some(slot) { <Inspector plan={desk.current} slot={slot}/> }
       </aside>

@@ -18,3 +18,6 @@ pub fn held_at(tab: BrowserTab, row: Int, position: Int) -> Text {
   name = tab.name_of(at(row, position))
   name.strip_prefix("Row {row}, pos {position}: ") else panic("the position is mislabeled")
 }
+
+// How many panels are on racks, in stock and in scrap.
+pub fn tally(tab: BrowserTab) -> List<Text> { tab.texts(css(".tally")) }

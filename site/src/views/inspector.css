@@ -18,3 +18,6 @@ p { margin: 0; font-size: 13px }
 .bar.selected { outline: 2px solid var(--ink); outline-offset: -1px }
 .bar span { position: absolute; inset: auto 0 3px; text-align: center; font: 11px var(--lettering); color: var(--figure) }
 .level { position: absolute; inset-inline: -5px; border-top: 2px dashed var(--donor) }
+
+.buttons { display: flex; flex-wrap: wrap; gap: 6px }
+.buttons button { flex: auto }

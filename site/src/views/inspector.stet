@@ -3,6 +3,7 @@ import ../rules/block { Place, Slot, StringId, string_length }
 import ../rules/output
 import ../rules/panels { new_watts }
 import ../rules/plan { Plan }
+import ../state/desk
 import ./symbol
 
 pub view Inspector(plan: Plan, slot: Slot) {
@@ -15,11 +16,33 @@ pub view Inspector(plan: Plan, slot: Slot) {
     </header>
     <Bars plan={plan} selected={slot}/>
     <p class="verdict">{verdict(plan, @string)}</p>
+    <StringButtons plan={plan} string={@string}/>
     <header>
       <h3 class="caption">{Place.rack(slot).label()}</h3>
       <strong>{symbol.describe(plan, plan.layout.panel_at(slot))}</strong>
     </header>
   </section>
+}
+
+view StringButtons(plan: Plan, string: StringId) {
+  live needed = plan.slots_without_new(string).size
+  live available = plan.pallet().size
+
+  <div class="buttons">
+    <button class="small" on.click={desk.toggle_stripped(string)}>
+      if plan.stripped.has(string) { "Keep string" } else { "Strip for donors" }
+    </button>
+    <button
+      class="small"
+      disabled={@needed == 0 or @needed > @available}
+      on.click={desk.fill_with_new(string)}
+    >
+      "Fill with new"
+    </button>
+  </div>
+  if plan.stripped.has(string) and @needed > @available {
+    <p class="muted">"Filling it takes {@needed} new, and the stock has {@available}."</p>
+  }
 }
 
 // A bar for each panel's rating, with a line across them at the level that the string runs at.

@@ -17,3 +17,13 @@ text { font: 11px var(--lettering); fill: var(--pencil) }
 .outline, .cursor { fill: none; stroke: var(--ink); pointer-events: none }
 .outline { stroke-width: 2.5 }
 .cursor { stroke-width: 2 }
+
+.stripped { fill: var(--donor-wash) }
+
+.strip-box { cursor: pointer }
+.strip-box text { text-anchor: end }
+.strip-box .reach { fill: transparent }
+.strip-box .box { fill: none; stroke: var(--pencil) }
+.strip-box path { fill: none; stroke: var(--paper); stroke-width: 1.6 }
+.strip-box[aria-checked="true"] .box { fill: var(--donor); stroke: var(--donor) }
+.strip-box[aria-checked="true"] text, .strip-box:hover text { fill: var(--ink); font-weight: 700 }

@@ -2,6 +2,7 @@
 import ../rules/block { Place, Slot, StringId, row_count, row_length }
 import ../rules/plan { Plan }
 import ../rules/walking { Spot }
+import ../state/desk
 import ../state/selection
 import ./drawing
 import ./symbol { Symbol }
@@ -46,11 +47,41 @@ view StringGroup(plan: Plan, string: StringId) {
   live watts = plan.string_watts(string)
 
   <g role="group" aria-label="String {block.string_name(string)}">
+    if plan.stripped.has(string) {
+      <rect
+        class="stripped"
+        x={@corner.x - 5}
+        y={@corner.y - 21}
+        width={drawing.string_width + 10}
+        height={drawing.panel_height + 26}
+      />
+    }
     <text class="tag" class.dead={@watts == 0} x={@corner.x + 1} y={@corner.y - 8}>
       <tspan class="name">"{block.string_name(string)} "</tspan>
       "{@watts.with_commas()} W"
     </text>
+    <StripBox string={string} is_checked={plan.stripped.has(string)}/>
     for slot in block.slots_of(string) { <Position plan={plan} slot={slot}/> }
+  </g>
+}
+
+view StripBox(string: StringId, is_checked: Bool) {
+  live corner = drawing.corner_of(string)
+
+  <g
+    class="strip-box"
+    transform="translate({@corner.x + drawing.string_width - 11} {@corner.y - 17})"
+    role="checkbox"
+    tabindex={if string == selection.string { 0 } else { -1 }}
+    aria-label="Strip {block.string_name(string)}"
+    aria-checked={is_checked}
+    on.click={desk.toggle_stripped(string)}
+    on.keydown.space.prevent={desk.toggle_stripped(string)}
+  >
+    <rect class="reach" x="-48" y="-7" width="66" height="23"/>
+    <text x="-5" y="9">"strip"</text>
+    <rect class="box" width="10" height="10"/>
+    if is_checked { <path d="M2 5l2 2.5 4-5"/> }
   </g>
 }
 

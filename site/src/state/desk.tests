@@ -1,0 +1,59 @@
+import test_tabs { css, open_blank_tab, open_tab }
+import ../helpers { at, held_at, open_sample, tally }
+
+with test_tabs
+
+test "a string is stripped from the map or the inspector, and nothing moves yet" {
+  tab = open_sample()
+  tab.click("Strip 1B")
+  expect tab.is_checked("Strip 1B") and not tab.is_checked("Strip 1A")
+  expect tally(tab) == ["192", "32", "0"]
+  tab.click(at(1, 10))
+  tab.click("Keep string")
+  expect not tab.is_checked("Strip 1B")
+}
+
+test "filling a string is one step, which can be undone, redone and reloaded" {
+  tab = open_sample()
+  expect tab.is_disabled("Undo") and tab.is_disabled("Redo")
+  tab.click(at(1, 10))
+  tab.click("Fill with new")
+  expect tab.texts(css(".count")) == ["24 new, 6 survivors", "2 broken"]
+  expect tally(tab) == ["192", "30", "2"] and tab.is_disabled("Fill with new")
+  expect tab.is_visible("String 1B now gives 3,280 W.")
+
+  tab.press("ctrl+z")
+  expect tally(tab) == ["192", "32", "0"] and held_at(tab, 1, 9) == "P009, broken"
+  tab.click("Redo")
+  tab.reload()
+  expect held_at(tab, 1, 9) == "N01, 410 W"
+}
+
+test "a fifth string can't be filled, and the inspector says why" {
+  tab = open_sample()
+  for row in 1..=4 {
+    tab.click(at(row, 1))
+    tab.click("Fill with new")
+  }
+
+  tab.click(at(5, 1))
+  tab.click("Strip for donors")
+  expect tab.is_disabled("Fill with new")
+  expect tab.is_visible("Filling it takes 8 new, and the stock has 0.")
+}
+
+test "two tabs share the plan, and neither can undo the other's work" {
+  (first, second) = (open_sample(), open_tab("/"))
+  first.click("Strip 1A")
+  second.click("Strip 1B")
+  expect first.is_checked("Strip 1B") and second.is_checked("Strip 1A")
+  expect first.is_disabled("Undo") and second.is_enabled("Undo")
+}
+
+test "a saved plan that can't be read is reported" {
+  tab = open_blank_tab()
+  tab.store(:local, "plan", "nonsense")
+  tab.visit("/")
+  expect tab.is_visible("The saved plan couldn't be read, so this is a fresh one.")
+  expect tally(tab) == ["192", "32", "0"]
+}

@@ -1,0 +1,33 @@
+// The drawing's key, and the title block in its corner, which accounts for every panel.
+import ../rules/panels { new_watts }
+import ../rules/plan { Plan }
+import ../rules/walking { row_spacing }
+import ./symbol { Look, Swatch }
+
+pub view Key() {
+  <ul class="key" aria-label="Key">
+    <li>
+      <Swatch look={Look { tone: :low, watts: 300 }}/>
+      <Swatch look={Look { tone: :high, watts: 330 }}/>
+      "Survivor, in watts"
+    </li>
+    <li><Swatch look={Look { tone: :weak, watts: 260 }}/>"Weakened"</li>
+    <li><Swatch look={Look { tone: :broken }}/>"Broken"</li>
+    <li><Swatch look={Look { tone: :gap }}/>"Gap"</li>
+    <li><Swatch look={Look { tone: :middle, watts: 315, is_moved: true }}/>"Relocated"</li>
+    <li><Swatch look={Look { tone: :new, watts: new_watts }}/>"New"</li>
+  </ul>
+}
+
+pub view TitleBlock(plan: Plan) {
+  live places = plan.layout.places
+
+  <dl class="title-block">
+    <div class="whole"><dt>"Site"</dt><dd>"Larkfield Solar, block 7"</dd></div>
+    <div><dt>"Storm"</dt><dd id="storm">"No. {plan.storm}"</dd></div>
+    <div class="double"><dt>"Not to scale"</dt><dd>"Rows {row_spacing} m apart"</dd></div>
+    <div><dt>"Racks"</dt><dd class="tally">"{@places.count(place => place is :rack(_))}"</dd></div>
+    <div><dt>"Stock"</dt><dd class="tally">"{@places.count(place => place == :stock)}"</dd></div>
+    <div><dt>"Scrap"</dt><dd class="tally">"{@places.count(place => place == :scrap)}"</dd></div>
+  </dl>
+}

@@ -1,0 +1,55 @@
+// The stock and the scrap, which are drawn along the south edge of the block.
+import ../rules/panels { PanelId, new_watts, pallet_size }
+import ../rules/plan { Plan }
+import ./symbol { Swatch }
+
+pub view Stock(plan: Plan) {
+  live pallet = plan.pallet()
+  live spares = plan.layout.panels_in(:stock).filter(panel => not panels.is_new(panel))
+
+  <section id="stock" class="bay" aria-label="Stock">
+    <header>
+      <h2 class="caption">"Stock"</h2>
+      <span class="count">
+        "{@pallet.size} new, {@spares.size.with_noun("survivor", "survivors")}"
+      </span>
+    </header>
+    <div class="pile">
+      <div class="pallet">
+        if @pallet.first() is some(top) { <LoosePanel plan={plan} panel={top}/> }
+        for i in 0..pallet_size { <i class.taken={i >= @pallet.size}></i> }
+      </div>
+      for panel in @spares { <LoosePanel plan={plan} panel={panel}/> }
+    </div>
+  </section>
+}
+
+pub view Scrap(plan: Plan) {
+  live scrapped = plan.layout.panels_in(:scrap)
+  live sound = @scrapped.count(panel => not plan.survey[panel].is_broken)
+
+  <section id="scrap" class="bay" aria-label="Scrap">
+    <header>
+      <h2 class="caption">"Scrap"</h2>
+      <span class="count">
+        "{@scrapped.size - @sound} broken" if @sound > 0 { ", {@sound} sound" }
+      </span>
+    </header>
+    <div class="pile">
+      if @scrapped.is_empty() {
+        <p>"A broken panel comes here when another takes its place."</p>
+      }
+      for panel in @scrapped { <LoosePanel plan={plan} panel={panel}/> }
+    </div>
+  </section>
+}
+
+view LoosePanel(plan: Plan, panel: PanelId) {
+  <span
+    class="loose"
+    role="img"
+    aria-label="{plan.layout.places[panel].label()}: {symbol.describe(plan, panel)}"
+  >
+    <Swatch look={symbol.look_of(plan, panel)}/>
+  </span>
+}
