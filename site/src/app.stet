@@ -2,6 +2,7 @@
 import ./state/desk
 import ./state/keys
 import ./state/selection
+import ./views/ghost { Ghost }
 import ./views/inspector { Inspector }
 import ./views/record { Record }
 import ./views/toolbar { Toolbar }
@@ -23,5 +24,6 @@ view Page() {
         if selection.slot is some(slot) { <Inspector plan={desk.current} slot={slot}/> }
       </aside>
     </main>
+    <Ghost/>
   </div>
 }

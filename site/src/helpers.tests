@@ -21,3 +21,12 @@ pub fn held_at(tab: BrowserTab, row: Int, position: Int) -> Text {
 
 // How many panels are on racks, in stock and in scrap.
 pub fn tally(tab: BrowserTab) -> List<Text> { tab.texts(css(".tally")) }
+
+pub fn note(tab: BrowserTab) -> Text { tab.texts(css("#news")).join("") }
+
+// Moves a panel by clicks, which needs no layout.
+pub fn carry(tab: BrowserTab, from: Str, to: Str) {
+  tab.click(from)
+  tab.click("Pick up")
+  tab.click(to)
+}

@@ -1,7 +1,9 @@
 // The plan that's being worked on, which is saved in the browser, and its history.
 import storage
 import extra/undo { History }
-import ../rules/block { StringId, string_name }
+import ../rules/block { Place, StringId, string_name }
+import ../rules/forecast
+import ../rules/panels { PanelId }
 import ../rules/plan { Plan }
 
 var history = History<Plan>.new(max_steps: 500)
@@ -46,6 +48,12 @@ pub fn redo_edit() {
   if not @history.redo(edit restored) { return }
   @saved.set(restored)
   @news = "Redone."
+}
+
+pub fn put(panel: PanelId, to: Place) {
+  said = forecast.sentences(@current, panel, to).join(" ")
+  change(edited => edited.put(panel, to))
+  @news = said
 }
 
 pub fn toggle_stripped(string: StringId) {

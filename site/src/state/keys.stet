@@ -1,6 +1,7 @@
 // The shortcuts that work anywhere on the page.
 import widgets/shortcuts { Command }
 import ./desk
+import ./hand
 import ./selection
 
 type Action = undo | redo | cancel
@@ -18,6 +19,6 @@ pub fn press(event: KeyEvent) {
   match @listener.press(event, commands) else return {
     :undo => desk.undo_edit()
     :redo => desk.redo_edit()
-    :cancel => selection.clear()
+    :cancel => if hand.held is none { selection.clear() } else { hand.let_go() }
   }
 }

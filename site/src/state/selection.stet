@@ -5,8 +5,6 @@ pub var slot: Slot? = none
 
 pub live string = @slot.map(block.string_of)
 
-pub fn select(chosen: Slot) { @slot = chosen }
-
 pub fn clear() { @slot = none }
 
 pub fn focus(chosen: Slot) {

@@ -1,9 +1,10 @@
 // The selected string, and what holds it back.
 import ../rules/block { Place, Slot, StringId, string_length }
 import ../rules/output
-import ../rules/panels { new_watts }
+import ../rules/panels { PanelId, new_watts }
 import ../rules/plan { Plan }
 import ../state/desk
+import ../state/hand
 import ./symbol
 
 pub view Inspector(plan: Plan, slot: Slot) {
@@ -21,6 +22,7 @@ pub view Inspector(plan: Plan, slot: Slot) {
       <h3 class="caption">{Place.rack(slot).label()}</h3>
       <strong>{symbol.describe(plan, plan.layout.panel_at(slot))}</strong>
     </header>
+    if plan.layout.panel_at(slot) is some(panel) { <PanelButtons plan={plan} panel={panel}/> }
   </section>
 }
 
@@ -43,6 +45,16 @@ view StringButtons(plan: Plan, string: StringId) {
   if plan.stripped.has(string) and @needed > @available {
     <p class="muted">"Filling it takes {@needed} new, and the stock has {@available}."</p>
   }
+}
+
+view PanelButtons(plan: Plan, panel: PanelId) {
+  <div class="buttons">
+    if not plan.survey[panel].is_broken {
+      <button class="small" on.click={hand.pick_up(panel)}>"Pick up"</button>
+      <button class="small" on.click={desk.put(panel, :stock)}>"To stock"</button>
+    }
+    <button class="small" on.click={desk.put(panel, :scrap)}>"To scrap"</button>
+  </div>
 }
 
 // A bar for each panel's rating, with a line across them at the level that the string runs at.

@@ -1,4 +1,4 @@
-.map-frame { overflow-x: auto }
+#map-frame { overflow-x: auto }
 #map { display: block; width: 100%; min-width: 740px; max-width: none; user-select: none }
 
 text { font: 11px var(--lettering); fill: var(--pencil) }
@@ -27,3 +27,6 @@ text { font: 11px var(--lettering); fill: var(--pencil) }
 .strip-box path { fill: none; stroke: var(--paper); stroke-width: 1.6 }
 .strip-box[aria-checked="true"] .box { fill: var(--donor); stroke: var(--donor) }
 .strip-box[aria-checked="true"] text, .strip-box:hover text { fill: var(--ink); font-weight: 700 }
+
+.position.held { opacity: 0.3 }
+.aim { fill: none; stroke: var(--new); stroke-width: 4; pointer-events: none }

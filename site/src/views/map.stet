@@ -3,12 +3,13 @@ import ../rules/block { Place, Slot, StringId, row_count, row_length }
 import ../rules/plan { Plan }
 import ../rules/walking { Spot }
 import ../state/desk
+import ../state/hand
 import ../state/selection
-import ./drawing
+import ../rules/drawing
 import ./symbol { Symbol }
 
 pub view BlockMap(plan: Plan) {
-  <div class="map-frame">
+  <div id="map-frame">
     <svg
       id="map"
       viewBox="0 0 {drawing.width} {drawing.height}"
@@ -18,6 +19,7 @@ pub view BlockMap(plan: Plan) {
       <Grid/>
       for string in block.strings { <StringGroup plan={plan} string={string}/> }
       if selection.slot is some(slot) { <Outline slot={slot}/> }
+      if hand.aim is some(:rack(slot)) { <Frame slot={slot} class="aim"/> }
     </svg>
   </div>
 }
@@ -90,18 +92,31 @@ view Position(plan: Plan, slot: Slot) {
   live panel = plan.layout.panel_at(slot)
 
   fn press_key(event: KeyEvent) {
-    selection.focus(selection.neighbor(slot, event.key) else return)
+    if selection.neighbor(slot, event.key) is some(next) {
+      selection.focus(next)
+      hand.aim_at(:rack(next))
+    } else if event.key is not "Enter" | " " {
+      return
+    } else if hand.held is not none {
+      hand.put_down(:rack(slot))
+    } else if @panel is some(panel) {
+      hand.pick_up(panel)
+    }
+
     event.prevent_default()
   }
 
   <g
     id="slot-{slot}"
     class="position"
+    class.held={@panel is not none and @panel == hand.held}
     transform="translate({@center.x} {@center.y})"
     role="button"
     tabindex={if slot == (selection.slot else 0) { 0 } else { -1 }}
     aria-label="{Place.rack(slot).label()}: {symbol.describe(plan, @panel)}"
-    on.click={selection.focus(slot)}
+    on.click={if hand.held is none { selection.focus(slot) } else { hand.put_down(:rack(slot)) }}
+    on.pointerdown={if @panel is some(panel) { hand.press(panel, event) }}
+    on.pointerenter={hand.aim_at(:rack(slot))}
     on.keydown={press_key(event)}
   >
     <Symbol look={symbol.look_of(plan, @panel)}/>

@@ -1,12 +1,18 @@
 // The whole drawing: the key, the map, the yard, and a note of what has just happened.
 import ../rules/plan { Plan }
 import ../state/desk
+import ../state/hand
 import ./map { BlockMap }
+import ./symbol
 import ./title_block { Key, TitleBlock }
 import ./yard { Scrap, Stock }
 
 pub view Record(plan: Plan) {
-  <section class="record" aria-label="Drawing">
+  <section
+    class="record"
+    aria-label="Drawing"
+    on.touchmove={if hand.is_dragging { event.prevent_default() }}
+  >
     <Key/>
     <BlockMap plan={plan}/>
     <div class="yard">
@@ -14,8 +20,26 @@ pub view Record(plan: Plan) {
       <Scrap plan={plan}/>
       <TitleBlock plan={plan}/>
     </div>
-    <div class="note">
-      <span class="caption">"Note"</span><p id="news" role="status">{desk.news}</p>
-    </div>
+    <Note/>
   </section>
+}
+
+view Note() {
+  <div class="note">
+    <span class="caption">
+      if hand.held is none { "Note" } else { "In hand" }
+    </span>
+    <p id="news" role="status">
+      if hand.held is none {
+        {desk.news}
+      } else if hand.preview.is_empty() {
+        "{symbol.describe(desk.current, hand.held)}. Choose where it goes."
+      } else {
+        {hand.preview.join(" ")}
+      }
+    </p>
+    if hand.held is not none and not hand.is_dragging {
+      <button class="small" on.click={hand.let_go()}>"Cancel"</button>
+    }
+  </div>
 }

@@ -1,7 +1,7 @@
 // How a panel or a gap is drawn and described, on the map and off it.
 import ../rules/panels { PanelId }
 import ../rules/plan { Plan }
-import ./drawing { panel_height, panel_width }
+import ../rules/drawing { panel_height, panel_width }
 
 pub type Tone = gap | broken | weak | low | middle | high | new
 

@@ -11,3 +11,20 @@ header { display: flex; justify-content: space-between; align-items: baseline; g
 .pallet { display: flex; gap: 2px; height: 36px; margin-right: 8px }
 .pallet i { width: 3px; margin-block: 1px; background: var(--new); transition: background 0.25s }
 .pallet i.taken { background: var(--rule) }
+
+.loose { width: auto; min-height: 0; padding: 0; cursor: grab }
+.loose.held { opacity: 0.3 }
+
+.landing {
+  position: absolute;
+  inset: 4px;
+  display: grid;
+  place-items: center;
+  width: auto;
+  height: auto;
+  border: 1px dashed var(--pencil);
+  background: color-mix(in srgb, var(--paper) 85%, transparent);
+  font: 700 13px var(--lettering);
+}
+
+.landing.aimed { border: 3px solid var(--new) }

@@ -1,6 +1,8 @@
 // The stock and the scrap, which are drawn along the south edge of the block.
-import ../rules/panels { PanelId, new_watts, pallet_size }
+import ../rules/block { Place }
+import ../rules/panels { PanelId, pallet_size }
 import ../rules/plan { Plan }
+import ../state/hand
 import ./symbol { Swatch }
 
 pub view Stock(plan: Plan) {
@@ -21,6 +23,7 @@ pub view Stock(plan: Plan) {
       </div>
       for panel in @spares { <LoosePanel plan={plan} panel={panel}/> }
     </div>
+    <Landing place={:stock}/>
   </section>
 }
 
@@ -41,15 +44,32 @@ pub view Scrap(plan: Plan) {
       }
       for panel in @scrapped { <LoosePanel plan={plan} panel={panel}/> }
     </div>
+    <Landing place={:scrap}/>
   </section>
 }
 
+// While a panel is in hand, this covers a bay, so that a click anywhere on it puts the panel there.
+view Landing(place: Place) {
+  if hand.held is not none {
+    <button
+      class="plain landing"
+      class.aimed={hand.aim == place}
+      on.pointerenter={hand.aim_at(place)}
+      on.click={hand.put_down(place)}
+    >
+      "Put in {place.label().lower_ascii()}"
+    </button>
+  }
+}
+
 view LoosePanel(plan: Plan, panel: PanelId) {
-  <span
-    class="loose"
-    role="img"
+  <button
+    class="plain loose"
+    class.held={hand.held == panel}
     aria-label="{plan.layout.places[panel].label()}: {symbol.describe(plan, panel)}"
+    on.click={hand.pick_up(panel)}
+    on.pointerdown={hand.press(panel, event)}
   >
     <Swatch look={symbol.look_of(plan, panel)}/>
-  </span>
+  </button>
 }

@@ -1,7 +1,7 @@
 // Where things go on the map, in the units of its viewBox. The rows are drawn closer together than
 // they really are.
-import ../rules/block { Place, StringId, string_length }
-import ../rules/walking { Spot }
+import ./block { Place, Slot, StringId, string_length }
+import ./walking { Spot }
 
 pub const width = 940
 pub const height = 566
@@ -30,4 +30,23 @@ pub fn center_of(place: Place) -> Point { point_of(walking.spot_of(place)) }
 pub fn corner_of(string: StringId) -> Point {
   first = center_of(:rack(block.first_slot(string)))
   Point { x: first.x - units_per_meter_east / 2, y: first.y - panel_height / 2 }
+}
+
+// The position at a point, allowing a little slack above and below each panel.
+pub fn slot_at(x: F64, y: F64) -> Slot? {
+  for slot in 0..block.slot_count {
+    center = center_of(:rack(slot))
+    is_in_column = (x - F64(center.x)).abs() <= F64(units_per_meter_east / 2)
+    if is_in_column and (y - F64(center.y)).abs() <= F64(panel_height / 2 + 8) { return slot }
+  }
+
+  none
+}
+
+test "each position is found where it's drawn" {
+  for slot in 0..block.slot_count {
+    center = center_of(:rack(slot))
+    expect slot_at(F64(center.x - 15), F64(center.y + 18)) == slot
+    expect slot_at(F64(center.x + 15), F64(center.y - 18)) == slot
+  }
 }
