@@ -9,6 +9,8 @@ pub const new_watts = 410
 // An original panel has the number of the slot that it was found in. The new ones come after them.
 pub type PanelId = Int where 0 <= it < panel_count
 
+pub const ids = List.filled_by(panel_count, panel => PanelId(panel))
+
 pub type Watts = Int where 1 <= it <= new_watts
 
 // A broken panel keeps the rating that it had before the storm.
@@ -19,6 +21,9 @@ pub Panel is Json
 pub type Survey = List<Panel> where it.size == panel_count
 
 pub fn is_new(panel: PanelId) -> Bool { panel >= slot_count }
+
+// No original was this weak when it was installed.
+pub fn is_weakened(watts: Int) -> Bool { watts <= 290 }
 
 // Where a panel is before the crew starts.
 pub fn home_of(panel: PanelId) -> Place {

@@ -18,11 +18,9 @@ pub fn look_of(plan: Plan, found: PanelId?) -> Look {
   Look { tone: tone_of_original(panel.watts), watts: panel.watts, is_moved }
 }
 
-table tone_of_original(watts: Int) -> Tone {
-  0..=290   => :weak
-  291..=307 => :low
-  308..=322 => :middle
-  else      => :high
+fn tone_of_original(watts: Int) -> Tone {
+  if panels.is_weakened(watts) { return :weak }
+  if watts < 308 { :low } else if watts < 323 { :middle } else { :high }
 }
 
 pub fn describe(plan: Plan, found: PanelId?) -> Text {

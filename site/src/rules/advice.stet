@@ -1,0 +1,87 @@
+// Suggestions. They're rules of thumb, and act only through the plan's own edits, so a poor one can
+// cost output but can't break a rule.
+import ./block { Slot, StringId, slot_count, string_length }
+import ./output
+import ./panels { PanelId, home_of, is_new, is_weakened, new_watts, pallet_size }
+import ./plan { Plan }
+import ./walking
+
+// The most that a string can run at once its holes are filled, which is its weakest sound panel.
+pub fn ceiling(plan: Plan, string: StringId) -> Int {
+  levels = block.slots_of(string).map(slot => output.slot_level(plan.survey, plan.layout, slot))
+  levels.filter(level => level > 0).min() else new_watts
+}
+
+// The gaps and broken panels in the strings that are being kept.
+pub fn holes(plan: Plan) -> List<Slot> {
+  kept = block.strings.filter(string => not plan.stripped.has(string))
+  kept.flat_map(block.slots_of).filter(slot => plan.is_hole(slot))
+}
+
+// The survivors that are in a stripped string or in stock.
+pub fn donors(plan: Plan) -> List<PanelId> {
+  in_strings = plan.stripped.flat_map(block.slots_of).filter_map(slot => plan.layout.panel_at(slot))
+  spare = in_strings + plan.layout.panels_in(:stock)
+  spare.filter(panel => not is_new(panel) and not plan.survey[panel].is_broken)
+}
+
+// The donors, and the next new panel, with the best match for this position first.
+pub fn matches(plan: Plan, slot: Slot) -> List<PanelId> {
+  level = ceiling(plan, block.string_of(slot))
+  var offered = donors(plan)
+  if plan.pallet().first() is some(top) { offered.push(top) }
+
+  offered.sorted_by(panel => {
+    2 * watts_lost(plan.survey[panel].watts, level) + walking.meters(home_of(panel), :rack(slot))
+  })
+}
+
+// A strong panel wastes its own surplus, but a weak one drags the whole string down.
+fn watts_lost(watts: Int, level: Int) -> Int {
+  if watts >= level { watts - level } else { (level - watts) * string_length }
+}
+
+// The obvious repair, which puts a new panel wherever one is broken.
+pub fn patched(plan: Plan) -> Plan {
+  var repair = plan.untouched()
+  for slot in holes(repair) { repair.put(repair.pallet().first() else break, :rack(slot)) }
+  repair
+}
+
+// Strips the strings that are worst hit and weakest, since they have the least to lose.
+pub fn suggested(plan: Plan) -> Plan {
+  var suggestion = plan.untouched()
+  ranked = block.strings.sorted_by(string => {
+    broken = block.slots_of(string).count(slot => suggestion.is_hole(slot))
+    ceiling(suggestion, string) - 20 * broken
+  })
+
+  for string in ranked[..pallet_size / string_length] { suggestion.set_stripped(string, true) }
+  finish(edit suggestion)
+  suggestion
+}
+
+// Fills the stripped strings with new panels, and every other hole with its best match. A string
+// that the pallet can't fill is kept after all.
+pub fn finish(edit plan: Plan) {
+  for string in copy plan.stripped {
+    if not plan.fill_with_new(string) { plan.set_stripped(string, false) }
+  }
+
+  set_weakened_aside(edit plan)
+
+  // The strongest strings choose first, since fewer donors are good enough for them.
+  for slot in holes(plan).sorted_by(hole => -ceiling(plan, block.string_of(hole))) {
+    plan.put(matches(plan, slot).first() else return, :rack(slot))
+  }
+}
+
+// If there are more sound panels than positions, the weakest needn't stay on the racks.
+fn set_weakened_aside(edit plan: Plan) {
+  sound =
+    panels.ids.filter(id => not plan.survey[id].is_broken and plan.layout.places[id] != :scrap)
+  surplus = max(sound.size - slot_count, 0)
+  for panel in sound.sorted_by(id => plan.survey[id].watts)[..surplus] {
+    if is_weakened(plan.survey[panel].watts) { plan.put(panel, :stock) }
+  }
+}

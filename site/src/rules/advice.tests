@@ -1,0 +1,38 @@
+import ./samples { sample_survey }
+
+fn watts(plan: Plan) -> Int { output.block_watts(plan.survey, plan.layout) }
+
+test "the best match is the nearest one that doesn't hold the string back" {
+  var plan = Plan(1, sample_survey())
+  plan.set_stripped(1, true)
+  expect holes(plan) == [2] and donors(plan) == [9, 10, 11, 12, 13, 14]
+  plan.put(16, :scrap)
+  expect matches(plan, 16) == [14, 13, 12, 11, 10, 192, 9]
+}
+
+test "patching in place gains nothing from the stronger panels" {
+  plan = patched(Plan(1, sample_survey()))
+  expect watts(plan) == output.watts_before_storm(sample_survey()) and plan.pallet().size == 29
+}
+
+test "finishing keeps a stripped string that the pallet can't fill" {
+  var plan = Plan(1, sample_survey())
+  for string in [5, 4, 3, 2, 1] { plan.set_stripped(string, true) }
+  finish(edit plan)
+  expect plan.stripped == [5, 4, 3, 2] and plan.layout.places[9] == :stock
+  expect watts(plan) == 4 * 3280 + 20 * 2400
+}
+
+test "finishing stops when there's nothing left to fit" {
+  var plan = Plan(1, sample_survey())
+  for panel in plan.pallet()[1..] { plan.put(panel, :scrap) }
+  finish(edit plan)
+  expect holes(plan) == [8, 15]
+}
+
+test "a suggestion mends every string, and beats patching in place" {
+  plan = Plan.for_storm(each(1..=40))
+  suggestion = suggested(plan)
+  expect block.strings.all(string => suggestion.string_watts(string) > 0)
+  expect watts(suggestion) > watts(patched(plan)) + 2000
+}
