@@ -1,8 +1,10 @@
 // A map for planning which panels move where after a hailstorm, and the crew's sheet for doing it.
+import widgets/toasts
 import ./state/desk
 import ./state/keys
 import ./state/selection
 import ./views/ghost { Ghost }
+import ./views/guide { Guide }
 import ./views/inspector { Inspector }
 import ./views/record { Record }
 import ./views/toolbar { Toolbar }
@@ -21,9 +23,14 @@ view Page() {
     <main>
       <Record plan={desk.current}/>
       <aside class="margin">
-        if selection.slot is some(slot) { <Inspector plan={desk.current} slot={slot}/> }
+        if selection.slot is some(slot) {
+          <Inspector plan={desk.current} slot={slot}/>
+        } else {
+          <Guide plan={desk.current}/>
+        }
       </aside>
     </main>
     <Ghost/>
+    <toasts.ToastList/>
   </div>
 }

@@ -1,10 +1,13 @@
 // The plan that's being worked on, which is saved in the browser, and its history.
 import storage
 import extra/undo { History }
+import widgets/toasts
+import ../rules/advice
 import ../rules/block { Place, StringId, string_name }
 import ../rules/forecast
 import ../rules/panels { PanelId }
 import ../rules/plan { Plan }
+import ../rules/storm { storm_count }
 
 var history = History<Plan>.new(max_steps: 500)
 
@@ -69,4 +72,34 @@ pub fn toggle_stripped(string: StringId) {
 pub fn fill_with_new(string: StringId) {
   change(edited => edited.fill_with_new(string))
   @news = "String {string_name(string)} now gives {@current.string_watts(string).with_commas()} W."
+}
+
+pub fn finish() {
+  change(edited => advice.finish(edit edited))
+  holes = advice.holes(@current).size
+  @news = if holes == 0 {
+    "Every string is whole. Swap or move panels to see if you can do better."
+  } else {
+    "The stock ran out with {holes} still to mend. Take the sound panels back out of scrap."
+  }
+}
+
+pub fn suggest() {
+  replace_plan(advice.suggested(@current), "This is a suggested plan.")
+}
+
+pub fn start_over() {
+  replace_plan(@current.untouched(), "The block is as the storm left it.")
+}
+
+pub fn next_storm() {
+  number = @current.storm % storm_count + 1
+  replace_plan(Plan.for_storm(number), "This is storm no. {number}.")
+}
+
+fn replace_plan(next: Plan, what_it_is: Str) {
+  loses_work = @current != @current.untouched() and @current != next
+  change(edited => edited = copy next)
+  @news = what_it_is
+  if loses_work { toasts.show("Your plan was replaced. Undo brings it back.") }
 }

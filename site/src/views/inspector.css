@@ -1,6 +1,8 @@
 .inspector { display: grid; gap: 8px }
 
-header { display: flex; justify-content: space-between; align-items: baseline }
+header { display: flex; align-items: center; gap: 6px }
+header .caption { flex: 1 }
+header button { margin: -6px -6px -6px 0 }
 header:not(:first-child) { margin-top: 4px; padding-top: 10px; border-top: 1px solid var(--rule) }
 strong { font: 700 14px var(--lettering) }
 p { margin: 0; font-size: 13px }

@@ -1,10 +1,13 @@
 // The selected string, and what holds it back.
+import icons { Icon }
 import ../rules/block { Place, Slot, StringId, string_length }
 import ../rules/output
 import ../rules/panels { PanelId, new_watts }
 import ../rules/plan { Plan }
 import ../state/desk
 import ../state/hand
+import ../state/selection
+import ./matches { Matches }
 import ./symbol
 
 pub view Inspector(plan: Plan, slot: Slot) {
@@ -14,6 +17,9 @@ pub view Inspector(plan: Plan, slot: Slot) {
     <header>
       <h2 class="caption">"String {block.string_name(@string)}"</h2>
       <strong>"{plan.string_watts(@string).with_commas()} W"</strong>
+      <button class="ghost icon small" aria-label="Clear selection" on.click={selection.clear()}>
+        <Icon name={icons.x}/>
+      </button>
     </header>
     <Bars plan={plan} selected={slot}/>
     <p class="verdict">{verdict(plan, @string)}</p>
@@ -22,6 +28,7 @@ pub view Inspector(plan: Plan, slot: Slot) {
       <h3 class="caption">{Place.rack(slot).label()}</h3>
       <strong>{symbol.describe(plan, plan.layout.panel_at(slot))}</strong>
     </header>
+    if plan.is_hole(slot) and not plan.stripped.has(@string) { <Matches plan={plan} slot={slot}/> }
     if plan.layout.panel_at(slot) is some(panel) { <PanelButtons plan={plan} panel={panel}/> }
   </section>
 }

@@ -10,5 +10,16 @@ pub view Toolbar() {
     <button class="ghost" disabled={not desk.can_redo} on.click={desk.redo_edit()}>
       <Icon name={icons.redo_2}/>"Redo"
     </button>
+    <button
+      class="ghost"
+      disabled={desk.current == desk.current.untouched()}
+      on.click={desk.start_over()}
+    >
+      <Icon name={icons.eraser}/>"Start over"
+    </button>
+    <button class="ghost" on.click={desk.next_storm()}>
+      <Icon name={icons.cloud_hail}/>"New storm"
+    </button>
+    <button class="primary" on.click={desk.suggest()}>"Suggest a plan"</button>
   </div>
 }

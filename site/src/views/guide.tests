@@ -1,0 +1,39 @@
+import test_tabs { css }
+import ../helpers { at, held_at, note, open_sample, tally }
+
+with test_tabs
+
+test "the guide follows the work, and can finish it" {
+  tab = open_sample()
+  progress = css(".guide small")
+  expect tab.texts(progress) == ["None yet", "3 to mend, 0 donors free", "0 of 0 filled"]
+  expect tab.is_disabled("Do steps 2 and 3 for me")
+  tab.click("Strip 1B")
+  expect tab.texts(progress) == ["1B", "1 to mend, 6 donors free", "0 of 1 filled"]
+  tab.click("Do steps 2 and 3 for me")
+  expect tab.texts(progress) == ["1B", "0 to mend, 6 donors free", "1 of 1 filled"]
+  expect tab.texts(css(".tag"))[..2] == ["1A 2,560 W", "1B 3,280 W"]
+  expect tab.count(css(".guide .done")) == 3
+}
+
+test "a gap is offered its best matches" {
+  tab = open_sample()
+  tab.click("Strip 1B")
+  tab.click(at(1, 17))
+  tab.click("To scrap")
+  expect tab.texts(css(".matches span")) == ["Fit P015 3 m", "Fit P014 4 m", "Fit P013 5 m"]
+  tab.click("Fit P014, 300 W")
+  expect held_at(tab, 1, 17) == "P014, 300 W" and held_at(tab, 1, 14) == "gap"
+}
+
+test "whatever replaces the plan, Undo brings it back" {
+  tab = open_sample()
+  tab.click(at(8, 1))
+  tab.click("To stock")
+  tab.click(each("Suggest a plan", "Start over", "New storm"))
+  expect held_at(tab, 8, 1) != "gap"
+  expect tab.is_visible("Your plan was replaced. Undo brings it back.")
+  tab.click("Undo")
+  expect held_at(tab, 8, 1) == "gap" and tally(tab) == ["191", "33", "0"]
+  expect tab.texts(css("#storm")) == ["No. 1"]
+}
