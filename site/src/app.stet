@@ -3,6 +3,7 @@ import widgets/toasts
 import ./state/desk
 import ./state/keys
 import ./state/selection
+import ./views/figures { Figures }
 import ./views/ghost { Ghost }
 import ./views/guide { Guide }
 import ./views/inspector { Inspector }
@@ -23,6 +24,7 @@ view Page() {
     <main>
       <Record plan={desk.current}/>
       <aside class="margin">
+        <Figures plan={desk.current} stages={desk.stages}/>
         if selection.slot is some(slot) {
           <Inspector plan={desk.current} slot={slot}/>
         } else {

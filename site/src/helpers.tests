@@ -4,9 +4,11 @@ import test_tabs { BrowserTab, css, open_blank_tab }
 import ./rules/plan { Plan }
 import ./rules/samples { sample_survey }
 
-pub fn open_sample() -> BrowserTab {
+pub fn open_sample() -> BrowserTab { open_plan(Plan(1, sample_survey())) }
+
+fn open_plan(saved: Plan) -> BrowserTab {
   tab = open_blank_tab()
-  tab.store(:local, "plan", json.encode(Plan(1, sample_survey())))
+  tab.store(:local, "plan", json.encode(saved))
   tab.visit("/")
   tab
 }
@@ -29,4 +31,15 @@ pub fn carry(tab: BrowserTab, from: Str, to: Str) {
   tab.click(from)
   tab.click("Pick up")
   tab.click(to)
+}
+
+// The output recovered, the panels handled and the distance carried.
+pub fn figures(tab: BrowserTab) -> List<Text> { tab.texts(css(".figures dd")) }
+
+// String 1B has given P011 to string 1A, and has been filled with new panels.
+pub fn open_mended_sample() -> BrowserTab {
+  var mended = Plan(1, sample_survey())
+  mended.put(10, :rack(2))
+  mended.fill_with_new(1)
+  open_plan(mended)
 }

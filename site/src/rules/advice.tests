@@ -12,7 +12,7 @@ test "the best match is the nearest one that doesn't hold the string back" {
 
 test "patching in place gains nothing from the stronger panels" {
   plan = patched(Plan(1, sample_survey()))
-  expect watts(plan) == output.watts_before_storm(sample_survey()) and plan.pallet().size == 29
+  expect watts(plan) == output.watts_if_unbroken(sample_survey()) and plan.pallet().size == 29
 }
 
 test "finishing keeps a stripped string that the pallet can't fill" {

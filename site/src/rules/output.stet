@@ -39,6 +39,6 @@ pub fn block_watts(survey: Survey, layout: Layout) -> Int {
   block.strings.sum(string => string_watts(survey, layout, string))
 }
 
-pub fn watts_before_storm(survey: Survey) -> Int {
+pub fn watts_if_unbroken(survey: Survey) -> Int {
   block_watts(survey.map(panel => Panel { watts: panel.watts }), Layout.as_found())
 }

@@ -14,5 +14,5 @@ test "a string counts for nothing until it's whole, and then follows its weakest
 
 test "the block's output is that of its whole strings" {
   expect block_watts(sample_survey(), Layout.as_found()) == 22 * 2400
-  expect watts_before_storm(sample_survey()) == 22 * 2400 + 2560 + 2240
+  expect watts_if_unbroken(sample_survey()) == 22 * 2400 + 2560 + 2240
 }

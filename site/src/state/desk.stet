@@ -7,6 +7,8 @@ import ../rules/block { Place, StringId, string_name }
 import ../rules/forecast
 import ../rules/panels { PanelId }
 import ../rules/plan { Plan }
+import ../rules/progress
+import ../rules/sheet
 import ../rules/storm { storm_count }
 
 var history = History<Plan>.new(max_steps: 500)
@@ -18,6 +20,8 @@ pub var news =
 live saved = storage.slot("plan", Plan.for_storm(1), on.outside_change: follow_other_tab())
 
 pub live current = @saved.value
+pub live moves = sheet.moves_for(@current.layout)
+pub live stages = progress.stages(@current.survey, @moves)
 pub live is_unreadable = @saved.is_unreadable
 pub live can_undo = @history.can_undo()
 pub live can_redo = @history.can_redo()
