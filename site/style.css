@@ -25,6 +25,10 @@
 
 html, body { background: var(--desk); color: var(--ink) }
 
+@media print {
+  :root { --desk: white; --paper: white }
+}
+
 .caption {
   margin: 0;
   font: 600 11px/1.4 var(--lettering);

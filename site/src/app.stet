@@ -1,12 +1,15 @@
 // A map for planning which panels move where after a hailstorm, and the crew's sheet for doing it.
+import widgets/tabs
 import widgets/toasts
 import ./state/desk
 import ./state/keys
+import ./state/screen
 import ./state/selection
 import ./views/figures { Figures }
 import ./views/ghost { Ghost }
 import ./views/guide { Guide }
 import ./views/inspector { Inspector }
+import ./views/move_sheet { MoveSheet }
 import ./views/record { Record }
 import ./views/toolbar { Toolbar }
 
@@ -14,25 +17,42 @@ view Page() {
   <div class="page" on.keydown={keys.press(event)}>
     <header>
       <h1>"Solar Panel Reshuffle Map"</h1>
+      <tabs.Tabs
+        id="views"
+        aria-label="Views"
+        items={screen.Tab.all}
+        selected={screen.tab}
+        on.select={screen.show(value)}
+      >
+        view label(tab) {
+          if tab is :plan { "Plan" } else { "Move sheet ({desk.moves.size})" }
+        }
+      </tabs.Tabs>
       <Toolbar/>
     </header>
-    if desk.is_unreadable {
-      <p class="alert warning" role="alert">
-        "The saved plan couldn't be read, so this is a fresh one."
-      </p>
-    }
     <main>
-      <Record plan={desk.current}/>
-      <aside class="margin">
-        <Figures plan={desk.current} stages={desk.stages}/>
-        if selection.slot is some(slot) {
-          <Inspector plan={desk.current} slot={slot}/>
-        } else {
-          <Guide plan={desk.current}/>
-        }
-      </aside>
+      if desk.is_unreadable {
+        <p class="alert warning" role="alert">
+          "The saved plan couldn't be read, so this is a fresh one."
+        </p>
+      }
+      <tabs.Panel id="views" class="spread showing-{screen.tab.name}">
+        <Record plan={desk.current}/>
+        <aside class="margin">
+          if screen.tab is :plan { <Planning/> } else { <MoveSheet/> }
+        </aside>
+      </tabs.Panel>
     </main>
     <Ghost/>
     <toasts.ToastList/>
   </div>
+}
+
+view Planning() {
+  <Figures plan={desk.current} stages={desk.stages}/>
+  if selection.slot is some(slot) {
+    <Inspector plan={desk.current} slot={slot}/>
+  } else {
+    <Guide plan={desk.current}/>
+  }
 }

@@ -43,3 +43,5 @@ pub fn open_mended_sample() -> BrowserTab {
   mended.fill_with_new(1)
   open_plan(mended)
 }
+
+pub fn open_sheet(tab: BrowserTab) { tab.click(css("[role=tab]", showing: "Move sheet")) }

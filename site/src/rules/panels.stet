@@ -38,4 +38,9 @@ pub fn serial(panel: PanelId) -> Text {
   }
 }
 
+pub fn describe(survey: Survey, panel: PanelId) -> Text {
+  state = if survey[panel].is_broken { "broken" } else { "{survey[panel].watts} W" }
+  "{serial(panel)}, {state}"
+}
+
 expect serial(0) == "P001" and serial(191) == "P192" and serial(192) == "N01"

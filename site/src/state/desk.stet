@@ -9,6 +9,7 @@ import ../rules/panels { PanelId }
 import ../rules/plan { Plan }
 import ../rules/progress
 import ../rules/sheet
+import ../rules/sheet_lines
 import ../rules/storm { storm_count }
 
 var history = History<Plan>.new(max_steps: 500)
@@ -21,6 +22,7 @@ live saved = storage.slot("plan", Plan.for_storm(1), on.outside_change: follow_o
 
 pub live current = @saved.value
 pub live moves = sheet.moves_for(@current.layout)
+pub live lines = sheet_lines.lines_of(@current.survey, @moves)
 pub live stages = progress.stages(@current.survey, @moves)
 pub live is_unreadable = @saved.is_unreadable
 pub live can_undo = @history.can_undo()

@@ -2,9 +2,9 @@
 import ../rules/progress { Stage, end_of }
 
 // Each axis ends at a multiple of its step.
-pub table Cost | label: Str | step: Int {
-  handled | "panels handled" | 20
-  meters | "meters carried" | 500
+pub table Cost | label: Str       | step: Int {
+  handled      | "panels handled" | 20
+  meters       | "meters carried" | 500
 }
 
 const watts_step = 10_000
@@ -43,7 +43,12 @@ fn Axes.y(self, watts: Int) -> F64 {
 pub view Chart(cost: Cost, yours: List<Stage>, patched: List<Stage>, suggested: List<Stage>) {
   live axes = Axes.around(cost, yours + patched + suggested)
 
-  <svg id="chart-{cost.name}" viewBox="0 0 162 134" role="img" aria-label="Output recovered against {cost.label}">
+  <svg
+    id="chart-{cost.name}"
+    viewBox="0 0 162 134"
+    role="img"
+    aria-label="Output recovered against {cost.label}"
+  >
     <text x="0" y="9">"kW recovered"</text>
     for tick in @axes.least_watts.ceil_div(watts_step)..=@axes.most_watts / watts_step {
       y = @axes.y(tick * watts_step)
@@ -62,7 +67,8 @@ pub view Chart(cost: Cost, yours: List<Stage>, patched: List<Stage>, suggested: 
 
 view Curve(axes: Axes, stages: List<Stage>, ...g) {
   live end = end_of(stages)
-  live points = stages.map(stage => "{axes.x(stage).to_fixed(1)},{axes.y(stage.recovered).to_fixed(1)}")
+  live points =
+    stages.map(stage => "{axes.x(stage).to_fixed(1)},{axes.y(stage.recovered).to_fixed(1)}")
 
   <g ...>
     <polyline points={@points.join(" ")}/>

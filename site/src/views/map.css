@@ -1,5 +1,10 @@
 #map-frame { overflow-x: auto }
-#map { display: block; width: 100%; min-width: 740px; max-width: none; user-select: none }
+#map { display: block; width: 100%; max-width: none; user-select: none }
+
+/* On a phone the map scrolls sideways, so that its panels stay large enough to touch. */
+@media screen and (max-width: 1000px) {
+  #map { min-width: 740px }
+}
 
 text { font: 11px var(--lettering); fill: var(--pencil) }
 

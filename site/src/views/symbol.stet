@@ -24,13 +24,7 @@ fn tone_of_original(watts: Int) -> Tone {
 }
 
 pub fn describe(plan: Plan, found: PanelId?) -> Text {
-  id = found else return "gap"
-  panel = plan.survey[id]
-  if panel.is_broken {
-    "{panels.serial(id)}, broken"
-  } else {
-    "{panels.serial(id)}, {panel.watts} W"
-  }
+  panels.describe(plan.survey, found else return "gap")
 }
 
 // This is drawn around the origin of an <svg>.

@@ -1,0 +1,13 @@
+// Which of the page's two tabs is showing.
+import ./hand
+import ./selection
+
+pub type Tab = plan | sheet
+
+pub var tab = Tab.plan
+
+pub fn show(chosen: Tab) {
+  hand.let_go()
+  selection.clear()
+  @tab = chosen
+}

@@ -1,0 +1,26 @@
+.move-sheet { display: flex; flex-direction: column; gap: 8px }
+
+header { display: flex; align-items: center; gap: 6px }
+h2 { flex: 1 }
+p { margin: 0; font-size: 13px }
+.unfinished { padding: 5px 8px; background: var(--broken-wash); color: var(--broken) }
+
+.lines { min-height: 0 }
+.lines :global(table) { font-size: 12px }
+.lines :global(:is(td, th)) { height: auto; padding: 5px 6px }
+
+/* The sheet takes its height from the drawing beside it, and its lines scroll. */
+@media screen and (min-width: 1001px) {
+  .move-sheet { position: absolute; inset: 0 }
+}
+
+@media screen and (max-width: 1000px) {
+  .lines { max-height: 70vh }
+}
+
+@media print {
+  button { display: none }
+
+  /* This is a box for the crew to tick. */
+  .lines :global(td:first-child)::before { content: ""; float: left; width: 13px; height: 13px; border: 1px solid }
+}

@@ -1,0 +1,68 @@
+// The numbered sheet for the crew.
+import browser
+import icons { Icon }
+import extra/data_table { Query, column }
+import ../rules/panels { panel_count }
+import ../rules/progress
+import ../rules/sheet_lines
+import ../state/desk
+import ../rules/block
+
+// The order is what makes the sheet safe to follow, so it can't be sorted.
+live columns = [
+  column("number", "No.", sortable: false),
+  column("job", "Job", sortable: false),
+  column("panel", "Panel", sortable: false),
+  column("from", "From", sortable: false),
+  column("to", "To", sortable: false),
+  column("meters", "m", sortable: false),
+]
+
+// No panel is lifted more than twice, so every line fits on the table's first page.
+live all_lines = Query { page_size: 2 * panel_count }
+
+fn download() {
+  Files.download(
+    File([sheet_lines.to_csv(desk.lines)], "move-sheet-storm-{desk.current.storm}.csv")
+  )
+}
+
+pub view MoveSheet() {
+  live dead = block.strings.filter(string => desk.current.string_watts(string) == 0)
+
+  <section class="move-sheet" aria-label="Sheet for the crew">
+    <header>
+      <h2 class="caption">"Move sheet, storm no. {desk.current.storm}"</h2>
+      <button class="small" disabled={desk.moves.is_empty()} on.click={download()}>
+        <Icon name={icons.download}/>"CSV"
+      </button>
+      <button class="small" disabled={desk.moves.is_empty()} on.click={Window.print()}>
+        <Icon name={icons.printer}/>"Print"
+      </button>
+    </header>
+    if desk.moves.is_empty() {
+      <p class="empty">
+        "There's nothing for the crew to do yet. Move some panels on the Plan tab."
+      </p>
+    } else {
+      <p id="sheet-summary">{summary(progress.end_of(desk.stages))}</p>
+      if not @dead.is_empty() {
+        <p class="unfinished">
+          "These strings will still give nothing: {@dead.map(block.string_name).join(", ")}."
+        </p>
+      }
+      <Lines/>
+    }
+  </section>
+}
+
+fn summary(end: progress.Stage) -> Text {
+  work = "{end.handled.with_noun("panel", "panels")}, carried {end.meters.with_commas()} m"
+  "Follow the moves in order. In all: {work}, to recover {progress.kilowatts(end.recovered)}."
+}
+
+view Lines() {
+  live table = data_table.table(desk.lines, line => "{line.number}", @columns, @all_lines)
+
+  <data_table.Table table={@table} label="Moves" cards={false} class="lines"/>
+}

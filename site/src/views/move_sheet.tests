@@ -1,0 +1,75 @@
+import csv
+import test_tabs { BrowserTab, css, open_tab }
+import ../helpers { at, carry, held_at, open_mended_sample, open_sample, open_sheet }
+
+with test_tabs
+
+fn lines(tab: BrowserTab) -> List<Text> { tab.texts(css(".lines tbody tr")) }
+
+test "an empty sheet says what to do, and can't be printed" {
+  tab = open_sample()
+  open_sheet(tab)
+  expect tab.has_text(css(".move-sheet"), "nothing for the crew to do yet")
+  expect tab.is_disabled("Print") and tab.is_disabled("CSV")
+}
+
+test "the sheet clears a position before filling it, and leaves out what was undone" {
+  tab = open_sample()
+  carry(tab, at(1, 11), at(1, 3))
+  carry(tab, at(5, 5), at(1, 11))
+  tab.click("Undo")
+  tab.click("Stock: N01, 410 W")
+  tab.click(at(1, 11))
+  open_sheet(tab)
+  expect lines(tab) == [
+    "1 Scrap P003, broken Row 1, pos 3 Scrap 55",
+    "2 Relocate P011, 300 W Row 1, pos 11 Row 1, pos 3 9",
+    "3 Fit new N01, 410 W Stock Row 1, pos 11 43",
+  ]
+  expect tab.has_text(css("#sheet-summary"), "In all: 3 panels, carried 107 m, to recover 2.40 kW.")
+  expect tab.is_visible("These strings will still give nothing: 1B.")
+}
+
+test "a crew that follows the words on the sheet ends up with the map" {
+  tab = open_tab("/")
+  tab.click("Suggest a plan")
+  carry(tab, at(1, 1), at(2, 9))
+  carry(tab, at(2, 9), at(3, 17))
+  carry(tab, at(8, 1), at(8, 9))
+  carry(tab, at(7, 7), at(1, 2))
+  tab.click("Undo")
+  open_sheet(tab)
+
+  spots = List.filled_by(192, slot => "Row {slot / 24 + 1}, pos {slot % 24 + 1}")
+  var places = Map<Text, Text>()
+  for slot, spot in spots { places["P{(slot + 1).zero_pad(3)}"] = spot }
+  for number in 1..=32 { places["N{number.zero_pad(2)}"] = "Stock" }
+  for cells in tab.texts(css(".lines td")).chunks(6) {
+    (serial, from, to) = (cells[2].cut(',').0, cells[3], cells[4])
+    expect places.get(serial) == from
+    expect to is "Stock" | "Scrap" or not places.values().has(to)
+    places[serial] = to
+  }
+
+  for slot, spot in spots {
+    expect places.get(held_at(tab, slot / 24 + 1, slot % 24 + 1).cut(',').0) == spot
+  }
+}
+
+test "the download has the same lines as the screen" {
+  tab = open_mended_sample()
+  open_sheet(tab)
+  tab.click("CSV")
+  [file] = tab.downloads() else panic("there's one download")
+  rows = csv.rows(file.text(), ',').map(row => row.join(" "))
+  expect rows.size == 18 and rows[0] == "No. Job Panel From To Meters" and rows[1..] == lines(tab)
+}
+
+test "a printout has the map and every line, and no buttons" {
+  tab = open_mended_sample()
+  open_sheet(tab)
+  expect tab.is_visible("Print") and tab.is_visible("Undo")
+  tab.set_printing(true)
+  expect tab.is_visible(css("#map")) and lines(tab).size == 17
+  expect not tab.is_visible("Print") and not tab.is_visible("Undo")
+}
