@@ -3,6 +3,7 @@ import widgets/tabs
 import widgets/toasts
 import ./state/desk
 import ./state/keys
+import ./state/rehearsal
 import ./state/screen
 import ./state/selection
 import ./views/figures { Figures }
@@ -37,7 +38,7 @@ view Page() {
         </p>
       }
       <tabs.Panel id="views" class="spread showing-{screen.tab.name}">
-        <Record plan={desk.current}/>
+        <Record plan={rehearsal.shown}/>
         <aside class="margin">
           if screen.tab is :plan { <Planning/> } else { <MoveSheet/> }
         </aside>

@@ -32,6 +32,28 @@ pub fn corner_of(string: StringId) -> Point {
   Point { x: first.x - units_per_meter_east / 2, y: first.y - panel_height / 2 }
 }
 
+// The corners of a walk. It keeps to the lane in front of each row, so that it hides no rating.
+pub fn walk(from: Place, to: Place) -> List<Point> {
+  lanes = walking.route(from, to).map(spot => {
+    center = point_of(spot)
+    Point { ..center, y: min(center.y + panel_height / 2 + 8, height - 11) }
+  })
+
+  [front_of(from)] + lanes + [front_of(to)]
+}
+
+fn front_of(place: Place) -> Point {
+  center = center_of(place)
+  Point { ..center, y: min(center.y + 11, height - 2) }
+}
+
+// An SVG path from the top of one position to the corner of another, which bows northward.
+pub fn arc(from: Place, to: Place) -> Text {
+  (start, end) = (center_of(from), center_of(to))
+  bow = Point { x: (start.x + end.x) / 2 - 20, y: (start.y + end.y) / 2 - 50 }
+  "M{start.x} {start.y - 14}Q{bow.x} {bow.y} {end.x - 11} {end.y - 14}"
+}
+
 // The position at a point, allowing a little slack above and below each panel.
 pub fn slot_at(x: F64, y: F64) -> Slot? {
   for slot in 0..block.slot_count {

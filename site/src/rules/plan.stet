@@ -4,6 +4,7 @@ import ./block { Place, Slot, StringId }
 import ./layout { Layout }
 import ./output
 import ./panels { PanelId, Survey, home_of, is_new, panel_count }
+import ./sheet { Move }
 import ./storm { StormNumber, survey_after }
 
 pub type Plan {
@@ -68,6 +69,13 @@ pub fn Plan.put(edit self, panel: PanelId, to: Place) {
   }
 
   @layout.move(panel, to)
+}
+
+// The block once the crew has made these moves, which are the start of a sheet.
+pub fn Plan.after(self, moves: [Move]) -> Plan {
+  var ground = @untouched()
+  for move in moves { ground.put(move.panel, move.to) }
+  ground
 }
 
 // Stripping a string only marks it. Its survivors stay where they are until they're wanted.

@@ -120,10 +120,3 @@ fn next_move(ground: Layout, drawn: Layout) -> Move? {
 
 // Each job is done in order of the position that it fills, or else of the panel that it clears.
 fn Move.rank(self) -> Int { Int(@job()) * slot_count + (@to.slot() else 0) }
-
-// The block once the crew has made these moves, which have to be the start of a sheet.
-pub fn layout_after(moves: [Move]) -> Layout {
-  var ground = Layout.as_found()
-  for move in moves { ground.move(move.panel, move.to) }
-  ground
-}

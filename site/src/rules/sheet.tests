@@ -34,6 +34,8 @@ test "no panel is lifted more than twice" (
   for (a, b) in swaps { drawn.swap(a, b) }
 
   moves = moves_for(drawn)
-  expect layout_after(moves) == drawn
+  var ground = Layout.as_found()
+  for move in moves { ground.move(move.panel, move.to) }
+  expect ground == drawn
   expect moves.all(move => moves.count(other => other.panel == move.panel) <= 2)
 }

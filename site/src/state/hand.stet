@@ -8,6 +8,7 @@ import ../rules/drawing
 import ../rules/forecast
 import ../rules/panels { PanelId }
 import ./desk
+import ./rehearsal
 import ./selection
 
 pub var held: PanelId? = none
@@ -51,9 +52,12 @@ task scroll_while_dragging {
   }
 }
 
-pub fn press(panel: PanelId, event: PointerEvent) { @drag.begin(panel, event.handle) }
+pub fn press(panel: PanelId, event: PointerEvent) {
+  if not rehearsal.is_part_way { @drag.begin(panel, event.handle) }
+}
 
 pub fn pick_up(panel: PanelId) {
+  if rehearsal.is_part_way { return }
   (@held, @aim) = (panel, none)
   if desk.current.layout.places[panel] is :rack(slot) { selection.focus(slot) }
 }

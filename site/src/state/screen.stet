@@ -1,5 +1,6 @@
 // Which of the page's two tabs is showing.
 import ./hand
+import ./rehearsal
 import ./selection
 
 pub type Tab = plan | sheet
@@ -8,6 +9,7 @@ pub var tab = Tab.plan
 
 pub fn show(chosen: Tab) {
   hand.let_go()
+  rehearsal.stop()
   selection.clear()
   @tab = chosen
 }

@@ -1,12 +1,15 @@
 // The block, seen from above.
 import ../rules/block { Place, Slot, StringId, row_count, row_length }
+import ../rules/panels { home_of }
 import ../rules/plan { Plan }
 import ../rules/walking { Spot }
 import ../state/desk
 import ../state/hand
+import ../state/rehearsal
 import ../state/selection
 import ../rules/drawing
 import ./symbol { Symbol }
+import ./trails { Route, Trails }
 
 pub view BlockMap(plan: Plan) {
   <div id="map-frame">
@@ -18,7 +21,12 @@ pub view BlockMap(plan: Plan) {
     >
       <Grid/>
       for string in block.strings { <StringGroup plan={plan} string={string}/> }
-      if selection.slot is some(slot) { <Outline slot={slot}/> }
+      if rehearsal.latest is some(move) {
+        <Route key={rehearsal.moves_made} from={move.from} to={move.to}/>
+      } else {
+        <Trails plan={plan}/>
+      }
+      if selection.slot is some(slot) { <Outline plan={plan} slot={slot}/> }
       if hand.aim is some(:rack(slot)) { <Frame slot={slot} class="aim"/> }
     </svg>
   </div>
@@ -62,7 +70,9 @@ view StringGroup(plan: Plan, string: StringId) {
       <tspan class="name">"{block.string_name(string)} "</tspan>
       "{@watts.with_commas()} W"
     </text>
-    <StripBox string={string} is_checked={plan.stripped.has(string)}/>
+    if not rehearsal.is_part_way {
+      <StripBox string={string} is_checked={plan.stripped.has(string)}/>
+    }
     for slot in block.slots_of(string) { <Position plan={plan} slot={slot}/> }
   </g>
 }
@@ -124,7 +134,7 @@ view Position(plan: Plan, slot: Slot) {
 }
 
 // A heavy line goes round the whole string, and a lighter one round the selected position.
-view Outline(slot: Slot) {
+view Outline(plan: Plan, slot: Slot) {
   live corner = drawing.corner_of(block.string_of(slot))
 
   <rect
@@ -135,6 +145,9 @@ view Outline(slot: Slot) {
     height={drawing.panel_height + 8}
   />
   <Frame slot={slot} class="cursor"/>
+  if plan.layout.panel_at(slot) is some(panel) and home_of(panel) != :rack(slot) {
+    <Route key={slot} from={home_of(panel)} to={:rack(slot)}/>
+  }
 }
 
 view Frame(slot: Slot, ...rect) {

@@ -8,6 +8,8 @@ p { margin: 0; font-size: 13px }
 .lines { min-height: 0 }
 .lines :global(table) { font-size: 12px }
 .lines :global(:is(td, th)) { height: auto; padding: 5px 6px }
+.lines :global(tbody tr) { cursor: pointer }
+.lines :global(tr[aria-current="true"]) { --row-background: var(--donor-wash) }
 
 /* The sheet takes its height from the drawing beside it, and its lines scroll. */
 @media screen and (min-width: 1001px) {

@@ -6,6 +6,8 @@ import ../rules/panels { panel_count }
 import ../rules/progress
 import ../rules/sheet_lines
 import ../state/desk
+import ../state/rehearsal
+import ./player { Player }
 import ../rules/block
 
 // The order is what makes the sheet safe to follow, so it can't be sorted.
@@ -51,6 +53,7 @@ pub view MoveSheet() {
           "These strings will still give nothing: {@dead.map(block.string_name).join(", ")}."
         </p>
       }
+      <Player/>
       <Lines/>
     }
   </section>
@@ -64,5 +67,33 @@ fn summary(end: progress.Stage) -> Text {
 view Lines() {
   live table = data_table.table(desk.lines, line => "{line.number}", @columns, @all_lines)
 
-  <data_table.Table table={@table} label="Moves" cards={false} class="lines"/>
+  task follow_rehearsal {
+    restart on rehearsal.latest
+
+    await next_draw()
+    scroll_to_current_line()
+  }
+
+  <data_table.Table table={@table} label="Moves" cards={false} class="lines">
+    view row(index, row) {
+      number = row.record.number
+      <data_table.TableRow
+        table={@table}
+        index={index}
+        row={row}
+        aria-current={rehearsal.latest is not none and rehearsal.moves_made == number}
+        on.click={rehearsal.go_to(number)}
+      />
+    }
+  </data_table.Table>
+}
+
+// This scrolls only the table, since scrolling the page would take the map out of view.
+fn scroll_to_current_line() {
+  box = document.query_selector(".lines") else return
+  line = document.query_selector(".lines [aria-current=true]") else return
+  (outer, inner) = (box.get_bounding_client_rect(), line.get_bounding_client_rect())
+  if inner.top < outer.top + inner.height or inner.bottom > outer.bottom {
+    box.scroll_top += inner.top - outer.top - outer.height / 3.0
+  }
 }

@@ -1,7 +1,9 @@
 // The whole drawing: the key, the map, the yard, and a note of what has just happened.
+import ../rules/panels { serial }
 import ../rules/plan { Plan }
 import ../state/desk
 import ../state/hand
+import ../state/rehearsal
 import ./map { BlockMap }
 import ./symbol
 import ./title_block { Key, TitleBlock }
@@ -29,17 +31,23 @@ view Note() {
     <span class="caption">
       if hand.held is none { "Note" } else { "In hand" }
     </span>
-    <p id="news" role="status">
-      if hand.held is none {
-        {desk.news}
-      } else if hand.preview.is_empty() {
-        "{symbol.describe(desk.current, hand.held)}. Choose where it goes."
-      } else {
-        {hand.preview.join(" ")}
-      }
-    </p>
+    <p id="news" role="status">{@note}</p>
     if hand.held is not none and not hand.is_dragging {
       <button class="small" on.click={hand.let_go()}>"Cancel"</button>
+    } else if rehearsal.is_part_way {
+      <button class="small" on.click={rehearsal.stop()}>"Back to editing"</button>
     }
   </div>
+}
+
+live note = if not hand.preview.is_empty() {
+  hand.preview.join(" ")
+} else if hand.held is not none {
+  "{symbol.describe(desk.current, hand.held)}. Choose where it goes."
+} else if rehearsal.latest is some(move) {
+  "After move {rehearsal.moves_made} of {desk.moves.size}: {serial(move.panel)}, {move.from.label()} → {move.to.label()}."
+} else if rehearsal.is_part_way {
+  "Before the first move."
+} else {
+  desk.news
 }

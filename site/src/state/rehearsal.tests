@@ -1,0 +1,67 @@
+import test_tabs { BrowserTab, css, wait }
+import ../helpers { at, held_at, note, open_mended_sample, open_sheet, tally }
+
+with test_tabs
+
+// This sheet scraps three panels, sets five aside, relocates one and then fits eight.
+fn open_mended_sheet() -> BrowserTab {
+  tab = open_mended_sample()
+  open_sheet(tab)
+  tab
+}
+
+test "a line of the sheet shows the block after that move, and the walk that it takes" {
+  tab = open_mended_sheet()
+  tab.click(css(".lines td", text: "Relocate"))
+  expect note(tab) == "After move 9 of 17: P011, Row 1, pos 11 → Row 1, pos 3."
+  expect held_at(tab, 1, 3) == "P011, 300 W" and held_at(tab, 1, 11) == "gap"
+  expect tally(tab) == ["184", "37", "3"]
+  expect tab.attribute(css(".route .line"), "points") == "432,77 432,92 144,92 144,77"
+  tab.click("Previous move")
+  expect held_at(tab, 1, 3) == "gap" and tab.texts(css("tr[aria-current=true] td"))[0] == "8"
+}
+
+test "the plan shows where each relocated survivor came from" {
+  tab = open_mended_sample()
+  expect tab.attribute(css(".trails path"), "d") == "M432 52Q268 16 133 52"
+  tab.click(at(1, 9))
+  expect tab.attribute(css(".route .line"), "points")
+    == "336,564 336,555 336,555 336,92 368,92 368,77"
+}
+
+test "the walk-through plays from the start, pauses, and stops at the end" {
+  tab = open_mended_sheet()
+  tab.click("Walk through")
+  expect note(tab) == "Before the first move." and held_at(tab, 1, 3) == "P003, broken"
+  wait(1500ms)
+  tab.click("Pause")
+  wait(5s)
+  expect tab.value("Moves made") == "2"
+  tab.click("Walk through")
+  wait(15s)
+  expect tab.value("Moves made") == "17" and tab.is_visible("Walk through")
+}
+
+test "the map can't be edited part way through" {
+  tab = open_mended_sheet()
+  tab.type("Moves made", "3")
+  tab.press_in(at(2, 1), "enter")
+  tab.press_in(at(1, 3), "enter")
+  expect tab.is_disabled("Undo") and not tab.is_visible("Strip 1A")
+  tab.click("Back to editing")
+  expect held_at(tab, 1, 3) == "P011, 300 W" and tab.is_visible("Strip 1A")
+}
+
+test "leaving the sheet, changing the plan or printing ends the walk-through" {
+  tab = open_mended_sheet()
+  tab.click("Walk through")
+  expect tab.count(css("#map .tone-broken")) == 3
+  match each(0..3) {
+    0 => tab.click("Plan")
+    1 => tab.click("Suggest a plan")
+    else => tab.set_printing(true)
+  }
+
+  wait(1s)
+  expect tab.count(css("#map .tone-broken")) == 0
+}
