@@ -15,3 +15,8 @@ test "the map shows each panel's rating and each string's output" {
   expect tab.texts(at(1, 1)) == ["320"] and tab.texts(at(1, 10)) == ["280"]
   expect held_at(tab, 1, 3) == "P003, broken" and held_at(tab, 8, 24) == "P192, 300 W"
 }
+
+test "the page survives a random session" {
+  set_time_limit(120s)
+  open_tab("/").run_random_steps(60)
+}

@@ -28,7 +28,8 @@ pub live is_unreadable = @saved.is_unreadable
 pub live can_undo = @history.can_undo()
 pub live can_redo = @history.can_redo()
 
-// Undo would otherwise erase the other tab's work.
+// Undo would otherwise erase the other tab's work. A tab that was frozen may not have heard of that
+// work, so each edit, undo and redo reads the storage again first.
 fn follow_other_tab() {
   @history.clear()
   @news = "The plan was changed in another tab."
@@ -36,6 +37,7 @@ fn follow_other_tab() {
 
 // An edit that changes nothing leaves no step to undo.
 fn change(make_change: pure fn(edit Plan)) {
+  @saved.read_again()
   before = @saved.change(edited => {
     original = copy edited
     make_change(edit edited)
@@ -46,6 +48,7 @@ fn change(make_change: pure fn(edit Plan)) {
 }
 
 pub fn undo_edit() {
+  @saved.read_again()
   var restored = copy @current
   if not @history.undo(edit restored) { return }
   @saved.set(restored)
@@ -53,6 +56,7 @@ pub fn undo_edit() {
 }
 
 pub fn redo_edit() {
+  @saved.read_again()
   var restored = copy @current
   if not @history.redo(edit restored) { return }
   @saved.set(restored)

@@ -57,3 +57,12 @@ test "a saved plan that can't be read is reported" {
   expect tab.is_visible("The saved plan couldn't be read, so this is a fresh one.")
   expect tally(tab) == ["192", "32", "0"]
 }
+
+test "a tab that missed another's edit doesn't undo over it" {
+  tab = open_sample()
+  tab.click("Strip 1A")
+  stored = tab.stored(:local, "plan") else panic("the plan is saved")
+  tab.store(:local, "plan", stored.replace(`"stripped":[0]`, `"stripped":[0,5]`), is_heard: false)
+  tab.click("Undo")
+  expect tab.is_checked("Strip 1A") and tab.is_checked("Strip 2C")
+}

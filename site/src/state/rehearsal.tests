@@ -12,13 +12,13 @@ fn open_mended_sheet() -> BrowserTab {
 
 test "a line of the sheet shows the block after that move, and the walk that it takes" {
   tab = open_mended_sheet()
-  tab.click(css(".lines td", text: "Relocate"))
+  tab.click("Show move 9")
   expect note(tab) == "After move 9 of 17: P011, Row 1, pos 11 → Row 1, pos 3."
   expect held_at(tab, 1, 3) == "P011, 300 W" and held_at(tab, 1, 11) == "gap"
   expect tally(tab) == ["184", "37", "3"]
   expect tab.attribute(css(".route .line"), "points") == "432,77 432,92 144,92 144,77"
   tab.click("Previous move")
-  expect held_at(tab, 1, 3) == "gap" and tab.texts(css("tr[aria-current=true] td"))[0] == "8"
+  expect held_at(tab, 1, 3) == "gap" and tab.texts(css(".lines [aria-current]")) == ["8"]
 }
 
 test "the plan shows where each relocated survivor came from" {

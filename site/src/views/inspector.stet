@@ -28,8 +28,8 @@ pub view Inspector(plan: Plan, slot: Slot) {
       <h3 class="caption">{Place.rack(slot).label()}</h3>
       <strong>{symbol.describe(plan, plan.layout.panel_at(slot))}</strong>
     </header>
+    <PanelButtons plan={plan} panel={plan.layout.panel_at(slot)}/>
     if plan.is_hole(slot) and not plan.stripped.has(@string) { <Matches plan={plan} slot={slot}/> }
-    if plan.layout.panel_at(slot) is some(panel) { <PanelButtons plan={plan} panel={panel}/> }
   </section>
 }
 
@@ -54,13 +54,20 @@ view StringButtons(plan: Plan, string: StringId) {
   }
 }
 
-view PanelButtons(plan: Plan, panel: PanelId) {
+// These stay in place for a gap, so that the second click of a double click can't land on a match.
+view PanelButtons(plan: Plan, panel: PanelId?) {
+  live is_sound = panel is some(id) and not plan.survey[id].is_broken
+
   <div class="buttons">
-    if not plan.survey[panel].is_broken {
-      <button class="small" on.click={hand.pick_up(panel)}>"Pick up"</button>
-      <button class="small" on.click={desk.put(panel, :stock)}>"To stock"</button>
-    }
-    <button class="small" on.click={desk.put(panel, :scrap)}>"To scrap"</button>
+    <button class="small" disabled={not @is_sound} on.click={hand.pick_up(panel else return)}>
+      "Pick up"
+    </button>
+    <button class="small" disabled={not @is_sound} on.click={desk.put(panel else return, :stock)}>
+      "To stock"
+    </button>
+    <button class="small" disabled={panel is none} on.click={desk.put(panel else return, :scrap)}>
+      "To scrap"
+    </button>
   </div>
 }
 

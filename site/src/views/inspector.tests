@@ -1,5 +1,5 @@
 import test_tabs { css }
-import ../helpers { at, open_sample }
+import ../helpers { at, held_at, open_sample }
 
 with test_tabs
 
@@ -29,4 +29,15 @@ test "the arrow keys move the selection, and stop at the edges" {
   tab.click(at(1, 24))
   for key in ["right", "up", "down", "left"] { tab.press(key) }
   expect tab.is_focused(at(2, 23)) and tab.is_visible("P047, 300 W")
+}
+
+test "a double click on To stock moves one panel, and Ctrl+Z still works after it" {
+  tab = open_sample()
+  tab.click("Strip 1B")
+  tab.click(at(2, 1))
+  tab.point_at("To stock", 20.0, 10.0)
+  tab.double_click("To stock")
+  expect held_at(tab, 2, 1) == "gap"
+  tab.press("ctrl+z")
+  expect held_at(tab, 2, 1) == "P025, 300 W"
 }

@@ -8,8 +8,8 @@ p { margin: 0; font-size: 13px }
 .lines { min-height: 0 }
 .lines :global(table) { font-size: 12px }
 .lines :global(:is(td, th)) { height: auto; padding: 5px 6px }
-.lines :global(tbody tr) { cursor: pointer }
-.lines :global(tr[aria-current="true"]) { --row-background: var(--donor-wash) }
+.row-link { display: inline; width: auto; min-height: 0; padding: 0; font-weight: 700 }
+.lines :global(tr:has([aria-current])) { --row-background: var(--donor-wash) }
 
 /* The sheet takes its height from the drawing beside it, and its lines scroll. */
 @media screen and (min-width: 1001px) {
@@ -21,7 +21,7 @@ p { margin: 0; font-size: 13px }
 }
 
 @media print {
-  button { display: none }
+  header button { display: none }
 
   /* This is a box for the crew to tick. */
   .lines :global(td:first-child)::before { content: ""; float: left; width: 13px; height: 13px; border: 1px solid }

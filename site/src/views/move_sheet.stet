@@ -66,24 +66,29 @@ fn summary(end: progress.Stage) -> Text {
 
 view Lines() {
   live table = data_table.table(desk.lines, line => "{line.number}", @columns, @all_lines)
+  live current = rehearsal.latest.map(_ => rehearsal.moves_made)
 
   task follow_rehearsal {
-    restart on rehearsal.latest
+    restart on @current
 
     await next_draw()
     scroll_to_current_line()
   }
 
   <data_table.Table table={@table} label="Moves" cards={false} class="lines">
-    view row(index, row) {
-      number = row.record.number
-      <data_table.TableRow
-        table={@table}
-        index={index}
-        row={row}
-        aria-current={rehearsal.latest is not none and rehearsal.moves_made == number}
-        on.click={rehearsal.go_to(number)}
-      />
+    view cell(line, field) {
+      if field == "number" {
+        <button
+          class="plain row-link"
+          aria-label="Show move {line.number}"
+          aria-current={if line.number == @current { "step" } else { none }}
+          on.click={rehearsal.go_to(line.number)}
+        >
+          "{line.number}"
+        </button>
+      } else {
+        {@table.cell_text(line, field)}
+      }
     }
   </data_table.Table>
 }
@@ -91,7 +96,7 @@ view Lines() {
 // This scrolls only the table, since scrolling the page would take the map out of view.
 fn scroll_to_current_line() {
   box = document.query_selector(".lines") else return
-  line = document.query_selector(".lines [aria-current=true]") else return
+  line = document.query_selector(".lines tr:has([aria-current])") else return
   (outer, inner) = (box.get_bounding_client_rect(), line.get_bounding_client_rect())
   if inner.top < outer.top + inner.height or inner.bottom > outer.bottom {
     box.scroll_top += inner.top - outer.top - outer.height / 3.0
