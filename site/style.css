@@ -1,6 +1,6 @@
 @import "stet/look";
 
-@palette { color: #1f4fa8; gray: warm; buttons: ink }
+@palette { color: #1f4fa8; gray: cool; buttons: ink }
 
 /* The page is ink on drafting paper, or a blueprint in the dark. */
 :root {
@@ -15,6 +15,7 @@
   --pencil: light-dark(#5f6873, #9db0c8);
   --rule: light-dark(#d3d1c8, #30455f);
 
+  --background: var(--paper);
   --new: light-dark(#1f4fa8, #7db4ff);
   --broken: light-dark(#bd2d22, #ff8c7f);
   --broken-wash: light-dark(#fde7e2, #47222a);
@@ -26,7 +27,7 @@
 html, body { background: var(--desk); color: var(--ink) }
 
 @media print {
-  :root { --desk: white; --paper: white }
+  :root { color-scheme: light; --desk: white; --paper: white }
 }
 
 .caption {

@@ -51,9 +51,6 @@ view Page() {
 
 view Planning() {
   <Figures plan={desk.current} stages={desk.stages}/>
-  if selection.slot is some(slot) {
-    <Inspector plan={desk.current} slot={slot}/>
-  } else {
-    <Guide plan={desk.current}/>
-  }
+  if selection.slot is some(slot) { <Inspector plan={desk.current} slot={slot}/> }
+  <Guide plan={desk.current} is_brief={selection.slot is not none}/>
 }

@@ -1,5 +1,5 @@
-import test_tabs { css, open_tab }
-import ./helpers { at, held_at, open_sample }
+import test_tabs { becomes_true, css, open_tab, wait }
+import ./helpers { at, held_at, open_sample, open_sheet }
 
 with test_tabs
 
@@ -19,4 +19,24 @@ test "the map shows each panel's rating and each string's output" {
 test "the page survives a random session" {
   set_time_limit(120s)
   open_tab("/").run_random_steps(60)
+}
+
+test "both tabs fit a phone, where a string is mended by taps" {
+  tab = open_sample()
+  tab.resize(390, 800)
+  tab.tap(at(1, 3))
+  tab.tap("Fit N01, 410 W")
+  expect held_at(tab, 1, 3) == "N01, 410 W" and not tab.overflows_horizontally(css("html"))
+  open_sheet(tab)
+  expect not tab.overflows_horizontally(css("html"))
+}
+
+test "a drag to the edge of a phone's screen scrolls the map" {
+  tab = open_sample()
+  tab.resize(390, 800)
+  expect tab.bounding_box(at(1, 24)).x > 390.0
+  tab.finger_down(css("#map"), 400.0, 131.0)
+  wait(1s)
+  tab.finger_move(css("#map"), 464.0, 131.0)
+  expect becomes_true(3s, () => tab.bounding_box(at(1, 24)).x < 390.0)
 }

@@ -49,6 +49,7 @@ pub fn Plan.outcome(self, panel: PanelId, to: Place) -> Outcome {
 
 pub fn Plan.put(edit self, panel: PanelId, to: Place) {
   spec is_allowed = not (old @survey)[panel].is_broken or to == :scrap or to == home_of(panel)
+  claim never panics
   claim if is_allowed { @layout.places[panel] == to } else { identical(self, old self) }
 
   // The only other panel to move is one that was in the way, and it's only scrapped if it's broken.

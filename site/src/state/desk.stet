@@ -95,7 +95,10 @@ pub fn finish() {
 }
 
 pub fn suggest() {
-  replace_plan(advice.suggested(@current), "This is a suggested plan.")
+  replace_plan(
+    advice.suggested(@current),
+    "This plan comes from a rule of thumb. See if you can beat it.",
+  )
 }
 
 pub fn start_over() {

@@ -85,6 +85,8 @@ fn drop() {
 }
 
 fn place_under(point: Point) -> Place? {
+  // In a short window the note lies over the drawing.
+  if is_inside(point, ".note") { return none }
   if is_inside(point, "#stock") { return :stock }
   if is_inside(point, "#scrap") { return :scrap }
   if not is_inside(point, "#map-frame") { return none }

@@ -21,10 +21,12 @@ test "a line of the sheet shows the block after that move, and the walk that it 
   expect held_at(tab, 1, 3) == "gap" and tab.texts(css(".lines [aria-current]")) == ["8"]
 }
 
-test "the plan shows where each relocated survivor came from" {
+test "a selection shows where its string's survivors went, and how its panel gets there" {
   tab = open_mended_sample()
-  expect tab.attribute(css(".trails path"), "d") == "M432 52Q268 16 133 52"
+  tab.click(at(2, 9))
+  expect tab.count(css(".trails path, .route")) == 0
   tab.click(at(1, 9))
+  expect tab.attribute(css(".trails path"), "d") == "M432 52Q268 16 133 52"
   expect tab.attribute(css(".route .line"), "points")
     == "336,564 336,555 336,555 336,92 368,92 368,77"
 }

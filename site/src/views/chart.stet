@@ -53,7 +53,7 @@ pub view Chart(cost: Cost, yours: List<Stage>, patched: List<Stage>, suggested: 
     for tick in @axes.least_watts.ceil_div(watts_step)..=@axes.most_watts / watts_step {
       y = @axes.y(tick * watts_step)
       <line class.zero={tick == 0} x1={left} x2={right} y1={y} y2={y}/>
-      <text class="tick" x={left - 3} y={y + 3.0}>"{tick * watts_step / 1000}"</text>
+      <text class="tick" x={left - 6} y={y + 3.0}>"{tick * watts_step / 1000}"</text>
     }
     <line class="zero" x1={left} x2={left} y1={top - 4} y2={bottom}/>
     <text x={left} y={bottom + 13}>"0"</text>

@@ -12,5 +12,6 @@ p { margin: 0; font-size: 12px; line-height: 1.4; color: var(--pencil) }
 .rivals li { display: flex; align-items: center; gap: 6px; margin: 0 }
 .rivals li::before { content: ""; width: 16px }
 .rivals span { margin-left: auto; font: 11px var(--lettering) }
+.yours::before { border-top: 3px solid var(--new) }
 .patched::before { border-top: 2px dashed var(--pencil) }
 .suggested::before { border-top: 2px solid var(--gain) }

@@ -34,6 +34,7 @@ pub view Figures(plan: Plan, stages: List<Stage>) {
       }
     </div>
     <ul class="rivals">
+      <li class="yours">"Your plan " <span>{@end.summary()}</span></li>
       <li class="patched">"Patch in place " <span>{end_of(@patched).summary()}</span></li>
       <li class="suggested">"Suggested " <span>{end_of(@suggested).summary()}</span></li>
     </ul>

@@ -3,7 +3,8 @@ p { margin: 0 }
 
 ol { display: grid; gap: 8px; margin: 0; padding: 0; list-style: none }
 li { position: relative; margin: 0; padding-left: 32px }
-small { display: block; font: 12px/1.6 var(--lettering); color: var(--donor) }
+header { display: flex; justify-content: space-between; align-items: center; gap: 12px; min-height: 22px }
+small { font: 12px var(--lettering); color: var(--donor) }
 
 li::before {
   content: counter(list-item);
@@ -18,3 +19,9 @@ li::before {
 
 li.done::before { content: "✓"; border-color: var(--gain); background: var(--gain); color: var(--paper) }
 li.done small { color: var(--gain) }
+
+@media (min-width: 1001px) {
+  .brief { margin-top: auto }
+  .brief :is(h2, p) { display: none }
+  .brief ol { gap: 3px }
+}

@@ -1,42 +1,61 @@
-// The method in three steps, with how far each has got. It shows while nothing is selected.
+// The method in three steps, with how far each has got.
 import ../rules/advice
 import ../rules/block { string_length, string_name }
 import ../rules/panels { new_watts, pallet_size }
 import ../rules/plan { Plan }
 import ../state/desk
 
-pub view Guide(plan: Plan) {
+// A brief guide leaves out its explanations, to make room for the inspector.
+pub view Guide(plan: Plan, is_brief: Bool) {
   live has_begun = not plan.stripped.is_empty()
+  live names = plan.stripped.sorted().map(string_name).join(", ")
   live holes = advice.holes(plan).size
-  live donors = advice.donors(plan).size
+  live donors = advice.donors(plan).size.with_noun("donor", "donors")
   live filled = plan.stripped.count(string => plan.slots_without_new(string).is_empty())
   live is_filled = @filled == plan.stripped.size
 
-  <section class="guide" aria-label="Method">
+  <section class="guide" class.brief={is_brief} aria-label="Method">
     <h2 class="caption">"Method"</h2>
     <p>
-      "A new {new_watts} W panel is wasted among old ones, so give the new ones strings of their own."
+      "Hail has broken panels all over this block. A new {new_watts} W panel is wasted among "
+      "weaker ones, so give the new ones strings of their own."
     </p>
     <ol>
-      <li class.done={@has_begun}>
-        "Tick "
-        <b>"strip"</b>
-        " on the worst strings. The pallet can fill {pallet_size / string_length}."
-        <small>
-          if @has_begun { {plan.stripped.sorted().map(string_name).join(", ")} } else { "None yet" }
-        </small>
-      </li>
-      <li class.done={@holes == 0}>
-        <b>"Drag"</b> " their survivors onto broken panels and gaps in strings of the same shade."
-        <small>"{@holes} to mend, {@donors.with_noun("donor", "donors")} free"</small>
-      </li>
-      <li class.done={@has_begun and @is_filled}>
-        "Select each stripped string, and " <b>"fill"</b> " it with new."
-        <small>"{@filled} of {plan.stripped.size} filled"</small>
-      </li>
+      <Step
+        title="Strip"
+        is_done={@has_begun}
+        progress={if @has_begun { @names } else { "None yet" }}
+      >
+        "Tick the worst strings on the map. The pallet has enough to refill {pallet_size / string_length}."
+      </Step>
+      <Step title="Mend" is_done={@holes == 0} progress="{@holes} to mend, {@donors} free">
+        "Drag their survivors onto the broken panels and gaps elsewhere. Like shades match."
+      </Step>
+      <Step
+        title="Refill"
+        is_done={@has_begun and @is_filled}
+        progress="{@filled} of {plan.stripped.size} filled"
+      >
+        "Select each stripped string, and fill it with new."
+      </Step>
     </ol>
-    <button disabled={not @has_begun or (@holes == 0 and @is_filled)} on.click={desk.finish()}>
+    <button
+      class="small"
+      disabled={not @has_begun or (@holes == 0 and @is_filled)}
+      on.click={desk.finish()}
+    >
       "Do steps 2 and 3 for me"
     </button>
+    <p class="muted wide-only">
+      "On the map, the arrow keys select, and " <kbd>"Enter"</kbd> " picks up and puts down. "
+      "Put one sound panel on another to swap them."
+    </p>
   </section>
+}
+
+view Step(title: Str, is_done: Bool, progress: Str, children: view()) {
+  <li class.done={is_done}>
+    <header><b>{title}</b><small>{progress}</small></header>
+    <p>children()</p>
+  </li>
 }

@@ -12,7 +12,7 @@ p { margin: 0; font-size: 13px }
   display: flex;
   align-items: end;
   gap: 4px;
-  height: 64px;
+  height: 54px;
   border-bottom: 1px solid var(--ink);
 }
 
@@ -23,3 +23,9 @@ p { margin: 0; font-size: 13px }
 
 .buttons { display: flex; flex-wrap: wrap; gap: 6px }
 .buttons button { flex: auto }
+
+/* On a narrow screen this lies over the page, and gets out of the way of a panel that's in hand. */
+@media screen and (max-width: 1000px) {
+  .inspector { position: fixed; inset: auto 0 0; z-index: 5; background: var(--paper); box-shadow: 0 -4px 16px #0003 }
+  .inspector.carrying, .bars { display: none }
+}

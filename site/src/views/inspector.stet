@@ -13,7 +13,7 @@ import ./symbol
 pub view Inspector(plan: Plan, slot: Slot) {
   live string = block.string_of(slot)
 
-  <section class="inspector" aria-label="Selected string">
+  <section class="inspector" class.carrying={hand.held is not none} aria-label="Selected string">
     <header>
       <h2 class="caption">"String {block.string_name(@string)}"</h2>
       <strong>"{plan.string_watts(@string).with_commas()} W"</strong>

@@ -35,3 +35,7 @@ text { font: 11px var(--lettering); fill: var(--pencil) }
 
 .position.held { opacity: 0.3 }
 .aim { fill: none; stroke: var(--new); stroke-width: 4; pointer-events: none }
+
+@media print {
+  .strip-box { display: none }
+}

@@ -23,8 +23,6 @@ pub view BlockMap(plan: Plan) {
       for string in block.strings { <StringGroup plan={plan} string={string}/> }
       if rehearsal.latest is some(move) {
         <Route key={rehearsal.moves_made} from={move.from} to={move.to}/>
-      } else {
-        <Trails plan={plan}/>
       }
       if selection.slot is some(slot) { <Outline plan={plan} slot={slot}/> }
       if hand.aim is some(:rack(slot)) { <Frame slot={slot} class="aim"/> }
@@ -145,6 +143,7 @@ view Outline(plan: Plan, slot: Slot) {
     height={drawing.panel_height + 8}
   />
   <Frame slot={slot} class="cursor"/>
+  <Trails plan={plan} string={block.string_of(slot)}/>
   if plan.layout.panel_at(slot) is some(panel) and home_of(panel) != :rack(slot) {
     <Route key={slot} from={home_of(panel)} to={:rack(slot)}/>
   }

@@ -20,6 +20,11 @@ p { margin: 0; font-size: 13px }
   .lines { max-height: 70vh }
 }
 
+/* A phone leaves out the job, which is plain from the other columns. */
+@media screen and (max-width: 500px) {
+  .lines :global(tr > :nth-child(2)) { display: none }
+}
+
 @media print {
   header button { display: none }
 

@@ -60,8 +60,8 @@ pub view MoveSheet() {
 }
 
 fn summary(end: progress.Stage) -> Text {
-  work = "{end.handled.with_noun("panel", "panels")}, carried {end.meters.with_commas()} m"
-  "Follow the moves in order. In all: {work}, to recover {progress.kilowatts(end.recovered)}."
+  work = "{end.handled.with_noun("panel", "panels")}, carried {end.meters.with_commas()} m in all"
+  "{work}, to recover {progress.kilowatts(end.recovered)}. Follow the moves in order, and each position will be clear when it's needed."
 }
 
 view Lines() {

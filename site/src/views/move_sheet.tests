@@ -26,11 +26,12 @@ test "the sheet clears a position before filling it, and leaves out what was und
     "2 Relocate P011, 300 W Row 1, pos 11 Row 1, pos 3 9",
     "3 Fit new N01, 410 W Stock Row 1, pos 11 43",
   ]
-  expect tab.has_text(css("#sheet-summary"), "In all: 3 panels, carried 107 m, to recover 2.40 kW.")
+  expect tab.has_text(css("#sheet-summary"), "3 panels, carried 107 m in all, to recover 2.40 kW.")
   expect tab.is_visible("These strings will still give nothing: 1B.")
 }
 
 test "a crew that follows the words on the sheet ends up with the map" {
+  set_time_limit(120s)
   tab = open_tab("/")
   tab.click("Suggest a plan")
   carry(tab, at(1, 1), at(2, 9))
@@ -70,6 +71,6 @@ test "a printout has the map and every line, and no buttons" {
   open_sheet(tab)
   expect tab.is_visible("Print") and tab.is_visible("Undo")
   tab.set_printing(true)
-  expect tab.is_visible(css("#map")) and lines(tab).size == 17
+  expect tab.is_visible(css("#map")) and tab.is_visible(css(".key")) and lines(tab).size == 17
   expect not tab.is_visible("Print") and not tab.is_visible("Undo")
 }

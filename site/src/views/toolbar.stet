@@ -5,20 +5,20 @@ import ../state/desk
 pub view Toolbar() {
   <div class="row end toolbar">
     <button class="ghost" disabled={not desk.can_undo} on.click={desk.undo_edit()}>
-      <Icon name={icons.undo_2}/>"Undo"
+      <Icon name={icons.undo_2}/><span>"Undo"</span>
     </button>
     <button class="ghost" disabled={not desk.can_redo} on.click={desk.redo_edit()}>
-      <Icon name={icons.redo_2}/>"Redo"
+      <Icon name={icons.redo_2}/><span>"Redo"</span>
     </button>
     <button
       class="ghost"
       disabled={desk.current == desk.current.untouched()}
       on.click={desk.start_over()}
     >
-      <Icon name={icons.eraser}/>"Start over"
+      <Icon name={icons.eraser}/><span>"Start over"</span>
     </button>
     <button class="ghost" on.click={desk.next_storm()}>
-      <Icon name={icons.cloud_hail}/>"New storm"
+      <Icon name={icons.cloud_hail}/><span>"New storm"</span>
     </button>
     <button class="primary" on.click={desk.suggest()}>"Suggest a plan"</button>
   </div>

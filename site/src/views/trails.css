@@ -1,6 +1,6 @@
 g { pointer-events: none }
 
-.trails { fill: none; stroke: var(--donor); stroke-width: 1; opacity: 0.5 }
+.trails { fill: none; stroke: var(--donor); stroke-width: 1.3; opacity: 0.8 }
 
 .route { fill: var(--gain) }
 polyline { fill: none; stroke-linejoin: round }

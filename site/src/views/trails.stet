@@ -1,16 +1,16 @@
 // The lines on the map that show where panels have come from.
-import ../rules/block { Place, slot_count }
+import ../rules/block { Place, StringId, slot_count }
 import ../rules/drawing
 import ../rules/panels { home_of }
 import ../rules/plan { Plan }
 
-// A fine arc joins each relocated survivor to the position where it was found.
-pub view Trails(plan: Plan) {
+// A fine arc joins each survivor that has come to a string, or left it, to where it was found.
+pub view Trails(plan: Plan, string: StringId) {
   <g class="trails" aria-hidden="true">
     for panel in 0..slot_count {
-      place = plan.layout.places[panel]
-      if place is not :rack(_) or place == home_of(panel) { continue }
-      <path d={drawing.arc(home_of(panel), place)}/>
+      (from, to) = (home_of(panel), plan.layout.places[panel])
+      if to is not :rack(_) or to == from { continue }
+      if from.string() == string or to.string() == string { <path d={drawing.arc(from, to)}/> }
     }
   </g>
 }

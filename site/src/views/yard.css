@@ -1,7 +1,7 @@
-.bay { position: relative; display: flex; flex-direction: column; gap: 6px; height: 132px; padding: 8px 10px }
-#scrap { --swatch-width: 20px }
+.bay { position: relative; display: flex; flex-direction: column; gap: 6px; min-height: 76px; padding: 8px 10px }
+#scrap { --swatch-width: 18px }
 
-header { display: flex; justify-content: space-between; align-items: baseline; gap: 8px }
+header { display: flex; flex-wrap: wrap; justify-content: space-between; align-items: baseline; gap: 0 8px }
 .count { font: 12px var(--lettering) }
 
 .pile { display: flex; flex-wrap: wrap; align-content: start; gap: 2px; overflow-y: auto; user-select: none }
@@ -28,3 +28,8 @@ header { display: flex; justify-content: space-between; align-items: baseline; g
 }
 
 .landing.aimed { border: 3px solid var(--new) }
+
+/* The drawing keeps its size as the piles grow. */
+@media screen and (min-width: 641px) {
+  .bay { height: 132px }
+}
