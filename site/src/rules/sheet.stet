@@ -56,6 +56,7 @@ pub fn moves_for(drawn: Layout) -> List<Move> {
 
   var ground = Layout.as_found(), moves = List<Move>()
   loop {
+    // The moves so far can be followed, and `ground` is where they leave the panels.
     invariant can_be_followed(moves)
     invariant every panel in 0..panel_count { place_after(moves, panel) == ground.places[panel] }
     invariant every panel in 0..panel_count {
@@ -65,15 +66,8 @@ pub fn moves_for(drawn: Layout) -> List<Move> {
     decreases range_list(0, panel_count).sum(panel => lifts_left(ground, drawn, panel))
 
     move = next_move(ground, drawn) else return moves
-    spec before = ground
     ground.move(move.panel, move.to)
     moves.push(move)
-    proof sum_differs_at(
-      range_list(0, panel_count),
-      move.panel,
-      panel => lifts_left(before, drawn, panel),
-      panel => lifts_left(ground, drawn, panel),
-    )
   }
 }
 
@@ -83,6 +77,7 @@ spec fn lifts_left(ground: Layout, drawn: Layout, panel: Int) -> Int {
   if now == drawn.places.get(panel) { 0 } else if now is some(:rack(_)) { 2 } else { 1 }
 }
 
+// The first move that has room, or none once the ground matches the map.
 fn next_move(ground: Layout, drawn: Layout) -> Move? {
   claim if result is some(move) {
     move.from == ground.places[move.panel]
@@ -95,6 +90,7 @@ fn next_move(ground: Layout, drawn: Layout) -> Move? {
 
   var best: Move? = none, blocked: Move? = none
   for panel in 0..panel_count {
+    // Until there's a move to make, the only panels out of place are waiting off the racks.
     invariant every seen in 0..panel {
       if best is none and blocked is none and ground.places[seen] != drawn.places[seen] {
         ground.places[seen] is not :rack(_)
