@@ -66,3 +66,18 @@ test "a tab that missed another's edit doesn't undo over it" {
   tab.click("Undo")
   expect tab.is_checked("Strip 1A") and tab.is_checked("Strip 2C")
 }
+
+test "a new storm has the next number, and is still there after a reload" {
+  tab = open_sample()
+  tab.click("New storm")
+  tab.reload()
+  expect tab.texts(css("#storm")) == ["No. 2"] and tab.count(css("#map .tone-broken")) >= 27
+}
+
+test "planning goes on when the browser can't save" {
+  tab = open_sample()
+  tab.set_storage_full(true)
+  for name in ["1A", "1B", "1C"] { tab.click("Strip {name}") }
+  tab.click("Undo")
+  expect tab.texts(css(".guide small"))[0] == "1A, 1B"
+}

@@ -1,5 +1,5 @@
 import test_tabs { css }
-import ../helpers { at, held_at, open_sample }
+import ../helpers { at, held_at, open_mended_sample, open_sample }
 
 with test_tabs
 
@@ -40,4 +40,12 @@ test "a double click on To stock moves one panel, and Ctrl+Z still works after i
   expect held_at(tab, 2, 1) == "gap"
   tab.press("ctrl+z")
   expect held_at(tab, 2, 1) == "P025, 300 W"
+}
+
+test "the line across the bars rests on the weakest one" {
+  tab = open_mended_sample()
+  tab.click(at(1, 1))
+  (line, bars) = (tab.bounding_box(css(".level")), tab.bounding_boxes(css(".bar")))
+  expect (line.y + line.height - bars[2].y).abs() < 0.5
+  expect (bars[2].height / bars[0].height - 300.0 / 320.0).abs() < 0.01
 }

@@ -1,5 +1,6 @@
 // The block, seen from above.
 import ../rules/block { Place, Slot, StringId, row_count, row_length }
+import ../rules/drawing
 import ../rules/panels { home_of }
 import ../rules/plan { Plan }
 import ../rules/walking { Spot }
@@ -7,7 +8,6 @@ import ../state/desk
 import ../state/hand
 import ../state/rehearsal
 import ../state/selection
-import ../rules/drawing
 import ./symbol { Symbol }
 import ./trails { Route, Trails }
 
@@ -103,15 +103,15 @@ view Position(plan: Plan, slot: Slot) {
     if selection.neighbor(slot, event.key) is some(next) {
       selection.focus(next)
       hand.aim_at(:rack(next))
-    } else if event.key is not "Enter" | " " {
-      return
-    } else if hand.held is not none {
-      hand.put_down(:rack(slot))
-    } else if @panel is some(panel) {
-      hand.pick_up(panel)
+      event.prevent_default()
+    } else if event.key is "Enter" | " " {
+      if not event.repeat { pick_up_or_put_down() }
+      event.prevent_default()
     }
+  }
 
-    event.prevent_default()
+  fn pick_up_or_put_down() {
+    if hand.held is none { hand.pick_up(@panel else return) } else { hand.put_down(:rack(slot)) }
   }
 
   <g

@@ -1,0 +1,30 @@
+import test_tabs { css }
+import ../helpers { at, note, open_mended_sample, open_sample }
+
+with test_tabs
+
+test "the numbers along the edges line up with their positions" {
+  tab = open_sample()
+  position = tab.bounding_box(at(6, 17))
+  column = tab.bounding_box(css(".grid text", text: "17"))
+  row = tab.bounding_box(css(".row-number", text: "6"))
+  expect position.x < column.x < position.x + position.width
+  expect position.y < row.y < position.y + position.height
+}
+
+test "each panel is drawn as the key says" {
+  tab = open_mended_sample()
+  expect tab.count(css("#map .moved")) == 1 and tab.count(css("#slot-2 .moved")) == 1
+  expect tab.count(css("#map .tone-new")) == 8 and tab.count(css("#map .tone-middle")) == 7
+  expect tab.count(css("#map .tone-low")) == 177
+  expect tab.texts(css("#stock .tone-weak")) == ["280"] and tab.count(css(".pallet .taken")) == 8
+}
+
+test "holding Enter down doesn't put the panel straight back" {
+  tab = open_sample()
+  tab.click(at(1, 1))
+  tab.key_down("enter")
+  tab.key_repeat("enter")
+  tab.key_up("enter")
+  expect note(tab) == "P001, 320 W. Choose where it goes."
+}
