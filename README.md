@@ -15,7 +15,7 @@ It runs in the browser with no server, and saves the plan there. It's written in
 3. Select each stripped string, and press **Fill with new**.
 4. Open **Move sheet** to walk through the moves on the map, print them, or download them.
 
-The charts show output recovered against panels handled and distance carried, beside two other plans: a new panel in every hole, and the page's own suggestion. The suggestion is a rule of thumb, and can be beaten. **New storm** invents another block.
+The charts show output recovered against panels handled and distance carried, beside two other plans: a new panel in every hole, and the page's own suggestion. The suggestion is a rule of thumb, so you may do better. **New storm** invents another block.
 
 The arrow keys select, Enter picks up and puts down, Escape lets go, and Ctrl+Z and Ctrl+Shift+Z undo and redo. On a touch screen, rest a finger on a panel to lift it.
 

@@ -1,5 +1,9 @@
 /* The map grows with the window, but only while the whole drawing fits its height. */
-.page { max-width: max(1240px, (100vh - 275px) * 1.66 + 410px); margin: 0 auto; padding: 0 16px 16px }
+.page {
+  max-width: max(1240px, (100vh - 275px) * 1.66 + 410px);
+  margin: 0 auto;
+  padding: 0 16px 16px;
+}
 
 header { display: flex; flex-wrap: wrap; align-items: center; gap: 6px 28px; padding: 8px 0 }
 h1 { margin: 0; font: 700 16px var(--lettering); letter-spacing: 0.06em; text-transform: uppercase }
@@ -8,7 +12,14 @@ h1 { margin: 0; font: 700 16px var(--lettering); letter-spacing: 0.06em; text-tr
 
 .spread { display: grid; grid-template-columns: minmax(0, 1fr); gap: 14px; margin: 0; padding: 0 }
 
-.margin { position: relative; display: flex; flex-direction: column; background: var(--paper); border: 1px solid var(--ink) }
+.margin {
+  position: relative;
+  display: flex;
+  flex-direction: column;
+  background: var(--paper);
+  border: 1px solid var(--ink);
+}
+
 .margin > :global(section) { padding: 11px 14px }
 .margin > :global(section + section) { border-top: 1px solid var(--ink) }
 

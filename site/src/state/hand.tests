@@ -20,13 +20,13 @@ test "a drag says what it will do, and then does it" {
   tab.pointer_up()
   expect held_at(tab, 1, 3) == "P011, 300 W" and held_at(tab, 1, 11) == "gap"
   expect tally(tab) == ["191", "32", "1"]
-  expect tab.is_visible("It runs at its weakest panel's 300 W, which wastes 140 W.")
+  expect tab.is_visible("It runs at its weakest, 300 W, and wastes 140 W.")
 }
 
 test "panels are dragged to and from the yard" {
   tab = open_sample()
   tab.drag("Stock: N01, 410 W", at(1, 3))
-  expect tab.is_visible("It runs at its weakest panel's 320 W, which wastes 90 W.")
+  expect tab.is_visible("It runs at its weakest, 320 W, and wastes 90 W.")
   tab.drag(at(1, 10), css("#stock"))
   tab.drag(at(8, 24), css("#scrap"))
   expect tab.texts(css(".count")) == ["31 new, 1 survivor", "1 broken, 1 sound"]

@@ -1,7 +1,15 @@
 .figures { display: grid; gap: 8px }
 
 dl { display: grid; grid-template-columns: 5fr 3fr 4fr; margin: 0 }
-dd { margin: 0; font: 700 22px/1.3 var(--lettering); letter-spacing: -0.03em; word-spacing: -0.25em; white-space: nowrap }
+
+dd {
+  margin: 0;
+  font: 700 22px/1.3 var(--lettering);
+  letter-spacing: -0.03em;
+  word-spacing: -0.25em;
+  white-space: nowrap;
+}
+
 dl div:first-child dd { color: var(--new) }
 dl div:first-child dd.loss { color: var(--broken) }
 p { margin: 0; font-size: 12px; line-height: 1.4; color: var(--pencil) }

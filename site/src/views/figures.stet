@@ -13,6 +13,7 @@ pub view Figures(plan: Plan, stages: List<Stage>) {
   live if_unbroken = output.watts_if_unbroken(@untouched.survey)
 
   live end = end_of(stages)
+  live watts = output.block_watts(plan.survey, plan.layout)
   live running = block.strings.count(string => plan.string_watts(string) > 0)
 
   <section class="figures" aria-label="Figures">
@@ -25,7 +26,7 @@ pub view Figures(plan: Plan, stages: List<Stage>) {
       <div><dt class="caption">"Carried"</dt><dd>"{@end.meters.with_commas()} m"</dd></div>
     </dl>
     <p id="block-output">
-      "{@running} of {string_count} strings run, and give {kilowatts(output.block_watts(plan.survey, plan.layout))}. "
+      "{@running} of {string_count} strings run, and give {kilowatts(@watts)}. "
       "With nothing broken, the block would give {kilowatts(@if_unbroken)}."
     </p>
     <div class="charts">

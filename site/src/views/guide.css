@@ -3,7 +3,15 @@ p { margin: 0 }
 
 ol { display: grid; gap: 8px; margin: 0; padding: 0; list-style: none }
 li { position: relative; margin: 0; padding-left: 32px }
-header { display: flex; justify-content: space-between; align-items: center; gap: 12px; min-height: 22px }
+
+header {
+  display: flex;
+  justify-content: space-between;
+  align-items: center;
+  gap: 12px;
+  min-height: 22px;
+}
+
 small { font: 12px var(--lettering); color: var(--donor) }
 
 li::before {
@@ -17,7 +25,13 @@ li::before {
   text-align: center;
 }
 
-li.done::before { content: "✓"; border-color: var(--gain); background: var(--gain); color: var(--paper) }
+li.done::before {
+  content: "✓";
+  border-color: var(--gain);
+  background: var(--gain);
+  color: var(--paper);
+}
+
 li.done small { color: var(--gain) }
 
 @media (min-width: 1001px) {

@@ -18,7 +18,15 @@ p { margin: 0; font-size: 13px }
 
 .bar { position: relative; flex: 1; background: var(--face); border: 1px solid var(--edge) }
 .bar.selected { outline: 2px solid var(--ink); outline-offset: -1px }
-.bar span { position: absolute; inset: auto 0 3px; text-align: center; font: 11px var(--lettering); color: var(--figure) }
+
+.bar span {
+  position: absolute;
+  inset: auto 0 3px;
+  text-align: center;
+  font: 11px var(--lettering);
+  color: var(--figure);
+}
+
 .level { position: absolute; inset-inline: -5px; border-top: 2px dashed var(--donor) }
 
 .buttons { display: flex; flex-wrap: wrap; gap: 6px }
@@ -26,6 +34,13 @@ p { margin: 0; font-size: 13px }
 
 /* On a narrow screen this lies over the page, and gets out of the way of a panel that's in hand. */
 @media screen and (max-width: 1000px) {
-  .inspector { position: fixed; inset: auto 0 0; z-index: 5; background: var(--paper); box-shadow: 0 -4px 16px #0003 }
+  .inspector {
+    position: fixed;
+    inset: auto 0 0;
+    z-index: 5;
+    background: var(--paper);
+    box-shadow: 0 -4px 16px #0003;
+  }
+
   .inspector.carrying, .bars { display: none }
 }

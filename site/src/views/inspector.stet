@@ -103,5 +103,5 @@ fn verdict(plan: Plan, string: StringId) -> Text {
   watts = plan.string_watts(string)
   wasted = slots.sum(slot => output.slot_level(plan.survey, plan.layout, slot)) - watts
   if wasted == 0 { return "It's perfectly matched, and wastes nothing." }
-  "It runs at its weakest panel's {watts / string_length} W, which wastes {wasted.with_commas()} W."
+  "It runs at its weakest, {watts / string_length} W, and wastes {wasted.with_commas()} W."
 }

@@ -29,5 +29,11 @@ p { margin: 0; font-size: 13px }
   header button { display: none }
 
   /* This is a box for the crew to tick. */
-  .lines :global(td:first-child)::before { content: ""; float: left; width: 13px; height: 13px; border: 1px solid }
+  .lines :global(td:first-child)::before {
+    content: "";
+    float: left;
+    width: 13px;
+    height: 13px;
+    border: 1px solid;
+  }
 }

@@ -47,7 +47,10 @@ pub view MoveSheet() {
         "There's nothing for the crew to do yet. Move some panels on the Plan tab."
       </p>
     } else {
-      <p id="sheet-summary">{summary(progress.end_of(desk.stages))}</p>
+      <p id="sheet-summary">
+        {summary(progress.end_of(desk.stages))}
+        " Follow the moves in order, and each position will be clear when it's needed."
+      </p>
       if not @dead.is_empty() {
         <p class="unfinished">
           "These strings will still give nothing: {@dead.map(block.string_name).join(", ")}."
@@ -61,7 +64,7 @@ pub view MoveSheet() {
 
 fn summary(end: progress.Stage) -> Text {
   work = "{end.handled.with_noun("panel", "panels")}, carried {end.meters.with_commas()} m in all"
-  "{work}, to recover {progress.kilowatts(end.recovered)}. Follow the moves in order, and each position will be clear when it's needed."
+  "{work}, to recover {progress.kilowatts(end.recovered)}."
 }
 
 view Lines() {

@@ -1,10 +1,33 @@
-.bay { position: relative; display: flex; flex-direction: column; gap: 6px; min-height: 76px; padding: 8px 10px }
+.bay {
+  position: relative;
+  display: flex;
+  flex-direction: column;
+  gap: 6px;
+  min-height: 76px;
+  padding: 8px 10px;
+}
+
 #scrap { --swatch-width: 18px }
 
-header { display: flex; flex-wrap: wrap; justify-content: space-between; align-items: baseline; gap: 0 8px }
+header {
+  display: flex;
+  flex-wrap: wrap;
+  justify-content: space-between;
+  align-items: baseline;
+  gap: 0 8px;
+}
+
 .count { font: 12px var(--lettering) }
 
-.pile { display: flex; flex-wrap: wrap; align-content: start; gap: 2px; overflow-y: auto; user-select: none }
+.pile {
+  display: flex;
+  flex-wrap: wrap;
+  align-content: start;
+  gap: 2px;
+  overflow-y: auto;
+  user-select: none;
+}
+
 .pile p { margin: 0; font-size: 12px; color: var(--pencil) }
 
 /* The new panels stand on edge, behind the one that's next to go. */
