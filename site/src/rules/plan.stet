@@ -47,6 +47,29 @@ pub fn Plan.outcome(self, panel: PanelId, to: Place) -> Outcome {
   if from is :rack(_) { :swaps(other) } else { :sets_aside(other) }
 }
 
+// Whether the change from `before` to `after` is the one that an outcome describes, and no more.
+spec fn came_about(
+  outcome: Outcome,
+  panel: PanelId,
+  to: Place,
+  before: Layout,
+  after: Layout,
+) -> Bool {
+  moved = before.places.with_item_at(panel, to)
+  match outcome {
+    :stays => after.places == before.places and before.places[panel] == to
+    :refused => after.places == before.places and before.places[panel] != to
+    :moves => after.places == moved
+    :scraps(other) => after.places == moved.with_item_at(other, :scrap)
+    :swaps(other) => after.places == moved.with_item_at(other, before.places[panel])
+    :sets_aside(other) => after.places == moved.with_item_at(other, :stock)
+  }
+}
+
+spec fn Plan.differs_only_in_layout(self, other: Plan) -> Bool {
+  @storm == other.storm and @survey == other.survey and @stripped == other.stripped
+}
+
 pub fn Plan.put(edit self, panel: PanelId, to: Place) {
   spec is_allowed = not (old @survey)[panel].is_broken or to == :scrap or to == home_of(panel)
   claim never panics
@@ -60,6 +83,22 @@ pub fn Plan.put(edit self, panel: PanelId, to: Place) {
         and (@layout.places[other] == :scrap) == @survey[other].is_broken
     }
   }
+
+  // A sound one takes the position that this panel left. If it left none, that one goes to stock.
+  spec from = old @layout.places[panel]
+  claim every other in 0..panel_count {
+    is_displaced =
+      is_allowed and other != panel and to is :rack(_) and old @layout.places[other] == to
+    if is_displaced and not @survey[other].is_broken {
+      @layout.places[other] == if from is :rack(_) { from } else { :stock }
+    }
+  }
+
+  // The ratings, the damage, the storm and the ticks stay as they were.
+  claim @differs_only_in_layout(old self)
+
+  // The forecast that she reads before a drop is worded from `outcome`, so that has to come true.
+  claim came_about((old self).outcome(panel, to), panel, to, old @layout, @layout)
 
   match @outcome(panel, to) {
     :stays | :refused => return
@@ -81,6 +120,11 @@ pub fn Plan.after(self, moves: [Move]) -> Plan {
 
 // Stripping a string only marks it. Its survivors stay where they are until they're wanted.
 pub fn Plan.set_stripped(edit self, string: StringId, is_stripped: Bool) {
+  claim @storm == old @storm and @survey == old @survey and @layout == old @layout
+  claim every other: StringId {
+    @stripped.has(other) == if other == string { is_stripped } else { (old @stripped).has(other) }
+  }
+
   @stripped.retain(other => other != string)
   if is_stripped { @stripped.push(string) }
 }
