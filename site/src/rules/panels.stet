@@ -22,6 +22,15 @@ pub type Survey = List<Panel> where it.size == panel_count
 
 pub fn is_new(panel: PanelId) -> Bool { panel >= slot_count }
 
+// The pallet came after the storm, so all of it should be sound and at full strength.
+pub fn has_sound_pallet(survey: Survey) -> Bool {
+  claim result == every panel in slot_count..panel_count {
+    not survey[panel].is_broken and survey[panel].watts == new_watts
+  }
+
+  survey[slot_count..].all(panel => not panel.is_broken and panel.watts == new_watts)
+}
+
 // No original was this weak when it was installed.
 pub fn is_weakened(watts: Int) -> Bool { watts <= 290 }
 

@@ -3,7 +3,7 @@ import json { Json }
 import ./block { Place, Slot, StringId }
 import ./layout { Layout }
 import ./output
-import ./panels { PanelId, Survey, home_of, is_new, panel_count }
+import ./panels { PanelId, Survey, has_sound_pallet, home_of, is_new, panel_count }
 import ./sheet { Move }
 import ./storm { StormNumber, survey_after }
 
@@ -19,10 +19,13 @@ pub type Plan {
       or @layout.places[panel] == home_of(panel)
       or @layout.places[panel] == :scrap
   }
+  claim has_sound_pallet(@survey)
 
 pub Plan is Json
 
 pub fn Plan.new(storm: StormNumber, take survey: Survey) -> Plan {
+  proved require has_sound_pallet(survey)
+
   Plan { storm, survey, layout: Layout.as_found() }
 }
 

@@ -1,4 +1,5 @@
 import json
+import ./panels { Panel }
 import ./samples { sample_survey }
 
 fn sample() -> Plan { Plan(1, sample_survey()) }
@@ -47,4 +48,11 @@ test "a saved plan isn't read if it has a broken panel in stock" {
   expect json.try_decode<Plan>(saved) == sample()
   expect json.try_decode<Plan>(saved.replace(`{"rack":1},`, `"stock",`)) is not none
   expect json.try_decode<Plan>(saved.replace(`{"rack":2},`, `"stock",`)) is none
+}
+
+test "a saved plan isn't read if a new panel is broken or weak" {
+  sound = json.encode(sample_survey())
+  var survey: List<Panel> = sample_survey()
+  survey[each(192, 223)] = each(Panel { watts: 410, is_broken: true }, Panel { watts: 409 })
+  expect json.try_decode<Plan>(json.encode(sample()).replace(sound, json.encode(survey))) is none
 }

@@ -15,6 +15,8 @@ const drift = 3
 const bruised_count = 4
 
 pub fn survey_after(storm: StormNumber) -> Survey {
+  claim panels.has_sound_pallet(result)
+
   var rng = random.new(storm)
   var survey = installed_panels(edit rng)
 

@@ -58,6 +58,17 @@ test "a saved plan that can't be read is reported" {
   expect tally(tab) == ["192", "32", "0"]
 }
 
+test "a saved plan with a broken new panel gives way to a fresh one, whose strings can be filled" {
+  tab = open_sample()
+  stored = tab.stored(:local, "plan") else panic("the plan is saved")
+  tab.store(:local, "plan", stored.replace(`410,"is_broken":false`, `410,"is_broken":true`))
+  tab.reload()
+  expect tab.is_visible("The saved plan couldn't be read, so this is a fresh one.")
+  tab.click(at(1, 1))
+  tab.click("Fill with new")
+  expect tab.is_visible("String 1A now gives 3,280 W.")
+}
+
 test "a tab that missed another's edit doesn't undo over it" {
   tab = open_sample()
   tab.click("Strip 1A")
