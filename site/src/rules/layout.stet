@@ -28,6 +28,9 @@ pub fn Layout.panel_at(self, slot: Slot) -> PanelId? {
 }
 
 pub fn Layout.panels_in(self, place: Place) -> List<PanelId> {
+  claim every panel: PanelId { result.has(panel) == (@places[panel] == place) }
+  claim result.all_distinct(panel => panel)
+
   var found = List<PanelId>()
   for panel in 0..panel_count {
     if @places[panel] == place { found.push(panel) }

@@ -1,9 +1,9 @@
 // The manager's plan, and the edits that she can make to it.
 import json { Json }
-import ./block { Place, Slot, StringId }
+import ./block { Place, Slot, StringId, slot_count, string_length }
 import ./layout { Layout }
 import ./output
-import ./panels { PanelId, Survey, has_sound_pallet, home_of, is_new, panel_count }
+import ./panels { PanelId, Survey, has_sound_pallet, home_of, is_new, new_watts, panel_count }
 import ./sheet { Move }
 import ./storm { StormNumber, survey_after }
 
@@ -135,18 +135,82 @@ pub fn Plan.set_stripped(edit self, string: StringId, is_stripped: Bool) {
 // Whether a slot is empty or has a broken panel.
 pub fn Plan.is_hole(self, slot: Slot) -> Bool { output.slot_level(@survey, @layout, slot) == 0 }
 
-pub fn Plan.pallet(self) -> List<PanelId> { @layout.panels_in(:stock).filter(is_new) }
+// The new panels that are in stock.
+pub fn Plan.pallet(self) -> List<PanelId> {
+  claim every panel: PanelId {
+    result.has(panel) == (is_new(panel) and @layout.places[panel] == :stock)
+  }
+
+  claim result.all_distinct(panel => panel)
+
+  @layout.panels_in(:stock).filter(is_new)
+}
+
+spec fn Plan.has_new_at(self, slot: Slot) -> Bool {
+  @layout.panel_at(slot) is some(panel) and panel >= slot_count
+}
 
 pub fn Plan.slots_without_new(self, string: StringId) -> List<Slot> {
+  claim every slot: Slot {
+    result.has(slot) == (block.string_of(slot) == string and not @has_new_at(slot))
+  }
+
+  claim result.all_distinct(slot => slot)
+
   block.slots_of(string).filter(slot => @layout.panel_at(slot).map(is_new) != true)
 }
 
 // Any survivors that are still in the string go to stock. If the pallet hasn't enough for the whole
 // string, this changes nothing and returns false.
 pub fn Plan.fill_with_new(edit self, string: StringId) -> ignorable Bool {
+  claim never panics
+  claim result == ((old self).pallet().size >= (old self).slots_without_new(string).size)
+  claim if not result { identical(self, old self) }
+  claim @differs_only_in_layout(old self)
+
+  // Success means that the whole string is new, and gives all that new panels can.
+  claim every slot: Slot {
+    if result and block.string_of(slot) == string { @has_new_at(slot) }
+  }
+
+  claim if result { @string_watts(string) == string_length * new_watts }
+
+  // The string's originals leave it, and the only other panels to move come to it from the pallet.
+  claim every panel in 0..panel_count {
+    (was, now) = (old @layout.places[panel], @layout.places[panel])
+    if is_new(panel) {
+      now == was or (was == :stock and now.string() == string)
+    } else if result and was.string() == string {
+      now == if @survey[panel].is_broken { :scrap } else { :stock }
+    } else {
+      now == was
+    }
+  }
+
   (slots, pallet) = (@slots_without_new(string), @pallet())
   if pallet.size < slots.size { return false }
 
-  for i, slot in slots { @put(pallet[i], :rack(slot)) }
+  for i, slot in slots {
+    // The first i of the pallet are in the first i slots, whose originals have gone to the yard.
+    invariant @differs_only_in_layout(old self)
+    invariant every done in 0..i { @layout.places[pallet[done]] == :rack(slots[done]) }
+    invariant every left in i..pallet.size { @layout.places[pallet[left]] == :stock }
+    invariant every panel in 0..panel_count {
+      (was, now) = (old @layout.places[panel], @layout.places[panel])
+      now == was
+        or if is_new(panel) {
+          was == :stock and now.string() == string
+        } else {
+          was.string() == string and now == if @survey[panel].is_broken { :scrap } else { :stock }
+        }
+    }
+
+    invariant every left in i..slots.size {
+      every panel in slot_count..panel_count { @layout.places[panel] != :rack(slots[left]) }
+    }
+
+    @put(pallet[i], :rack(slot))
+  }
+
   true
 }
