@@ -6,7 +6,7 @@ import ./rules/samples { sample_survey }
 
 pub fn open_sample() -> BrowserTab { open_plan(Plan(1, sample_survey())) }
 
-fn open_plan(saved: Plan) -> BrowserTab {
+pub fn open_plan(saved: Plan) -> BrowserTab {
   tab = open_blank_tab()
   tab.store(:local, "plan", json.encode(saved))
   tab.visit("/")

@@ -5,6 +5,9 @@ import ./layout { Layout }
 import ./panels { PanelId, home_of, panel_count }
 import ./walking
 
+// No panel is lifted more than twice, so no sheet is longer than this.
+pub const most_moves = 2 * panel_count
+
 pub data Move { panel: PanelId, from: Place, to: Place }
 
 // The crew does these in order, as far as there's room to.
@@ -42,6 +45,8 @@ spec fn can_be_followed(moves: [Move]) -> Bool {
     and (last.to is not :rack(_) or is_vacant)
 }
 
+spec fn times_lifted(moves: [Move], panel: Int) -> Int { moves.count(move => move.panel == panel) }
+
 pub fn moves_for(drawn: Layout) -> List<Move> {
   claim terminates
   claim never panics
@@ -54,6 +59,18 @@ pub fn moves_for(drawn: Layout) -> List<Move> {
     if move.to == :scrap { drawn.places[move.panel] == :scrap }
   }
 
+  // A panel goes straight to its last place, or else straight to stock, to wait there.
+  claim every move in result {
+    move.to == drawn.places[move.panel] or (move.from == home_of(move.panel) and move.to == :stock)
+  }
+
+  claim every move in result {
+    move.from != move.to and move.from != drawn.places[move.panel]
+  }
+
+  claim every panel in 0..panel_count { times_lifted(result, panel) <= 2 }
+  claim result.size <= most_moves
+
   var ground = Layout.as_found(), moves = List<Move>()
   loop {
     // The moves so far can be followed, and `ground` is where they leave the panels.
@@ -63,6 +80,18 @@ pub fn moves_for(drawn: Layout) -> List<Move> {
       if drawn.places[panel] == home_of(panel) { ground.places[panel] == home_of(panel) }
     }
 
+    invariant every panel in 0..panel_count {
+      now = ground.places[panel]
+      now == home_of(panel) or now == :stock or now == drawn.places[panel]
+    }
+
+    // Each move uses up a lift.
+    invariant every panel in 0..panel_count {
+      times_lifted(moves, panel) + lifts_left(ground, drawn, panel) <= 2
+    }
+
+    invariant moves.size + range_list(0, panel_count).sum(panel => lifts_left(ground, drawn, panel))
+      <= most_moves
     decreases range_list(0, panel_count).sum(panel => lifts_left(ground, drawn, panel))
 
     move = next_move(ground, drawn) else return moves

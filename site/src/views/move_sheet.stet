@@ -2,8 +2,8 @@
 import browser
 import icons { Icon }
 import extra/data_table { Query, column }
-import ../rules/panels { panel_count }
 import ../rules/progress
+import ../rules/sheet
 import ../rules/sheet_lines
 import ../state/desk
 import ../state/rehearsal
@@ -20,8 +20,8 @@ live columns = [
   column("meters", "m", sortable: false),
 ]
 
-// No panel is lifted more than twice, so every line fits on the table's first page.
-live all_lines = Query { page_size: 2 * panel_count }
+// Every line fits on the table's first page, which is the only one that's shown or printed.
+live all_lines = Query { page_size: sheet.most_moves }
 
 fn download() {
   Files.download(

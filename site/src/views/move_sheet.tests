@@ -1,6 +1,9 @@
 import csv
 import test_tabs { BrowserTab, css, open_tab }
-import ../helpers { at, carry, held_at, open_mended_sample, open_sample, open_sheet }
+import ../helpers { at, carry, held_at, open_mended_sample, open_plan, open_sample, open_sheet }
+import ../rules/panels { Panel }
+import ../rules/plan { Plan }
+import ../rules/samples { sample_survey }
 
 with test_tabs
 
@@ -73,4 +76,28 @@ test "a printout has the map and every line, and no buttons" {
   tab.set_printing(true)
   expect tab.is_visible(css("#map")) and tab.is_visible(css(".key")) and lines(tab).size == 17
   expect not tab.is_visible("Print") and not tab.is_visible("Undo")
+}
+
+test "the longest sheet is shown, printed and downloaded in full" {
+  set_time_limit(120s)
+
+  // Each of 96 swaps takes three moves, and each of the 32 new panels takes one.
+  var plan = Plan(1, sample_survey().map(panel => Panel { ..panel, is_broken: false }))
+  for panel in 0..192 by 2 { plan.put(panel, :rack(panel + 1)) }
+  for panel in plan.pallet() { plan.put(panel, :scrap) }
+
+  tab = open_plan(plan)
+  open_sheet(tab)
+  on_screen = lines(tab)
+  expect on_screen.size == 320
+    and on_screen[319] == "320 Relocate P191, 300 W Stock Row 8, pos 24 22"
+
+  tab.click("CSV")
+  expect csv.rows(tab.downloads()[0].text(), ',')[1..].map(row => row.join(" ")) == on_screen
+
+  // On paper, the table has to be tall enough for its last line, since it can't be scrolled.
+  tab.set_printing(true)
+  expect lines(tab) == on_screen
+  expect tab.bounding_box(css(".lines"))
+    .overlaps(tab.bounding_box(css(".lines tbody tr:last-child")))
 }
