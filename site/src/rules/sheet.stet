@@ -3,6 +3,7 @@
 import ./block { Place, slot_count }
 import ./layout { Layout }
 import ./panels { PanelId, home_of, panel_count }
+import ./rings { waits_on }
 import ./walking
 
 // No panel is lifted more than twice, so no sheet is longer than this.
@@ -47,6 +48,19 @@ spec fn can_be_followed(moves: [Move]) -> Bool {
 
 spec fn times_lifted(moves: [Move], panel: Int) -> Int { moves.count(move => move.panel == panel) }
 
+spec fn Move.is_detour(self, drawn: Layout) -> Bool { @to != drawn.places[@panel] }
+
+// Whether each detour breaks a ring, and one that no earlier detour has broken.
+spec fn has_one_detour_a_ring(moves: [Move], drawn: Layout) -> Bool {
+  every i, move in moves {
+    if move.is_detour(drawn) {
+      waits_on(drawn, move.panel, move.panel) and every earlier in 0..i {
+        not (moves[earlier].is_detour(drawn) and waits_on(drawn, move.panel, moves[earlier].panel))
+      }
+    }
+  }
+}
+
 pub fn moves_for(drawn: Layout) -> List<Move> {
   claim terminates
   claim never panics
@@ -70,6 +84,7 @@ pub fn moves_for(drawn: Layout) -> List<Move> {
 
   claim every panel in 0..panel_count { times_lifted(result, panel) <= 2 }
   claim result.size <= most_moves
+  claim has_one_detour_a_ring(result, drawn)
 
   var ground = Layout.as_found(), moves = List<Move>()
   loop {
@@ -85,6 +100,9 @@ pub fn moves_for(drawn: Layout) -> List<Move> {
       now == home_of(panel) or now == :stock or now == drawn.places[panel]
     }
 
+    invariant has_one_detour_a_ring(moves, drawn)
+    invariant every made in moves { not rings.is_yet_to_leave(ground, drawn, made.panel) }
+
     // Each move uses up a lift.
     invariant every panel in 0..panel_count {
       times_lifted(moves, panel) + lifts_left(ground, drawn, panel) <= 2
@@ -95,6 +113,14 @@ pub fn moves_for(drawn: Layout) -> List<Move> {
     decreases range_list(0, panel_count).sum(panel => lifts_left(ground, drawn, panel))
 
     move = next_move(ground, drawn) else return moves
+    prove if move.is_detour(drawn) { rings.is_jammed(ground, drawn) }
+    prove if move.is_detour(drawn) {
+      waits_on(drawn, move.panel, move.panel)
+        and every made in moves { not waits_on(drawn, move.panel, made.panel) }
+    } by {
+      rings.jam_is_made_of_rings(ground, drawn, move.panel)
+    }
+
     ground.move(move.panel, move.to)
     moves.push(move)
   }
@@ -117,6 +143,13 @@ fn next_move(ground: Layout, drawn: Layout) -> Move? {
     every panel in 0..panel_count { ground.places[panel] == drawn.places[panel] }
   }
 
+  // A detour is the last resort.
+  claim if result is some(move) and move.is_detour(drawn) {
+    every panel in 0..panel_count {
+      ground.places[panel] == drawn.places[panel] or not ground.has_room(drawn.places[panel])
+    }
+  }
+
   var best: Move? = none, blocked: Move? = none
   for panel in 0..panel_count {
     // Until there's a move to make, the only panels out of place are waiting off the racks.
@@ -125,6 +158,12 @@ fn next_move(ground: Layout, drawn: Layout) -> Move? {
         ground.places[seen] is not :rack(_)
           and drawn.places[seen] is :rack(_)
           and ground.places.has(drawn.places[seen])
+      }
+    }
+
+    invariant every seen in 0..panel {
+      if best is none and ground.places[seen] != drawn.places[seen] {
+        not ground.has_room(drawn.places[seen])
       }
     }
 

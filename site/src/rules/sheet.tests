@@ -25,6 +25,15 @@ test "a ring of three takes four moves, since one panel waits in stock" {
   ]
 }
 
+test "each ring has one detour, and a queue that ends in the yard has none" {
+  var drawn = Layout.as_found()
+  drawn.move(2, :stock)
+  drawn.move(1, :rack(2))
+  drawn.move(0, :rack(1))
+  for (a, b) in [(10, 11), (20, 21), (21, 22), (22, 23)] { drawn.swap(a, b) }
+  expect moves_for(drawn).map(move => move.panel) == [2, 1, 0, 10, 11, 10, 20, 23, 22, 21, 20]
+}
+
 test "no panel is lifted more than twice" (
   swaps: List<(PanelId, PanelId)>,
   scrapped: List<PanelId>,

@@ -1,0 +1,81 @@
+// What it means for panels to wait on each other in a ring. Only the sheet's claims use this.
+import ./layout { Layout }
+import ./panels { PanelId, panel_count }
+
+// The panel that was found in the position where this one is drawn.
+spec fn in_the_way_of(drawn: Layout, panel: PanelId) -> PanelId? {
+  if drawn.places[panel] is :rack(slot) { slot } else { none }
+}
+
+// The panel that's in the way of the one that's in the way, and so on, for this many steps.
+spec fn ahead_of(drawn: Layout, panel: PanelId, steps: Int) -> PanelId? {
+  if steps <= 0 { return panel }
+  in_the_way_of(drawn, try ahead_of(drawn, panel, steps - 1))
+}
+
+// A panel that has to move and waits on itself is in a ring, with all the others that it waits on.
+pub spec fn waits_on(drawn: Layout, panel: PanelId, other: PanelId) -> Bool {
+  any steps in 1..=panel_count { ahead_of(drawn, panel, steps) == other }
+}
+
+// Whether a panel has to move, and is still on the rack where it was found.
+pub spec fn is_yet_to_leave(ground: Layout, drawn: Layout, panel: PanelId) -> Bool {
+  ground.places[panel] is :rack(slot) and slot == panel and drawn.places[panel] != :rack(slot)
+}
+
+// Whether each panel that's out of place is held up by one that's yet to leave.
+pub spec fn is_jammed(ground: Layout, drawn: Layout) -> Bool {
+  every panel in 0..panel_count {
+    if ground.places[panel] != drawn.places[panel] {
+      in_the_way_of(drawn, panel) is some(other) and is_yet_to_leave(ground, drawn, other)
+    }
+  }
+}
+
+// In a jam, each panel that's out of place is in a ring, of which none has been lifted yet.
+pub proof fn jam_is_made_of_rings(ground: Layout, drawn: Layout, panel: PanelId) {
+  require is_jammed(ground, drawn), ground.places[panel] != drawn.places[panel]
+  claim waits_on(drawn, panel, panel)
+  claim every other in 0..panel_count {
+    if waits_on(drawn, panel, other) { is_yet_to_leave(ground, drawn, other) }
+  }
+
+  prove every steps in 1..=panel_count {
+    ahead_of(drawn, panel, steps) is some(other) and is_yet_to_leave(ground, drawn, other)
+  } by {
+    queue_never_ends(ground, drawn, panel, steps)
+  }
+
+  // If the queue never came back to this panel, it would have more panels in it than there are.
+  if not waits_on(drawn, panel, panel) {
+    prove every far in 0..=panel_count {
+      every near in 0..far { ahead_of(drawn, panel, near) != ahead_of(drawn, panel, far) }
+    } by {
+      first_repeat_is_the_start(drawn, panel, near, far)
+    }
+
+    pigeonhole_in_range(
+      range_list(0, panel_count + 1),
+      steps => ahead_of(drawn, panel, steps) else 0,
+      0,
+      panel_count,
+    )
+  }
+}
+
+proof fn queue_never_ends(ground: Layout, drawn: Layout, panel: PanelId, steps: Int) {
+  require is_jammed(ground, drawn), ground.places[panel] != drawn.places[panel], steps >= 1
+  claim ahead_of(drawn, panel, steps) is some(other) and is_yet_to_leave(ground, drawn, other)
+
+  if steps > 1 { queue_never_ends(ground, drawn, panel, steps - 1) }
+}
+
+// No two panels are drawn in one position, so a queue can't join itself part way along.
+proof fn first_repeat_is_the_start(drawn: Layout, panel: PanelId, near: Int, far: Int) {
+  require 0 <= near < far
+  claim if ahead_of(drawn, panel, near) is some(other) and ahead_of(drawn, panel, far) == other {
+    ahead_of(drawn, panel, far - near) == panel
+  }
+
+  if near > 0 { first_repeat_is_the_start(drawn, panel, near - 1, far - 1) }
+}
