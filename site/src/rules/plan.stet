@@ -4,7 +4,7 @@ import ./block { Place, Slot, StringId, slot_count, string_length }
 import ./layout { Layout }
 import ./output
 import ./panels { PanelId, Survey, has_sound_pallet, home_of, is_new, new_watts, panel_count }
-import ./sheet { Move }
+import ./sheet { Move, can_be_followed, leads_to }
 import ./storm { StormNumber, survey_after }
 
 pub type Plan {
@@ -114,11 +114,39 @@ pub fn Plan.put(edit self, panel: PanelId, to: Place) {
   @layout.move(panel, to)
 }
 
+spec fn Plan.allows(self, moves: [Move]) -> Bool {
+  can_be_followed(moves)
+    and every move in moves { not @survey[move.panel].is_broken or move.to == :scrap }
+}
+
 // The block once the crew has made these moves, which are the start of a sheet.
 pub fn Plan.after(self, moves: [Move]) -> Plan {
+  claim never panics
+  claim result.storm == @storm and result.survey == @survey
+  claim if @allows(moves) { leads_to(moves, result.layout) }
+
   var ground = @untouched()
-  for move in moves { ground.put(move.panel, move.to) }
+  for made, move in moves {
+    // So far, `put` hasn't refused a move or displaced a panel.
+    invariant if @allows(moves) { leads_to(moves[..made], ground.layout) }
+    invariant ground.storm == @storm and ground.survey == @survey
+
+    prove if @allows(moves) { can_be_followed(moves[..made + 1]) } by {
+      sheet.can_be_followed_part_way(moves, made + 1)
+    }
+
+    ground.put(move.panel, move.to)
+  }
+
   ground
+}
+
+// At each line of a plan's sheet, the walk-through has every panel where the crew would have it.
+pub proof fn walk_through_follows_the_sheet(plan: Plan, made: Int) {
+  spec moves = sheet.moves_for(plan.layout)
+  claim if 0 <= made <= moves.size { leads_to(moves[..made], plan.after(moves[..made]).layout) }
+
+  if 0 <= made <= moves.size { sheet.can_be_followed_part_way(moves, made) }
 }
 
 // Stripping a string only marks it. Its survivors stay where they are until they're wanted.

@@ -35,8 +35,13 @@ spec fn place_after(moves: [Move], panel: PanelId) -> Place {
   if last.panel == panel { last.to } else { place_after(moves[..moves.size - 1], panel) }
 }
 
+// Whether these moves leave every panel where this layout has it.
+pub spec fn leads_to(moves: [Move], ground: Layout) -> Bool {
+  every panel in 0..panel_count { place_after(moves, panel) == ground.places[panel] }
+}
+
 // Whether each move, in its turn, finds its panel where it says, and finds no panel in its way.
-spec fn can_be_followed(moves: [Move]) -> Bool {
+pub spec fn can_be_followed(moves: [Move]) -> Bool {
   last = moves.last() else return true
   earlier = moves[..moves.size - 1]
   is_vacant = every panel in 0..panel_count { place_after(earlier, panel) != last.to }
@@ -44,6 +49,13 @@ spec fn can_be_followed(moves: [Move]) -> Bool {
   can_be_followed(earlier)
     and place_after(earlier, last.panel) == last.from
     and (last.to is not :rack(_) or is_vacant)
+}
+
+pub proof fn can_be_followed_part_way(moves: [Move], made: Int) {
+  require can_be_followed(moves), 0 <= made <= moves.size
+  claim can_be_followed(moves[..made])
+
+  if made < moves.size { can_be_followed_part_way(moves[..moves.size - 1], made) }
 }
 
 spec fn times_lifted(moves: [Move], panel: Int) -> Int { moves.count(move => move.panel == panel) }
@@ -65,7 +77,7 @@ pub fn moves_for(drawn: Layout) -> List<Move> {
   claim terminates
   claim never panics
   claim can_be_followed(result)
-  claim every panel in 0..panel_count { place_after(result, panel) == drawn.places[panel] }
+  claim leads_to(result, drawn)
 
   // The crew never touches a panel that's staying where it is, or scraps one that's still wanted.
   claim every move in result { drawn.places[move.panel] != home_of(move.panel) }
@@ -73,9 +85,13 @@ pub fn moves_for(drawn: Layout) -> List<Move> {
     if move.to == :scrap { drawn.places[move.panel] == :scrap }
   }
 
-  // A panel goes straight to its last place, or else straight to stock, to wait there.
+  // A panel goes straight to its last place, or else straight to stock, to wait for a position.
   claim every move in result {
-    move.to == drawn.places[move.panel] or (move.from == home_of(move.panel) and move.to == :stock)
+    if move.is_detour(drawn) {
+      move.from == home_of(move.panel)
+        and move.to == :stock
+        and drawn.places[move.panel] is :rack(_)
+    }
   }
 
   claim every move in result {
@@ -90,7 +106,7 @@ pub fn moves_for(drawn: Layout) -> List<Move> {
   loop {
     // The moves so far can be followed, and `ground` is where they leave the panels.
     invariant can_be_followed(moves)
-    invariant every panel in 0..panel_count { place_after(moves, panel) == ground.places[panel] }
+    invariant leads_to(moves, ground)
     invariant every panel in 0..panel_count {
       if drawn.places[panel] == home_of(panel) { ground.places[panel] == home_of(panel) }
     }

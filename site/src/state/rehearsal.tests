@@ -1,5 +1,6 @@
 import test_tabs { BrowserTab, css, wait }
-import ../helpers { at, held_at, note, open_mended_sample, open_sheet, tally }
+import ../crew
+import ../helpers { at, carry, held_at, note, open_mended_sample, open_sample, open_sheet, tally }
 
 with test_tabs
 
@@ -19,6 +20,24 @@ test "a line of the sheet shows the block after that move, and the walk that it 
   expect tab.attribute(css(".route .line"), "points") == "432,77 432,92 144,92 144,77"
   tab.click("Previous move")
   expect held_at(tab, 1, 3) == "gap" and tab.texts(css(".lines [aria-current]")) == ["8"]
+}
+
+test "the walk-through shows the crew's ground after every line, even part way round a ring" {
+  set_time_limit(120s)
+  tab = open_sample()
+  carry(tab, at(1, 11), at(1, 3))
+  carry(tab, at(2, 1), at(2, 2))
+  carry(tab, at(2, 2), at(3, 9))
+  tab.click("Stock: N01, 410 W")
+  tab.click(at(1, 10))
+  open_sheet(tab)
+
+  grounds = crew.follow_sheet(tab)
+  expect grounds.size == 9
+  for made, ground in grounds {
+    tab.type("Moves made", "{made}")
+    crew.expect_map(tab, ground)
+  }
 }
 
 test "a selection shows where its string's survivors went, and how its panel gets there" {

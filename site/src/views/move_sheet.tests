@@ -1,5 +1,6 @@
 import csv
 import test_tabs { BrowserTab, css, open_tab }
+import ../crew
 import ../helpers { at, carry, held_at, open_mended_sample, open_plan, open_sample, open_sheet }
 import ../rules/panels { Panel }
 import ../rules/plan { Plan }
@@ -44,20 +45,7 @@ test "a crew that follows the words on the sheet ends up with the map" {
   tab.click("Undo")
   open_sheet(tab)
 
-  spots = List.filled_by(192, slot => "Row {slot / 24 + 1}, pos {slot % 24 + 1}")
-  var places = Map<Text, Text>()
-  for slot, spot in spots { places["P{(slot + 1).zero_pad(3)}"] = spot }
-  for number in 1..=32 { places["N{number.zero_pad(2)}"] = "Stock" }
-  for cells in tab.texts(css(".lines td")).chunks(6) {
-    (serial, from, to) = (cells[2].cut(',').0, cells[3], cells[4])
-    expect places.get(serial) == from
-    expect to is "Stock" | "Scrap" or not places.values().has(to)
-    places[serial] = to
-  }
-
-  for slot, spot in spots {
-    expect places.get(held_at(tab, slot / 24 + 1, slot % 24 + 1).cut(',').0) == spot
-  }
+  crew.expect_map(tab, crew.follow_sheet(tab).last() else panic("there's always a start"))
 }
 
 test "the download has the same lines as the screen" {

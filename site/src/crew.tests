@@ -1,0 +1,64 @@
+// A crew that knows only the words on the page. It shares no code with the rules.
+import test_tabs { BrowserTab, css }
+import ./helpers { held_at, tally }
+
+// Where each panel is, such as "Row 1, pos 3" for "P003", or "Stock" for "N01".
+pub type Ground = Map<Text, Text>
+
+pub fn position(slot: Int) -> Text { "Row {slot / 24 + 1}, pos {slot % 24 + 1}" }
+
+pub fn as_found() -> Ground {
+  var ground = Map<Text, Text>()
+  for slot in 0..192 { ground["P{(slot + 1).zero_pad(3)}"] = position(slot) }
+  for number in 1..=32 { ground["N{number.zero_pad(2)}"] = "Stock" }
+  ground
+}
+
+// Follows the sheet that's open, and gives the ground at the start and after each line. The test
+// fails if a line doesn't find its panel, or sends it to an occupied position.
+pub fn follow_sheet(tab: BrowserTab) -> List<Ground> {
+  var ground = as_found()
+  var grounds: List<Ground> = [ground]
+  for cells in tab.texts(css(".lines td")).chunks(6) {
+    (serial, from, to) = (cells[2].cut(',').0, cells[3], cells[4])
+    expect cells[0] == "{grounds.size}" and ground.get(serial) == from
+    expect to is "Stock" | "Scrap" or not ground.values().has(to)
+    ground[serial] = to
+    grounds.push(ground)
+  }
+
+  grounds
+}
+
+// Reads back every position, the stock and the scrap.
+pub fn expect_map(tab: BrowserTab, ground: Ground) {
+  var serial_at = Map<Text, Text>()
+  for serial, place in ground { serial_at[place] = serial }
+  for slot in 0..192 {
+    shown = held_at(tab, slot / 24 + 1, slot % 24 + 1)
+    expect shown.cut(',').0 == (serial_at.get(position(slot)) else "gap")
+  }
+
+  // The pallet only shows its top panel.
+  (stock, scrap) = (panels_in(ground, "Stock"), panels_in(ground, "Scrap"))
+  top = stock.first_where(serial => serial.starts_with("N"))
+  expect pile(tab, "stock") == stock.filter(serial => serial == top or serial.starts_with("P"))
+  expect pile(tab, "scrap") == scrap
+  expect tally(tab) == ["{224 - stock.size - scrap.size}", "{stock.size}", "{scrap.size}"]
+}
+
+pub fn panels_in(ground: Ground, place: Str) -> List<Text> {
+  ground.keys().filter(serial => ground.get(serial) == place).sorted()
+}
+
+fn pile(tab: BrowserTab, bay: Str) -> List<Text> {
+  var serials = List<Text>()
+  for loose in ["#{bay} .pallet > button", "#{bay} .pile > button"] {
+    for number in 1..=tab.count(css(loose)) {
+      name = tab.name_of(css("{loose}:nth-of-type({number})"))
+      serials.push(name.cut(',').0.cut(' ').1 else panic("the panel is mislabeled"))
+    }
+  }
+
+  serials.sorted()
+}
