@@ -35,7 +35,25 @@ pub fn string_watts(survey: Survey, layout: Layout, string: StringId) -> Int {
   string_length * (levels.min() else panic("a string has panels"))
 }
 
+pub proof fn strings_are_independent(survey: Survey, a: Layout, b: Layout, string: StringId) {
+  require every panel in 0..panel_count {
+    a.places[panel] == b.places[panel]
+      or (a.places[panel].string() != string and b.places[panel].string() != string)
+  }
+
+  claim string_watts(survey, a, string) == string_watts(survey, b, string)
+
+  first = string * string_length
+  prove every slot in first..first + string_length {
+    slot_level(survey, a, slot) == slot_level(survey, b, slot)
+  }
+}
+
 pub fn block_watts(survey: Survey, layout: Layout) -> Int {
+  // Each string is counted once.
+  claim result == range_list(0, string_count).sum(string => string_watts(survey, layout, string))
+  claim never panics
+
   block.strings.sum(string => string_watts(survey, layout, string))
 }
 

@@ -58,6 +58,10 @@ pub proof fn can_be_followed_part_way(moves: [Move], made: Int) {
   if made < moves.size { can_be_followed_part_way(moves[..moves.size - 1], made) }
 }
 
+pub spec fn lifts(moves: [Move], panel: Int) -> Bool {
+  any move in moves { move.panel == panel }
+}
+
 spec fn times_lifted(moves: [Move], panel: Int) -> Int { moves.count(move => move.panel == panel) }
 
 spec fn Move.is_detour(self, drawn: Layout) -> Bool { @to != drawn.places[@panel] }
@@ -79,8 +83,11 @@ pub fn moves_for(drawn: Layout) -> List<Move> {
   claim can_be_followed(result)
   claim leads_to(result, drawn)
 
-  // The crew never touches a panel that's staying where it is, or scraps one that's still wanted.
-  claim every move in result { drawn.places[move.panel] != home_of(move.panel) }
+  // The crew lifts just the panels that have to move, and never scraps one that's still wanted.
+  claim every panel in 0..panel_count {
+    lifts(result, panel) == (drawn.places[panel] != home_of(panel))
+  }
+
   claim every move in result {
     if move.to == :scrap { drawn.places[move.panel] == :scrap }
   }
@@ -116,6 +123,11 @@ pub fn moves_for(drawn: Layout) -> List<Move> {
       now == home_of(panel) or now == :stock or now == drawn.places[panel]
     }
 
+    invariant every panel in 0..panel_count {
+      lifts(moves, panel) or ground.places[panel] == home_of(panel)
+    }
+
+    invariant every made in moves { drawn.places[made.panel] != home_of(made.panel) }
     invariant has_one_detour_a_ring(moves, drawn)
     invariant every made in moves { not rings.is_yet_to_leave(ground, drawn, made.panel) }
 
