@@ -1,6 +1,6 @@
 // A crew that knows only the words on the page. It shares no code with the rules.
 import test_tabs { BrowserTab, css }
-import ./helpers { held_at, tally }
+import ./helpers { tally }
 
 // Where each panel is, such as "Row 1, pos 3" for "P003", or "Stock" for "N01".
 pub type Ground = Map<Text, Text>
@@ -34,10 +34,13 @@ pub fn follow_sheet(tab: BrowserTab) -> List<Ground> {
 pub fn expect_map(tab: BrowserTab, ground: Ground) {
   var serial_at = Map<Text, Text>()
   for serial, place in ground { serial_at[place] = serial }
-  for slot in 0..192 {
-    shown = held_at(tab, slot / 24 + 1, slot % 24 + 1)
-    expect shown.cut(',').0 == (serial_at.get(position(slot)) else "gap")
-  }
+  labels = List.filled_by(192, slot => {
+    held = serial_at.get(position(slot)) else "gap"
+    "#slot-{slot}[aria-label^='{position(slot)}: {held}']"
+  })
+
+  // Asking the browser about a row at a time keeps a long session quick.
+  for row in labels.chunks(24) { expect tab.count(css(row.join(", "))) == 24 }
 
   // The pallet only shows its top panel.
   (stock, scrap) = (panels_in(ground, "Stock"), panels_in(ground, "Scrap"))
