@@ -64,6 +64,7 @@ pub fn redo_edit() {
 }
 
 pub fn put(panel: PanelId, to: Place) {
+  @saved.read_again()
   said = forecast.sentences(@current, panel, to).join(" ")
   change(edited => edited.put(panel, to))
   @news = said
@@ -81,7 +82,11 @@ pub fn toggle_stripped(string: StringId) {
 
 pub fn fill_with_new(string: StringId) {
   change(edited => edited.fill_with_new(string))
-  @news = "String {string_name(string)} now gives {@current.string_watts(string).with_commas()} W."
+  @news = if @current.slots_without_new(string).is_empty() {
+    "String {string_name(string)} now gives {@current.string_watts(string).with_commas()} W."
+  } else {
+    "The stock hasn't enough new panels to fill string {string_name(string)}."
+  }
 }
 
 pub fn finish() {
@@ -111,6 +116,7 @@ pub fn next_storm() {
 }
 
 fn replace_plan(next: Plan, what_it_is: Str) {
+  @saved.read_again()
   loses_work = @current != @current.untouched() and @current != next
   change(edited => edited = copy next)
   @news = what_it_is

@@ -1,5 +1,8 @@
-import test_tabs { css, open_blank_tab, open_tab }
-import ../helpers { at, held_at, open_sample, tally }
+import json
+import test_tabs { BrowserTab, css, open_blank_tab, open_tab }
+import ../helpers { at, carry, held_at, note, open_sample, tally }
+import ../rules/plan { Plan }
+import ../rules/samples { sample_survey }
 
 with test_tabs
 
@@ -76,6 +79,49 @@ test "a tab that missed another's edit doesn't undo over it" {
   tab.store(:local, "plan", stored.replace(`"stripped":[0]`, `"stripped":[0,5]`), is_heard: false)
   tab.click("Undo")
   expect tab.is_checked("Strip 1A") and tab.is_checked("Strip 2C")
+}
+
+// Another tab has put N01 in row 1, position 3, and scrapped the rest of the pallet.
+fn edit_unheard(tab: BrowserTab) {
+  var plan = Plan(1, sample_survey())
+  plan.put(192, :rack(2))
+  for panel in plan.pallet() { plan.put(panel, :scrap) }
+  tab.store(:local, "plan", json.encode(plan), is_heard: false)
+}
+
+test "a tab that missed another's edit doesn't redo over it" {
+  tab = open_sample()
+  tab.click("Strip 1A")
+  tab.click("Undo")
+  edit_unheard(tab)
+  tab.click("Redo")
+  expect held_at(tab, 1, 3) == "N01, 410 W" and not tab.is_checked("Strip 1A")
+}
+
+test "a tab that missed another's edit says what its drop really did" {
+  tab = open_sample()
+  edit_unheard(tab)
+  carry(tab, at(1, 11), at(1, 3))
+  expect held_at(tab, 1, 11) == "N01, 410 W"
+  expect note(tab) == "P011 swaps with N01. 1A: 2,560 → 2,400 W."
+}
+
+test "a tab that missed another's edit says that the pallet is too short to fill a string" {
+  tab = open_sample()
+  tab.click(at(1, 10))
+  edit_unheard(tab)
+  tab.click("Fill with new")
+  expect held_at(tab, 1, 10) == "P010, 280 W"
+  expect note(tab) == "The stock hasn't enough new panels to fill string 1B."
+}
+
+test "a tab that missed another's edit warns when it replaces that work" {
+  tab = open_sample()
+  edit_unheard(tab)
+  tab.click("New storm")
+  expect tab.is_visible("Your plan was replaced. Undo brings it back.")
+  tab.click("Undo")
+  expect held_at(tab, 1, 3) == "N01, 410 W"
 }
 
 test "a new storm has the next number, and is still there after a reload" {
