@@ -35,6 +35,7 @@ pub fn string_watts(survey: Survey, layout: Layout, string: StringId) -> Int {
   string_length * (levels.min() else panic("a string has panels"))
 }
 
+// A string's output only changes if a panel moves into it, out of it or within it.
 pub proof fn strings_are_independent(survey: Survey, a: Layout, b: Layout, string: StringId) {
   require every panel in 0..panel_count {
     a.places[panel] == b.places[panel]
@@ -42,11 +43,6 @@ pub proof fn strings_are_independent(survey: Survey, a: Layout, b: Layout, strin
   }
 
   claim string_watts(survey, a, string) == string_watts(survey, b, string)
-
-  first = string * string_length
-  prove every slot in first..first + string_length {
-    slot_level(survey, a, slot) == slot_level(survey, b, slot)
-  }
 }
 
 pub fn block_watts(survey: Survey, layout: Layout) -> Int {

@@ -114,6 +114,7 @@ pub fn Plan.put(edit self, panel: PanelId, to: Place) {
   @layout.move(panel, to)
 }
 
+// Whether a crew could make these moves, and would carry a broken panel nowhere but to scrap.
 spec fn Plan.allows(self, moves: [Move]) -> Bool {
   can_be_followed(moves)
     and every move in moves { not @survey[move.panel].is_broken or move.to == :scrap }
@@ -129,11 +130,8 @@ pub fn Plan.after(self, moves: [Move]) -> Plan {
   for made, move in moves {
     // So far, `put` hasn't refused a move or displaced a panel.
     invariant if @allows(moves) { leads_to(moves[..made], ground.layout) }
-    invariant ground.storm == @storm and ground.survey == @survey
 
-    prove if @allows(moves) { can_be_followed(moves[..made + 1]) } by {
-      sheet.can_be_followed_part_way(moves, made + 1)
-    }
+    prove if @allows(moves) { can_be_followed(moves[..made + 1]) }
 
     ground.put(move.panel, move.to)
   }
@@ -231,10 +229,6 @@ pub fn Plan.fill_with_new(edit self, string: StringId) -> ignorable Bool {
         } else {
           was.string() == string and now == if @survey[panel].is_broken { :scrap } else { :stock }
         }
-    }
-
-    invariant every left in i..slots.size {
-      every panel in slot_count..panel_count { @layout.places[panel] != :rack(slots[left]) }
     }
 
     @put(pallet[i], :rack(slot))

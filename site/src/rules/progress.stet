@@ -33,12 +33,15 @@ pub fn stages(survey: Survey, moves: [Move]) -> List<Stage> {
 
   var ground = Layout.as_found(), handled = Set<PanelId>(), stage = Stage {}
   var all: List<Stage> = [stage]
+
+  // The same moves can't lead to two different grounds, here or at the end of the loop.
   prove every other: Layout {
     if leads_to(moves[..0], other) { other == ground }
   }
 
   prove stage.is_after(survey, moves[..0])
   for made, move in moves {
+    // `ground`, `handled` and `stage` are what the moves so far come to.
     invariant all.size == made + 1
     invariant leads_to(moves[..made], ground)
     invariant every panel: PanelId { handled.has(panel) == lifts(moves[..made], panel) }
@@ -53,6 +56,7 @@ pub fn stages(survey: Survey, moves: [Move]) -> List<Stage> {
       sheet.can_be_followed_part_way(moves, made + 1)
     }
 
+    // Only this move's panel can join those that have been handled.
     proof count_differs_at(
       range_list(0, panel_count),
       move.panel,
@@ -107,9 +111,11 @@ proof fn only_the_ends_change(survey: Survey, before: Layout, after: Layout, mov
       output.string_watts(survey, before, string) == output.string_watts(survey, after, string)
     }
   } by {
+    // The one panel that moves is in none of these strings, before or after.
     output.strings_are_independent(survey, before, after, string)
   }
 
+  // Go from one total to the other a string at a time: first the panel's old one, then its new one.
   sum_differs_at(
     range_list(0, string_count),
     from else 0,
@@ -130,15 +136,7 @@ pub fn stages_of(plan: Plan) -> List<Stage> {
   claim result.last()?.handled
     == range_list(0, panel_count).count(panel => plan.layout.places[panel] != home_of(panel))
 
-  moves = sheet.moves_for(plan.layout)
-  proof count_same(
-    range_list(0, panel_count),
-    panel => lifts(moves, panel),
-    panel => plan.layout.places[panel] != home_of(panel),
-  )
-  all = stages(plan.survey, moves)
-  prove all[moves.size].is_after(plan.survey, moves)
-  all
+  stages(plan.survey, sheet.moves_for(plan.layout))
 }
 
 pub fn end_of(all: [Stage]) -> Stage {

@@ -40,10 +40,9 @@ pub proof fn jam_is_made_of_rings(ground: Layout, drawn: Layout, panel: PanelId)
     if waits_on(drawn, panel, other) { is_yet_to_leave(ground, drawn, other) }
   }
 
+  // The queue ahead of this panel never ends.
   prove every steps in 1..=panel_count {
     ahead_of(drawn, panel, steps) is some(other) and is_yet_to_leave(ground, drawn, other)
-  } by {
-    queue_never_ends(ground, drawn, panel, steps)
   }
 
   // If the queue never came back to this panel, it would have more panels in it than there are.
@@ -61,13 +60,6 @@ pub proof fn jam_is_made_of_rings(ground: Layout, drawn: Layout, panel: PanelId)
       panel_count,
     )
   }
-}
-
-proof fn queue_never_ends(ground: Layout, drawn: Layout, panel: PanelId, steps: Int) {
-  require is_jammed(ground, drawn), ground.places[panel] != drawn.places[panel], steps >= 1
-  claim ahead_of(drawn, panel, steps) is some(other) and is_yet_to_leave(ground, drawn, other)
-
-  if steps > 1 { queue_never_ends(ground, drawn, panel, steps - 1) }
 }
 
 // No two panels are drawn in one position, so a queue can't join itself part way along.

@@ -101,6 +101,7 @@ pub fn moves_for(drawn: Layout) -> List<Move> {
     }
   }
 
+  // No move is idle, and a panel that has arrived is left alone.
   claim every move in result {
     move.from != move.to and move.from != drawn.places[move.panel]
   }
@@ -118,6 +119,7 @@ pub fn moves_for(drawn: Layout) -> List<Move> {
       if drawn.places[panel] == home_of(panel) { ground.places[panel] == home_of(panel) }
     }
 
+    // Each panel has yet to move, is waiting in stock or has arrived.
     invariant every panel in 0..panel_count {
       now = ground.places[panel]
       now == home_of(panel) or now == :stock or now == drawn.places[panel]
@@ -128,6 +130,8 @@ pub fn moves_for(drawn: Layout) -> List<Move> {
     }
 
     invariant every made in moves { drawn.places[made.panel] != home_of(made.panel) }
+
+    // A ring that's been broken can't jam again, since a lifted panel never goes back.
     invariant has_one_detour_a_ring(moves, drawn)
     invariant every made in moves { not rings.is_yet_to_leave(ground, drawn, made.panel) }
 
