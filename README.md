@@ -23,14 +23,40 @@ The arrow keys select, Enter picks up and puts down, Escape lets go, and Ctrl+Z 
 
 These are proved, for every plan.
 
-- **Every panel is in exactly one place:** on a rack, in stock or in scrap. No two share a position (`layout.stet`).
-- **A string gives eight times its weakest panel's rating,** and nothing if it has a gap or a broken panel (`output.stet`).
-- **Followed in order, the sheet produces exactly the map.** Each move finds its panel where it says, and none goes to an occupied position. There's a sheet for any map, and it's worked out from the map alone, so undoing moves can't spoil it (`sheet.stet`).
-- The sheet never lifts a panel that's staying where it is, and never scraps one that the map doesn't (`sheet.stet`).
-- In a plan, a broken panel is either where it was found or in scrap (`plan.stet`).
-- A sound panel lands where it's put. The only other panel to move is one that was in its way, and that's scrapped just if it's broken (`plan.stet`).
+The map (`layout.stet`, `plan.stet`):
 
-The rest is only tested. That includes the distances, the totals and charts, the invented storms, filling a string, the suggestions, and turning the moves into words by row and position. It also includes all that the page draws and does: dragging, undo, saving, the walk-through and printing. One page test follows the sheet's words as a crew would, and compares the result with the map on the screen.
+- **Every panel is in exactly one place:** on a rack, in stock or in scrap. No two share a position.
+- A broken panel is either where it was found or in scrap. Every new panel is sound, and rated 410 W.
+- A sound panel lands where it's put. The only other panel to move is one that was in its way. That's scrapped if it's broken, and otherwise takes the position that the first one left, or goes to stock if it left none.
+- A drop has the outcome that its forecast is worded from. The wording is only tested.
+- Filling a string does all of it or nothing, and is refused just when the pallet is short. A filled string gives 3,280 W. Its broken panels go to scrap and its survivors to stock, and no other string is touched.
+- Putting a panel and filling a string change no rating, damage or tick. Ticking a string changes only that tick.
+
+The output (`output.stet`, `progress.stet`):
+
+- **A string gives eight times its weakest panel's rating,** and nothing if it has a gap or a broken panel. The block gives the sum of its strings.
+- After each move, *recovered* is the block's output then, less what the storm left. *Handled* is how many different panels have been lifted. At the end of the sheet, both are those of the map.
+- *Carried* is the sum of the moves' distances. Each distance is only tested.
+
+The sheet (`sheet.stet`, `rings.stet`):
+
+- **Followed in order, the sheet produces exactly the map.** Each move finds its panel where it says, and none goes to an occupied position. There's a sheet for any map, and it's worked out from the map alone, so undoing moves can't spoil it.
+- It lifts just the panels that have to move, and never scraps one that the map doesn't.
+- Each panel goes straight to its last place, unless it's in a ring of panels that wait on each other. At most one panel of a ring goes by way of the stock.
+- No panel is lifted more than twice, so the sheet never has more lines than the table's page size of 448.
+- Replaying any first part of the sheet, as the walk-through does, leaves every panel where the crew would have it (`plan.stet`).
+
+### Checked as the page runs
+
+A saved plan is checked against the first two rules as it's read. If it breaks one, the page says that it couldn't be read, and starts a fresh one.
+
+Working out the sheet, replaying it, putting a panel, filling a string and adding up the block's output are proved never to panic. The other proofs speak only of calls that return, and an index or a sum that isn't proved safe is checked as it runs.
+
+### Only tested
+
+The proofs stop at `rules/`. Nothing proves that the page passes those functions the right plan, or draws what they return. So dragging, undo, saving, sharing between tabs, the charts, the walk-through's controls, the table and printing are only tested. So are the invented damage, the suggestions, the output with nothing broken, and turning the moves into words by row and position.
+
+In `crew.tests`, a crew follows the sheet's words, and compares the result with the map and the yard on the screen. It does that after each line of a walk-through, and after rounds of random clicks. `session.tests` also sets the page beside a plain model, after each step of three seeded sessions of edits, undo and redo, and at both ends of the 500 steps of undo. A sheet of 320 lines, in which every panel moves, is shown, downloaded and laid out for printing.
 
 ## Where the brief was silent
 
@@ -39,6 +65,7 @@ The rest is only tested. That includes the distances, the totals and charts, the
 - **Do steps 2 and 3 for me** unticks a string that the pallet can't fill. If there are panels to spare, it also takes the most weakened ones off the racks.
 - However a panel wanders on the map, the sheet takes it straight to its last place. Where panels wait on each other in a ring, as in a swap, one of them waits in stock.
 - *Recovered* is the output above what the storm left. *Handled* counts each panel once. *Carried* is the walk with a panel in hand, along the rows and aisles, and leaves out the walk back.
+- The pallet came after the storm, so a saved plan with a broken or weaker new panel isn't read.
 - Undo goes back 500 steps. A reload, or an edit in another tab, keeps the plan but clears its history.
 
 ## The code
