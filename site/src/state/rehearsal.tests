@@ -86,3 +86,11 @@ test "leaving the sheet, changing the plan or printing ends the walk-through" {
   wait(1s)
   expect tab.count(css("#map .tone-broken")) == 0
 }
+
+test "a panel in hand doesn't cover the printed yard" {
+  tab = open_mended_sheet()
+  tab.click("Stock: P010, 280 W")
+  expect tab.is_visible("Put in stock")
+  tab.set_printing(true)
+  expect not tab.is_visible("Put in stock") and tab.count(css(".held")) == 0
+}
