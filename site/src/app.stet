@@ -14,6 +14,8 @@ import ./views/move_sheet { MoveSheet }
 import ./views/record { Record }
 import ./views/toolbar { Toolbar }
 
+claim never uses Window.print except [rehearsal.print]
+
 view Page() {
   <div class="page" on.keydown={keys.press(event)}>
     <header>

@@ -64,3 +64,10 @@ pub fn play_or_pause() {
 }
 
 pub fn stop() { (@step, @is_playing) = (none, false) }
+
+pub fn print() {
+  // The page stands still while it's printed, so by then it has to show the finished plan.
+  claim before Window.print() { stop called }
+
+  Window.print()
+}
