@@ -28,7 +28,7 @@ task stop_when_plan_changes {
   stop()
 }
 
-// The crew's copy of the map has to show the finished plan.
+// This is for the browser's own Print. It comes too late when the page itself prints.
 task stop_for_printing {
   loop {
     await Window.wait_for(["beforeprint"])
@@ -69,5 +69,7 @@ pub fn print() {
   // The page stands still while it's printed, so by then it has to show the finished plan.
   claim before Window.print() { stop called }
 
+  stop()
+  await next_draw()
   Window.print()
 }

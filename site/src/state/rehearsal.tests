@@ -92,5 +92,5 @@ test "a panel in hand doesn't cover the printed yard" {
   tab.click("Stock: P010, 280 W")
   expect tab.is_visible("Put in stock")
   tab.set_printing(true)
-  expect not tab.is_visible("Put in stock") and tab.count(css(".held")) == 0
+  expect not tab.is_visible("Put in stock") and not tab.is_visible("Put in scrap")
 }

@@ -37,5 +37,6 @@ text { font: 11px var(--lettering); fill: var(--pencil) }
 .aim { fill: none; stroke: var(--new); stroke-width: 4; pointer-events: none }
 
 @media print {
-  .strip-box { display: none }
+  .strip-box, .aim { display: none }
+  .position.held { opacity: 1 }
 }

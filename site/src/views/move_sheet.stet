@@ -38,7 +38,7 @@ pub view MoveSheet() {
       <button class="small" disabled={desk.moves.is_empty()} on.click={download()}>
         <Icon name={icons.download}/>"CSV"
       </button>
-      <button class="small" disabled={desk.moves.is_empty()} on.click={rehearsal.print()}>
+      <button class="small" disabled={desk.moves.is_empty()} on.click={await rehearsal.print()}>
         <Icon name={icons.printer}/>"Print"
       </button>
     </header>

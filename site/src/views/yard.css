@@ -56,3 +56,8 @@ header {
 @media screen and (min-width: 641px) {
   .bay { height: 132px }
 }
+
+@media print {
+  .landing { display: none }
+  .loose.held { opacity: 1 }
+}
