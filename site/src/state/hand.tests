@@ -94,3 +94,21 @@ test "a panel in hand is let go by Cancel, an undo or another tab's edit" {
   tab.click(at(2, 1))
   expect held_at(tab, 2, 1) == "P025, 300 W"
 }
+
+test "tabbing to the scrap says that the panel would be scrapped" {
+  tab = open_sample()
+  tab.click(at(2, 1))
+  for key in ["enter", "right", "tab", "tab", "tab"] { tab.press(key) }
+  expect tab.is_focused("Put in scrap")
+  expect note(tab) == "P025 goes to scrap. 2A: 2,400 → 0 W."
+}
+
+test "Enter puts a panel where the map shows it landing, even if the mouse chose that" {
+  tab = open_sample()
+  tab.click(at(2, 1))
+  for key in ["enter", "right"] { tab.press(key) }
+  tab.hover(at(5, 5))
+  expect note(tab) == "P025 swaps with P101."
+  tab.press("enter")
+  expect held_at(tab, 5, 5) == "P025, 300 W"
+}
