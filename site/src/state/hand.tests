@@ -1,3 +1,4 @@
+import random
 import test_tabs { BrowserTab, css, open_tab, wait }
 import ../helpers { at, carry, held_at, note, open_sample, tally }
 
@@ -111,4 +112,29 @@ test "Enter puts a panel where the map shows it landing, even if the mouse chose
   expect note(tab) == "P025 swaps with P101."
   tab.press("enter")
   expect held_at(tab, 5, 5) == "P025, 300 W"
+}
+
+test "however the keys and the mouse wander, a key that puts a panel down does what was forecast" {
+  set_time_limit(180s)
+  var rng = random.new(1)
+  tab = open_sample()
+  for row in 2..=8 {
+    for position in [1, 9, 17] {
+      tab.press_in(if position == 1 { css(".pallet button") } else { at(row, position) }, "enter")
+      tab.focus(at(1, 1))
+      for _ in 0..=rng.below(4) {
+        match rng.below(7) {
+          0 => tab.hover(at(1, 1 + rng.below(24)))
+          1 => tab.hover(["Put in stock", "Put in scrap"][rng.below(2)])
+          2 => tab.focus(["Put in stock", "Put in scrap"][rng.below(2)])
+          3 => tab.focus(at(1, 1 + rng.below(24)))
+          else => tab.press(["left", "right"][rng.below(2)])
+        }
+      }
+
+      forecast = note(tab)
+      tab.press(["enter", "space"][rng.below(2)])
+      expect note(tab) == forecast and tab.count(css(".held")) == 0
+    }
+  }
 }
