@@ -66,6 +66,15 @@ pub fn aim_at(place: Place?) {
   if @held is not none and @aim != place { @aim = place }
 }
 
+// Picking a panel up gives its own place the focus, which isn't yet a choice of where it goes.
+pub fn aim_at_focus(place: Place) {
+  panel = @held else return
+  if @aim is not none or place != desk.current.layout.places[panel] { aim_at(place) }
+}
+
+// The mouse may have moved the aim away from the focus, and the forecast is for the aim.
+pub fn put_down_by_key(focused: Place) { put_down(@aim else focused) }
+
 pub fn put_down(place: Place) {
   panel = @held else return
   let_go()

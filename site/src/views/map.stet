@@ -111,7 +111,11 @@ view Position(plan: Plan, slot: Slot) {
   }
 
   fn pick_up_or_put_down() {
-    if hand.held is none { hand.pick_up(@panel else return) } else { hand.put_down(:rack(slot)) }
+    if hand.held is none {
+      hand.pick_up(@panel else return)
+    } else {
+      hand.put_down_by_key(:rack(slot))
+    }
   }
 
   <g
@@ -124,7 +128,8 @@ view Position(plan: Plan, slot: Slot) {
     aria-label="{Place.rack(slot).label()}: {symbol.describe(plan, @panel)}"
     on.click={if hand.held is none { selection.focus(slot) } else { hand.put_down(:rack(slot)) }}
     on.pointerdown={if @panel is some(panel) { hand.press(panel, event) }}
-    on.pointerenter={hand.aim_at(:rack(slot))}
+    on.pointermove={hand.aim_at(:rack(slot))}
+    on.focus={hand.aim_at_focus(:rack(slot))}
     on.keydown={press_key(event)}
   >
     <Symbol look={symbol.look_of(plan, @panel)}/>

@@ -50,12 +50,21 @@ pub view Scrap(plan: Plan) {
 
 // While a panel is in hand, this covers a bay, so that a click anywhere on it puts the panel there.
 view Landing(place: Place) {
+  fn press_key(event: KeyEvent) {
+    if event.key is "Enter" | " " {
+      hand.put_down_by_key(place)
+      event.prevent_default()
+    }
+  }
+
   if hand.held is not none {
     <button
       class="plain landing"
       class.aimed={hand.aim == place}
-      on.pointerenter={hand.aim_at(place)}
+      on.pointermove={hand.aim_at(place)}
+      on.focus={hand.aim_at_focus(place)}
       on.click={hand.put_down(place)}
+      on.keydown={press_key(event)}
     >
       "Put in {place.label().lower_ascii()}"
     </button>
