@@ -28,3 +28,14 @@ test "holding Enter down doesn't put the panel straight back" {
   tab.key_up("enter")
   expect note(tab) == "P001, 320 W. Choose where it goes."
 }
+
+test "holding Space down ticks a string once" {
+  tab = open_sample()
+  tab.focus("Strip 1A")
+  tab.key_down("space")
+  for _ in 0..each(1..=2) { tab.key_repeat("space") }
+  tab.key_up("space")
+  expect tab.is_checked("Strip 1A")
+  tab.click("Undo")
+  expect tab.is_disabled("Undo")
+}
