@@ -86,7 +86,7 @@ view StripBox(string: StringId, is_checked: Bool) {
     aria-label="Strip {block.string_name(string)}"
     aria-checked={is_checked}
     on.click={desk.toggle_stripped(string)}
-    on.keydown.space.prevent={desk.toggle_stripped(string)}
+    on.keydown.space.prevent={if not event.repeat { desk.toggle_stripped(string) }}
   >
     <rect class="reach" x="-48" y="-7" width="66" height="23"/>
     <text x="-5" y="9">"strip"</text>
