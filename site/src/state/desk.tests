@@ -138,3 +138,18 @@ test "planning goes on when the browser can't save" {
   tab.click("Undo")
   expect tab.texts(css(".guide small"))[0] == "1A, 1B"
 }
+
+// Another tab has gone on to storm no. 5, in which P003 is sound, and has begun to plan.
+fn change_storm_unheard(tab: BrowserTab) {
+  var plan = Plan.for_storm(5)
+  plan.put(0, :stock)
+  tab.store(:local, "plan", json.encode(plan), is_heard: false)
+}
+
+test "a tab that missed a new storm doesn't scrap a panel that's sound there" {
+  tab = open_sample()
+  tab.click(at(1, 3))
+  change_storm_unheard(tab)
+  tab.click("To scrap")
+  expect tab.texts(css("#scrap .count")) == ["0 broken"]
+}
