@@ -1,6 +1,6 @@
 import json
 import test_tabs { BrowserTab, css, open_blank_tab, open_tab }
-import ../helpers { at, carry, held_at, note, open_sample, tally }
+import ../helpers { at, carry, held_at, note, open_mended_sample, open_sample, tally }
 import ../rules/plan { Plan }
 import ../rules/samples { sample_survey }
 
@@ -152,4 +152,27 @@ test "a tab that missed a new storm doesn't scrap a panel that's sound there" {
   change_storm_unheard(tab)
   tab.click("To scrap")
   expect tab.texts(css("#scrap .count")) == ["0 broken"]
+}
+
+test "whatever is pressed in a tab that missed a new storm, it only catches up" {
+  set_time_limit(120s)
+  tab = open_mended_sample()
+  tab.click("Strip 3A")
+  tab.click(at(2, 1))
+  change_storm_unheard(tab)
+  stored = tab.stored(:local, "plan")
+  tab.click(
+    each(
+      "To stock",
+      "Strip 2A",
+      "Fill with new",
+      "Do steps 2 and 3 for me",
+      "Suggest a plan",
+      "Start over",
+      "New storm",
+      "Undo",
+    )
+  )
+  expect tab.stored(:local, "plan") == stored and tab.texts(css("#storm")) == ["No. 5"]
+  expect note(tab) == "The plan was changed in another tab."
 }
