@@ -35,16 +35,22 @@ fn follow_other_tab() {
   @news = "The plan was changed in another tab."
 }
 
-// An edit that changes nothing leaves no step to undo.
-fn change(make_change: pure fn(edit Plan)) {
+// Returns the plan as it was. If another tab has gone on to a different storm, the edit was meant
+// for another block, so this leaves it out and returns none.
+fn change(make_change: pure fn(edit Plan)) -> Plan? {
+  shown_storm = @current.storm
   @saved.read_again()
+  if @current.storm != shown_storm { return none }
+
   before = @saved.change(edited => {
     original = copy edited
     make_change(edit edited)
     original
   })
 
+  // An edit that changes nothing leaves no step to undo.
   if before != @current { @history.record(before) }
+  before
 }
 
 pub fn undo_edit() {
@@ -64,15 +70,13 @@ pub fn redo_edit() {
 }
 
 pub fn put(panel: PanelId, to: Place) {
-  @saved.read_again()
-  said = forecast.sentences(@current, panel, to).join(" ")
-  change(edited => edited.put(panel, to))
-  @news = said
+  before = change(edited => edited.put(panel, to)) else return
+  @news = forecast.sentences(before, panel, to).join(" ")
 }
 
 pub fn toggle_stripped(string: StringId) {
   is_stripped = not @current.stripped.has(string)
-  change(edited => edited.set_stripped(string, is_stripped))
+  _ = change(edited => edited.set_stripped(string, is_stripped)) else return
   @news = if is_stripped {
     "String {string_name(string)} is to be stripped. Drag its survivors onto gaps and broken panels elsewhere."
   } else {
@@ -81,7 +85,7 @@ pub fn toggle_stripped(string: StringId) {
 }
 
 pub fn fill_with_new(string: StringId) {
-  change(edited => edited.fill_with_new(string))
+  _ = change(edited => edited.fill_with_new(string)) else return
   @news = if @current.slots_without_new(string).is_empty() {
     "String {string_name(string)} now gives {@current.string_watts(string).with_commas()} W."
   } else {
@@ -90,7 +94,7 @@ pub fn fill_with_new(string: StringId) {
 }
 
 pub fn finish() {
-  change(edited => advice.finish(edit edited))
+  _ = change(edited => advice.finish(edit edited)) else return
   holes = advice.holes(@current).size
   @news = if holes == 0 {
     "Every string is whole. Swap or move panels to see if you can do better."
@@ -116,9 +120,8 @@ pub fn next_storm() {
 }
 
 fn replace_plan(next: Plan, what_it_is: Str) {
-  @saved.read_again()
-  loses_work = @current != @current.untouched() and @current != next
-  change(edited => edited = copy next)
+  before = change(edited => edited = copy next) else return
+  loses_work = before != before.untouched() and before != next
   @news = what_it_is
   if loses_work { toasts.show("Your plan was replaced. Undo brings it back.") }
 }
