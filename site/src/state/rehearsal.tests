@@ -94,3 +94,10 @@ test "a panel in hand doesn't cover the printed yard" {
   tab.set_printing(true)
   expect not tab.is_visible("Put in stock") and not tab.is_visible("Put in scrap")
 }
+
+test "a selected panel that waits in stock is shown going there and back" {
+  tab = open_sample()
+  carry(tab, at(2, 1), at(2, 2))
+  expect tab.count(css(".route .line[points$='336,564']")) == 1
+  expect tab.count(css(".route .line[points^='336,564']")) == 1
+}
