@@ -11,6 +11,18 @@ fn open_mended_sheet() -> BrowserTab {
   tab
 }
 
+// This sheet has every job, and a ring of three.
+fn open_ring_sheet() -> BrowserTab {
+  tab = open_sample()
+  carry(tab, at(1, 11), at(1, 3))
+  carry(tab, at(2, 1), at(2, 2))
+  carry(tab, at(2, 2), at(3, 9))
+  tab.click("Stock: N01, 410 W")
+  tab.click(at(1, 10))
+  open_sheet(tab)
+  tab
+}
+
 test "a line of the sheet shows the block after that move, and the walk that it takes" {
   tab = open_mended_sheet()
   tab.click("Show move 9")
@@ -24,14 +36,7 @@ test "a line of the sheet shows the block after that move, and the walk that it 
 
 test "the walk-through shows the crew's ground after every line, even part way round a ring" {
   set_time_limit(120s)
-  tab = open_sample()
-  carry(tab, at(1, 11), at(1, 3))
-  carry(tab, at(2, 1), at(2, 2))
-  carry(tab, at(2, 2), at(3, 9))
-  tab.click("Stock: N01, 410 W")
-  tab.click(at(1, 10))
-  open_sheet(tab)
-
+  tab = open_ring_sheet()
   grounds = crew.follow_sheet(tab)
   expect grounds.size == 9
   for made, ground in grounds {
@@ -100,4 +105,25 @@ test "a selected panel that waits in stock is shown going there and back" {
   carry(tab, at(2, 1), at(2, 2))
   expect tab.count(css(".route .line[points$='336,564']")) == 1
   expect tab.count(css(".route .line[points^='336,564']")) == 1
+}
+
+test "the walks that are drawn for a selected panel are those of its lines on the sheet" {
+  set_time_limit(120s)
+  tab = open_ring_sheet()
+  var walks = Map<Text, List<Text>>()
+  for cells in tab.texts(css(".lines td")).chunks(6) {
+    (number, panel, to) = (cells[0], cells[2], cells[4])
+    tab.click("Show move {number}")
+    edit so_far = walks.get_or_insert(panel, [])
+    so_far.push(tab.attribute(css(".route .line"), "points") else panic("a move has a walk"))
+    if to is "Stock" | "Scrap" { continue }
+
+    // The line's own walk stays on the map.
+    tab.click("{to}: {panel}")
+    expect tab.count(css(".route")) == so_far.size + 1
+    for points in so_far {
+      expect tab.count(css(".line[points='{points}']"))
+        == if points == so_far.last() { 2 } else { 1 }
+    }
+  }
 }
