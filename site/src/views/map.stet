@@ -1,7 +1,6 @@
 // The block, seen from above.
 import ../rules/block { Place, Slot, StringId, row_count, row_length }
 import ../rules/drawing
-import ../rules/panels { home_of }
 import ../rules/plan { Plan }
 import ../rules/walking { Spot }
 import ../state/desk
@@ -9,7 +8,7 @@ import ../state/hand
 import ../state/rehearsal
 import ../state/selection
 import ./symbol { Symbol }
-import ./trails { Route, Trails }
+import ./trails { Arrowhead, Route, Trails }
 
 pub view BlockMap(plan: Plan) {
   <div id="map-frame">
@@ -19,6 +18,7 @@ pub view BlockMap(plan: Plan) {
       role="group"
       aria-label="Map of the block"
     >
+      <Arrowhead/>
       <Grid/>
       for string in block.strings { <StringGroup plan={plan} string={string}/> }
       if rehearsal.latest is some(move) {
@@ -139,6 +139,7 @@ view Position(plan: Plan, slot: Slot) {
 // A heavy line goes round the whole string, and a lighter one round the selected position.
 view Outline(plan: Plan, slot: Slot) {
   live corner = drawing.corner_of(block.string_of(slot))
+  live panel = plan.layout.panel_at(slot)
 
   <rect
     class="outline"
@@ -149,8 +150,8 @@ view Outline(plan: Plan, slot: Slot) {
   />
   <Frame slot={slot} class="cursor"/>
   <Trails plan={plan} string={block.string_of(slot)}/>
-  if plan.layout.panel_at(slot) is some(panel) and home_of(panel) != :rack(slot) {
-    <Route key={slot} from={home_of(panel)} to={:rack(slot)}/>
+  for number, move in desk.moves[..rehearsal.moves_made] key number {
+    if move.panel == @panel { <Route from={move.from} to={move.to}/> }
   }
 }
 

@@ -21,19 +21,23 @@ pub view Route(from: Place, to: Place) {
   live points = @corners.map(corner => "{corner.x},{corner.y}").join(" ")
 
   <g class="route" aria-hidden="true">
-    <marker
-      id="arrow"
-      viewBox="0 0 6 6"
-      refX="4"
-      refY="3"
-      markerWidth="4"
-      markerHeight="4"
-      orient="auto"
-    >
-      <path d="M0 0 6 3 0 6z"/>
-    </marker>
     <polyline class="halo" points={@points}/>
     <polyline class="line" points={@points} marker-end="url(#arrow)"/>
     <circle cx={@corners[0].x} cy={@corners[0].y} r="4"/>
   </g>
+}
+
+// The map draws this once, for all of its routes.
+pub view Arrowhead() {
+  <marker
+    id="arrow"
+    viewBox="0 0 6 6"
+    refX="4"
+    refY="3"
+    markerWidth="4"
+    markerHeight="4"
+    orient="auto"
+  >
+    <path d="M0 0 6 3 0 6z"/>
+  </marker>
 }
