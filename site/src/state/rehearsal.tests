@@ -127,3 +127,18 @@ test "the walks that are drawn for a selected panel are those of its lines on th
     }
   }
 }
+
+test "at the end of a walk-through, a drop says what it did, even if that's nothing" {
+  tab = open_mended_sheet()
+  tab.click("Show move 17")
+  tab.click("Scrap: P003, broken")
+  (target, said) = each(
+    (
+      "Row 4, pos 4: P076, 300 W",
+      "A broken panel can only go to scrap, or back where it was found.",
+    ),
+    ("Put in scrap", "P003 stays where it is."),
+  )
+  tab.click(target)
+  expect note(tab) == said
+}
