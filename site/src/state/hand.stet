@@ -58,6 +58,7 @@ pub fn press(panel: PanelId, event: PointerEvent) {
 
 pub fn pick_up(panel: PanelId) {
   if rehearsal.is_part_way { return }
+  rehearsal.stop()
   (@held, @aim) = (panel, none)
   if desk.current.layout.places[panel] is :rack(slot) { selection.focus(slot) }
 }
