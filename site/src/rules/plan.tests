@@ -56,3 +56,9 @@ test "a saved plan isn't read if a new panel is broken or weak" {
   survey[each(192, 223)] = each(Panel { watts: 410, is_broken: true }, Panel { watts: 409 })
   expect json.try_decode<Plan>(json.encode(sample()).replace(sound, json.encode(survey))) is none
 }
+
+test "a saved plan isn't read if it ticks a string twice" {
+  saved = json.encode(sample())
+  expect json.try_decode<Plan>(saved.replace(`"stripped":[]`, `"stripped":[1,2]`)) is not none
+  expect json.try_decode<Plan>(saved.replace(`"stripped":[]`, `"stripped":[1,1]`)) is none
+}
