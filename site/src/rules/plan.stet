@@ -20,6 +20,11 @@ pub type Plan {
       or @layout.places[panel] == :scrap
   }
   claim has_sound_pallet(@survey)
+  // A string that was listed twice would have its donors counted twice.
+  // allow(slow-guard): there are only 24 strings, so a longer list soon repeats one.
+  claim every later in 0..@stripped.size {
+    every earlier in 0..later { @stripped[earlier] != @stripped[later] }
+  }
 
 pub Plan is Json
 
