@@ -114,6 +114,18 @@ class RealBrowser(unittest.TestCase):
             tab.wait_for("'printed' in window")
             self.assertEqual(tab.run("printed"), 0)
 
+    def test_the_latest_edits_outlast_a_browser_that_is_killed(self):
+        names = ["1A", "1B", "1C", "2A", "2B", "2C"]
+        profile = temporary_folder()
+        with open_tab(profile) as tab:
+            for name in names:
+                tab.click(f"[aria-label='Strip {name}']")
+            time.sleep(5)
+
+        ticked = "document.querySelector('.guide small').textContent"
+        with open_tab(profile) as tab:
+            tab.wait_for(f"{ticked} == '{', '.join(names)}'")
+
 
 if __name__ == "__main__":
     unittest.main()
