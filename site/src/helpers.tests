@@ -1,15 +1,15 @@
 // Steps and questions that the page tests share. Rows and positions count from 1, as on the map.
 import json
-import test_tabs { BrowserTab, css, open_blank_tab }
+import test_tabs { BrowserTab, css, open_tab }
 import ./rules/plan { Plan }
 import ./rules/samples { sample_survey }
 
 pub fn open_sample() -> BrowserTab { open_plan(Plan(1, sample_survey())) }
 
 pub fn open_plan(saved: Plan) -> BrowserTab {
-  tab = open_blank_tab()
-  tab.store(:local, "plan", json.encode(saved))
-  tab.visit("/")
+  tab = open_tab("/")
+  tab.store(:unsent, "plan", json.encode(saved), is_heard: false)
+  tab.reload()
   tab
 }
 

@@ -18,13 +18,20 @@ var history = History<Plan>.new(max_steps: 500)
 pub var news =
   "A string runs at its weakest panel's level, and counts for nothing with a gap or a broken panel."
 
-live saved = storage.slot("plan", Plan.for_storm(1), on.outside_change: follow_other_tab())
+// Earlier versions saved the plan here, where a browser that's killed loses the latest edits.
+live saved_earlier = storage.slot("plan", Plan.for_storm(1))
+
+live saved =
+  storage.slot("plan", @saved_earlier.value, area: :unsent, on.outside_change: follow_other_tab())
 
 pub live current = @saved.value
 pub live moves = sheet.moves_for(@current.layout)
 pub live lines = sheet_lines.lines_of(@current.survey, @moves)
 pub live stages = progress.stages(@current.survey, @moves)
-pub live is_unreadable = @saved.is_unreadable
+
+pub live is_unreadable =
+  @saved.is_unreadable or (@saved.found is none and @saved_earlier.is_unreadable)
+
 pub live can_undo = @history.can_undo()
 pub live can_redo = @history.can_redo()
 
@@ -32,7 +39,7 @@ pub live can_redo = @history.can_redo()
 // work, so each edit, undo and redo reads the storage again first.
 fn follow_other_tab() {
   @history.clear()
-  @news = "The plan was changed in another tab."
+  @news = "The plan was changed in another tab, or recovered after a crash."
 }
 
 // Returns the plan as it was. If another tab has gone on to a different storm, the edit was meant

@@ -54,17 +54,17 @@ test "two tabs share the plan, and neither can undo the other's work" {
 }
 
 test "a saved plan that can't be read is reported" {
-  tab = open_blank_tab()
-  tab.store(:local, "plan", "nonsense")
-  tab.visit("/")
+  tab = open_tab("/")
+  tab.store(:unsent, "plan", "nonsense")
+  tab.reload()
   expect tab.is_visible("The saved plan couldn't be read, so this is a fresh one.")
   expect tally(tab) == ["192", "32", "0"]
 }
 
 test "a saved plan with a broken new panel gives way to a fresh one, whose strings can be filled" {
   tab = open_sample()
-  stored = tab.stored(:local, "plan") else panic("the plan is saved")
-  tab.store(:local, "plan", stored.replace(`410,"is_broken":false`, `410,"is_broken":true`))
+  stored = tab.stored(:unsent, "plan") else panic("the plan is saved")
+  tab.store(:unsent, "plan", stored.replace(`410,"is_broken":false`, `410,"is_broken":true`))
   tab.reload()
   expect tab.is_visible("The saved plan couldn't be read, so this is a fresh one.")
   tab.click(at(1, 1))
@@ -75,8 +75,8 @@ test "a saved plan with a broken new panel gives way to a fresh one, whose strin
 test "a tab that missed another's edit doesn't undo over it" {
   tab = open_sample()
   tab.click("Strip 1A")
-  stored = tab.stored(:local, "plan") else panic("the plan is saved")
-  tab.store(:local, "plan", stored.replace(`"stripped":[0]`, `"stripped":[0,5]`), is_heard: false)
+  stored = tab.stored(:unsent, "plan") else panic("the plan is saved")
+  tab.store(:unsent, "plan", stored.replace(`"stripped":[0]`, `"stripped":[0,5]`), is_heard: false)
   tab.click("Undo")
   expect tab.is_checked("Strip 1A") and tab.is_checked("Strip 2C")
 }
@@ -86,7 +86,7 @@ fn edit_unheard(tab: BrowserTab) {
   var plan = Plan(1, sample_survey())
   plan.put(192, :rack(2))
   for panel in plan.pallet() { plan.put(panel, :scrap) }
-  tab.store(:local, "plan", json.encode(plan), is_heard: false)
+  tab.store(:unsent, "plan", json.encode(plan), is_heard: false)
 }
 
 test "a tab that missed another's edit doesn't redo over it" {
@@ -143,7 +143,7 @@ test "planning goes on when the browser can't save" {
 fn change_storm_unheard(tab: BrowserTab) {
   var plan = Plan.for_storm(5)
   plan.put(0, :stock)
-  tab.store(:local, "plan", json.encode(plan), is_heard: false)
+  tab.store(:unsent, "plan", json.encode(plan), is_heard: false)
 }
 
 test "a tab that missed a new storm doesn't scrap a panel that's sound there" {
@@ -160,7 +160,7 @@ test "whatever is pressed in a tab that missed a new storm, it only catches up" 
   tab.click("Strip 3A")
   tab.click(at(2, 1))
   change_storm_unheard(tab)
-  stored = tab.stored(:local, "plan")
+  stored = tab.stored(:unsent, "plan")
   tab.click(
     each(
       "To stock",
@@ -173,6 +173,26 @@ test "whatever is pressed in a tab that missed a new storm, it only catches up" 
       "Undo",
     )
   )
-  expect tab.stored(:local, "plan") == stored and tab.texts(css("#storm")) == ["No. 5"]
-  expect note(tab) == "The plan was changed in another tab."
+  expect tab.stored(:unsent, "plan") == stored and tab.texts(css("#storm")) == ["No. 5"]
+  expect note(tab) == "The plan was changed in another tab, or recovered after a crash."
+}
+
+test "a plan that an earlier version saved is carried on with" {
+  tab = open_blank_tab()
+  var plan = Plan(1, sample_survey())
+  plan.set_stripped(0, true)
+  tab.store(:local, "plan", json.encode(plan))
+  tab.visit("/")
+  tab.click("Strip 1B")
+  tab.reload()
+  expect tab.texts(css(".guide small"))[0] == "1A, 1B"
+}
+
+test "an earlier version's plan that can't be read is reported, until there's a new one" {
+  tab = open_blank_tab()
+  tab.store(:local, "plan", "nonsense")
+  tab.visit("/")
+  expect tab.is_visible("The saved plan couldn't be read, so this is a fresh one.")
+  tab.click("Strip 1B")
+  expect tab.count(css(".alert")) == 0 and tab.stored(:local, "plan") == "nonsense"
 }
