@@ -196,3 +196,11 @@ test "an earlier version's plan that can't be read is reported, until there's a 
   tab.click("Strip 1B")
   expect tab.count(css(".alert")) == 0 and tab.stored(:local, "plan") == "nonsense"
 }
+
+test "a plan that New storm replaced is still saved after a reload" {
+  tab = open_mended_sample()
+  work = tab.stored(:unsent, "plan")
+  tab.click("New storm")
+  tab.reload()
+  expect tab.stored_keys(:unsent).any(key => tab.stored(:unsent, key) == work)
+}
