@@ -204,3 +204,17 @@ test "a plan that New storm replaced is still saved after a reload" {
   tab.reload()
   expect tab.stored_keys(:unsent).any(key => tab.stored(:unsent, key) == work)
 }
+
+test "whatever replaces her plan, and whatever clears the history, she can get it back" {
+  set_time_limit(180s)
+  tab = open_mended_sample()
+  work = tab.stored(:unsent, "plan")
+  tab.click(each("New storm", "Start over", "Suggest a plan"))
+
+  // The page's own plans don't take the place of hers.
+  for button in ["New storm", "Suggest a plan", "Start over"] { tab.click(button) }
+  if each(true, false) { tab.reload() } else { open_tab("/").click("Strip 1A") }
+  expect tab.is_disabled("Undo")
+  tab.click("Restore")
+  expect tab.stored(:unsent, "plan") == work
+}
