@@ -24,6 +24,9 @@ live saved_earlier = storage.slot("plan", Plan.for_storm(1))
 live saved =
   storage.slot("plan", @saved_earlier.value, area: :unsent, on.outside_change: follow_other_tab())
 
+// The last plan of hers that was replaced. Unlike the history, it outlasts a reload.
+live replaced = storage.slot<Plan?>("replaced", none, area: :unsent)
+
 pub live current = @saved.value
 pub live moves = sheet.moves_for(@current.layout)
 pub live lines = sheet_lines.lines_of(@current.survey, @moves)
@@ -34,6 +37,7 @@ pub live is_unreadable =
 
 pub live can_undo = @history.can_undo()
 pub live can_redo = @history.can_redo()
+pub live can_restore = @replaced.value is some(work) and work != @current
 
 // Undo would otherwise erase the other tab's work. A tab that was frozen may not have heard of that
 // work, so each edit, undo and redo reads the storage again first.
@@ -126,9 +130,17 @@ pub fn next_storm() {
   replace_plan(Plan.for_storm(number), "This is storm no. {number}.")
 }
 
+pub fn restore() {
+  @replaced.read_again()
+  replace_plan(@replaced.value else return, "This is the last plan of yours that was replaced.")
+}
+
 fn replace_plan(next: Plan, what_it_is: Str) {
   before = change(edited => edited = copy next) else return
-  loses_work = before != before.untouched() and before != next
   @news = what_it_is
-  if loses_work { toasts.show("Your plan was replaced. Undo brings it back.") }
+  if before == before.untouched() or before == next { return }
+
+  // The suggestion is only ever a press away, so it doesn't take the place of her own work.
+  if before != advice.suggested(before) { @replaced.set(before) }
+  toasts.show("Your plan was replaced. Undo brings it back.")
 }

@@ -218,3 +218,12 @@ test "whatever replaces her plan, and whatever clears the history, she can get i
   tab.click("Restore")
   expect tab.stored(:unsent, "plan") == work
 }
+
+test "Restore keeps the work that it replaces, and can be undone" {
+  tab = open_mended_sample()
+  expect tab.is_disabled("Restore")
+  for button in ["New storm", "Strip 3A", "Restore"] { tab.click(button) }
+  expect held_at(tab, 1, 3) == "P011, 300 W" and not tab.is_checked("Strip 3A")
+  tab.click(each("Restore", "Undo"))
+  expect tab.texts(css("#storm")) == ["No. 2"] and tab.is_checked("Strip 3A")
+}

@@ -10,6 +10,9 @@ pub view Toolbar() {
     <button class="ghost" disabled={not desk.can_redo} on.click={desk.redo_edit()}>
       <Icon name={icons.redo_2}/><span>"Redo"</span>
     </button>
+    <button class="ghost" disabled={not desk.can_restore} on.click={desk.restore()}>
+      <Icon name={icons.archive_restore}/><span>"Restore"</span>
+    </button>
     <button
       class="ghost"
       disabled={desk.current == desk.current.untouched()}
