@@ -8,6 +8,15 @@ pub data Line { number: Int, job: Text, panel: Text, from: Text, to: Text, meter
 pub Line is fields.Fields
 
 pub fn lines_of(survey: Survey, moves: [Move]) -> List<Line> {
+  // The order is what makes the sheet safe, so each move has one line, in its turn.
+  claim result.size == moves.size
+  claim every i, line in result {
+    line.number == i + 1 and line.from == moves[i].from.label() and line.to == moves[i].to.label()
+  }
+
+  // The crew is never told to scrap a panel that's going anywhere else.
+  claim every i, line in result { (line.job == "Scrap") == (moves[i].to == :scrap) }
+
   List.filled_by(moves.size, i => Line {
     number: i + 1,
     job: moves[i].job().label,
