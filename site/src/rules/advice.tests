@@ -1,4 +1,6 @@
+import ./block { Place }
 import ./samples { sample_survey }
+import ./storm { StormNumber }
 
 fn watts(plan: Plan) -> Int { output.block_watts(plan.survey, plan.layout) }
 
@@ -35,4 +37,21 @@ test "a suggestion mends every string, and beats patching in place" {
   suggestion = suggested(plan)
   expect block.strings.all(string => suggestion.string_watts(string) > 0)
   expect watts(suggestion) > watts(patched(plan)) + 2000
+}
+
+test "whatever she has done, finishing scraps nothing sound, and leaves no hole that it could mend" (
+  storm: StormNumber,
+  edits: List<(PanelId, Place)>,
+  ticks: List<StringId>,
+) {
+  var plan = Plan.for_storm(storm)
+  for (panel, to) in edits { plan.put(panel, to) }
+  for string in ticks { plan.set_stripped(string, true) }
+  before = plan
+  finish(edit plan)
+
+  sound = panels.ids.filter(id => not plan.survey[id].is_broken)
+  usable = sound.filter(id => before.layout.places[id] != :scrap)
+  expect usable.all(id => plan.layout.places[id] != :scrap)
+  expect sound.count(id => plan.layout.places[id] is :rack(_)) == min(usable.size, 192)
 }
