@@ -8,6 +8,13 @@ It runs in the browser with no server, and saves the plan there. It's written in
     stet prove --thorough
     stet test --thorough --scripts
 
+## Questions for the owner
+
+- **Should a swap go by way of the stock?** A panel is always on a rack, in stock or in scrap, so swapping two neighbors in row 2 is carried 86 m. The crew could lean one by the rack instead, which would be a fourth place. The distance beside a best match leaves such a detour out.
+- **Should the page finish a plan that the pallet can't fill?** If she has fitted one new panel elsewhere and ticked four strings, **Do steps 2 and 3 for me** unticks the last without saying so, and may scatter the seven that are left. It could stop and tell her.
+- **Is one replaced plan enough to keep?** If she replaces two and reloads, the first is gone. There could be one for each storm, or a file to save.
+- **Do the new panels' serials matter?** The sheet names one for each position, in an order that needn't be the pallet's. They're all alike, so it could say "any new panel".
+
 ## Using it
 
 1. Tick **strip** on the strings that will give up their survivors.
@@ -15,7 +22,7 @@ It runs in the browser with no server, and saves the plan there. It's written in
 3. Select each stripped string, and press **Fill with new**.
 4. Open **Move sheet** to walk through the moves on the map, print them, or download them.
 
-The charts show output recovered against panels handled and distance carried, beside two other plans: a new panel in every hole, and the page's own suggestion. The suggestion is a rule of thumb, so you may do better. **New storm** invents another block.
+The charts show output recovered against panels handled and distance carried, beside two other plans: a new panel in every hole, and the page's own suggestion. The suggestion is a rule of thumb, so you may do better. **New storm** invents another block. **Restore** brings back the last plan of yours that was replaced, even after a reload.
 
 The arrow keys select, Enter picks up and puts down, Escape lets go, and Ctrl+Z and Ctrl+Shift+Z undo and redo. On a touch screen, rest a finger on a panel to lift it.
 
@@ -26,7 +33,7 @@ These are proved, for every plan.
 The map (`layout.stet`, `plan.stet`):
 
 - **Every panel is in exactly one place:** on a rack, in stock or in scrap. No two share a position.
-- A broken panel is either where it was found or in scrap. Every new panel is sound, and rated 410 W.
+- A broken panel is either where it was found or in scrap. Every new panel is sound, and rated 410 W. No string is ticked twice.
 - A sound panel lands where it's put. The only other panel to move is one that was in its way. That's scrapped if it's broken, and otherwise takes the position that the first one left, or goes to stock if it left none.
 - A drop has the outcome that its forecast is worded from. The wording is only tested.
 - Filling a string does all of it or nothing, and is refused just when the pallet is short. A filled string gives 3,280 W. Its broken panels go to scrap and its survivors to stock, and no other string is touched.
@@ -45,6 +52,9 @@ The sheet (`sheet.stet`, `rings.stet`):
 - Each panel goes straight to its last place, unless it's in a ring of panels that wait on each other. At most one panel of a ring goes by way of the stock.
 - No panel is lifted more than twice, so the sheet never has more lines than the table's page size of 448.
 - Replaying any first part of the sheet, as the walk-through does, leaves every panel where the crew would have it (`plan.stet`).
+- The crew's lines are those moves, numbered in order, and a line's job is "Scrap" just when its panel goes there (`sheet_lines.stet`).
+
+The page never prints without first ending the walk-through (`rehearsal.stet`). That the map has been redrawn by then is only tested.
 
 ### Checked as the page runs
 
@@ -54,19 +64,21 @@ Working out the sheet, replaying it, putting a panel, filling a string and addin
 
 ### Only tested
 
-The proofs stop at `rules/`. Nothing proves that the page passes those functions the right plan, or draws what they return. So dragging, undo, saving, sharing between tabs, the charts, the walk-through's controls, the table and printing are only tested. So are the invented damage, the suggestions, the output with nothing broken, and turning the moves into words by row and position.
+The other proofs stop at `rules/`. Nothing proves that the page passes those functions the right plan, or draws what they return. So dragging, undo, saving, sharing between tabs, the charts, the walk-through's controls, the table and printing are only tested. So are the invented damage, the suggestions, the output with nothing broken, and the words for a row, a position and a panel. The proofs take from the code where each panel was found, which ones are new and which string a position is in, so those are only tested too.
 
-In `crew.tests`, a crew follows the sheet's words, and compares the result with the map and the yard on the screen. It does that after each line of a walk-through, and after rounds of random clicks. `session.tests` also sets the page beside a plain model, after each step of three seeded sessions of edits, undo and redo, and at both ends of the 500 steps of undo. A sheet of 320 lines, in which every panel moves, is shown, downloaded and laid out for printing.
+In `crew.tests`, a crew follows the sheet's words, and compares the result with the map and the yard on the screen. It does that after each line of a walk-through, and after rounds of random clicks. `session.tests` also sets the page beside a plain model, after each step of three seeded sessions of edits, undo and redo, and at both ends of the 500 steps of undo. A sheet of 320 lines, in which every panel moves, is shown, downloaded and laid out for printing. `test/real_browser.py` needs Python and Chromium. It presses Print part way through a walk-through, and kills the browser after some edits.
 
 ## Where the brief was silent
 
 - A panel that's put on a sound one swaps with it. If it came from stock or scrap, the other goes to stock.
 - Stripping a string only marks it. Filling it sends any survivors that are left to stock, and is refused if the pallet hasn't enough for the whole string.
-- **Do steps 2 and 3 for me** unticks a string that the pallet can't fill. If there are panels to spare, it also takes the most weakened ones off the racks.
+- **Do steps 2 and 3 for me** unticks a string that the pallet can't fill. If there are panels to spare, it also treats the most weakened ones as donors, and only fits one again where it's the best match.
 - However a panel wanders on the map, the sheet takes it straight to its last place. Where panels wait on each other in a ring, as in a swap, one of them waits in stock.
 - *Recovered* is the output above what the storm left. *Handled* counts each panel once. *Carried* is the walk with a panel in hand, along the rows and aisles, and leaves out the walk back.
 - The pallet came after the storm, so a saved plan with a broken or weaker new panel isn't read.
-- Undo goes back 500 steps. A reload, or an edit in another tab, keeps the plan but clears its history.
+- Undo goes back 500 steps. A reload, or an edit in another tab, keeps the plan but clears its history. **Restore** only keeps her own work, so an untouched block or the page's suggestion doesn't take its place.
+- A tab that has missed another's edit makes its own on the newest plan. If that's for a different storm, it only catches up.
+- Enter puts a panel where the forecast says, whether the keys or the mouse chose that place.
 
 ## The code
 
@@ -77,5 +89,5 @@ It uses Stet's look, icons, tabs, toasts, shortcuts, extra/data_table, extra/und
 - extra/sortable's lists close up round a row that's moved, but a rack has to keep its gaps.
 - extra/zoomable pans by dragging and by the arrow keys, which here move panels. On a phone the map scrolls instead.
 - extra/panes fills its parent and is cut off on paper, and the drawing has a fixed shape and gets printed.
-- No dialog asks "Are you sure?", since every edit can be undone.
+- No dialog asks "Are you sure?", since every edit can be undone, and a replaced plan can be restored.
 - A tooltip hides at a press, so it can't show a drag's forecast.

@@ -131,7 +131,7 @@ proof fn only_the_ends_change(survey: Survey, before: Layout, after: Layout, mov
 }
 
 pub fn stages_of(plan: Plan) -> List<Stage> {
-  // The figures that she plans by are those of the map that she drew.
+  // The figures at the end of a plan's sheet are those of its map.
   claim result.last()?.recovered == gain(plan.survey, plan.layout)
   claim result.last()?.handled
     == range_list(0, panel_count).count(panel => plan.layout.places[panel] != home_of(panel))
