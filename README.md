@@ -8,12 +8,13 @@ It runs in the browser with no server, and saves the plan there. It's written in
     stet prove --thorough
     stet test --thorough --scripts
 
-## Questions for the owner
+## The owner's answers
 
-- **Should a swap go by way of the stock?** A panel is always on a rack, in stock or in scrap, so swapping two neighbors in row 2 is carried 86 m. The crew could lean one by the rack instead, which would be a fourth place. The distance beside a best match leaves such a detour out.
-- **Should the page finish a plan that the pallet can't fill?** If she has fitted one new panel elsewhere and ticked four strings, **Do steps 2 and 3 for me** unticks the last without saying so, and may scatter the seven that are left. It could stop and tell her.
-- **Is one replaced plan enough to keep?** If she replaces two and reloads, the first is gone. There could be one for each storm, or a file to save.
-- **Do the new panels' serials matter?** The sheet names one for each position, in an order that needn't be the pallet's. They're all alike, so it could say "any new panel".
+- **The page doesn't finish a plan that the pallet can't fill.** The ticked strings *need* one new panel for each of their positions that hasn't one, and the pallet is *short* when that's more than the new panels in stock. The Refill step then says by how many. **Do steps 2 and 3 for me** changes nothing, leaves no step to undo, and gives both numbers. When it does finish, it says how many new panels it put into unticked strings, if any.
+- **Any new panel will do,** since the N numbers are only the map's labels. A sheet that fits one says so once, on screen and on paper. Its lines and its download still give the numbers.
+- **A swap goes by way of the stock,** since there are only three kinds of place. The distance beside a best match is the straight walk from where the panel was found, and leaves that detour out.
+- **One replaced plan is enough.** Restore brings back the one that was replaced last, in whichever tab.
+- **The inspector on a phone stays as it is,** over the lower rows until she scrolls.
 
 ## Using it
 
@@ -72,7 +73,7 @@ In `crew.tests`, a crew follows the sheet's words, and compares the result with 
 
 - A panel that's put on a sound one swaps with it. If it came from stock or scrap, the other goes to stock.
 - Stripping a string only marks it. Filling it sends any survivors that are left to stock, and is refused if the pallet hasn't enough for the whole string.
-- **Do steps 2 and 3 for me** unticks a string that the pallet can't fill. If there are panels to spare, it also treats the most weakened ones as donors, and only fits one again where it's the best match.
+- If there are panels to spare, **Do steps 2 and 3 for me** treats the most weakened ones as donors, and only fits one again where it's the best match.
 - However a panel wanders on the map, the sheet takes it straight to its last place. Where panels wait on each other in a ring, as in a swap, one of them waits in stock.
 - *Recovered* is the output above what the storm left. *Handled* counts each panel once. *Carried* is the walk with a panel in hand, along the rows and aisles, and leaves out the walk back.
 - The pallet came after the storm, so a saved plan with a broken or weaker new panel isn't read.
