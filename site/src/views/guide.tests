@@ -1,4 +1,4 @@
-import test_tabs { css }
+import test_tabs { BrowserTab, css, open_tab }
 import ../helpers { at, held_at, note, open_sample, tally }
 
 with test_tabs
@@ -36,4 +36,25 @@ test "whatever replaces the plan, Undo brings it back" {
   tab.click("Undo")
   expect held_at(tab, 8, 1) == "gap" and tally(tab) == ["191", "33", "0"]
   expect tab.texts(css("#storm")) == ["No. 1"]
+}
+
+fn put_first_new(tab: BrowserTab, to: Str) {
+  tab.click("Stock: N01, 410 W")
+  tab.press_in(to, "enter")
+}
+
+// On storm 1, these take the whole pallet.
+fn tick_four(tab: BrowserTab) {
+  for name in ["3C", "4B", "5B", "5C"] { tab.click("Strip {name}") }
+}
+
+fn ticked(tab: BrowserTab) -> Text { tab.texts(css(".guide small"))[0] }
+
+test "a pallet that's one short leaves her ticks and her map alone" {
+  tab = open_tab("/")
+  put_first_new(tab, at(1, 23))
+  tick_four(tab)
+  expect tab.is_visible("Move sheet (2)")
+  tab.click("Do steps 2 and 3 for me")
+  expect ticked(tab) == "3C, 4B, 5B, 5C" and tab.is_visible("Move sheet (2)")
 }
