@@ -64,6 +64,16 @@ pub fn suggested(plan: Plan) -> Plan {
 // Fills the stripped strings with new panels, and every other hole with its best match. A string
 // that the pallet can't fill is kept after all.
 pub fn finish(edit plan: Plan) {
+  // The ticks are hers.
+  claim plan.stripped == old plan.stripped
+
+  // A short pallet changes nothing, and otherwise every ticked string ends with eight new panels.
+  spec is_short = (old plan).new_needed() > (old plan).pallet().size
+  claim if is_short { identical(plan, old plan) }
+  claim every slot: Slot {
+    if not is_short and plan.stripped.has(block.string_of(slot)) { plan.has_new_at(slot) }
+  }
+
   for string in copy plan.stripped {
     if not plan.fill_with_new(string) { plan.set_stripped(string, false) }
   }

@@ -55,3 +55,32 @@ test "whatever she has done, finishing scraps nothing sound, and leaves no hole 
   expect usable.all(id => plan.layout.places[id] != :scrap)
   expect sound.count(id => plan.layout.places[id] is :rack(_)) == min(usable.size, 192)
 }
+
+type NewPanel = Int where 192 <= it < 224
+
+// Four ticks take the whole pallet, so each new panel that she has moved can tip the balance.
+test "finishing keeps her ticks, and fills them all with new panels or else changes nothing" (
+  storm: StormNumber,
+  edits: List<(NewPanel, Place)>,
+  ticks: (StringId, StringId, StringId, StringId, StringId?),
+) {
+  var plan = Plan.for_storm(storm)
+  for (panel, to) in edits { plan.put(panel, to) }
+  for string in [ticks.0, ticks.1, ticks.2, ticks.3] { plan.set_stripped(string, true) }
+  if ticks.4 is some(fifth) { plan.set_stripped(fifth, true) }
+  before = plan
+  finish(edit plan)
+
+  expect plan.stripped == before.stripped
+  positions = 8 * before.stripped.size
+  in_stock = before.layout.places[192..].count(place => place == :stock)
+  if positions - new_in_ticked(before) > in_stock {
+    expect plan == before
+  } else {
+    expect new_in_ticked(plan) == positions
+  }
+}
+
+fn new_in_ticked(plan: Plan) -> Int {
+  plan.layout.places[192..].count(place => place is :rack(slot) and plan.stripped.has(slot / 8))
+}

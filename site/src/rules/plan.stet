@@ -177,7 +177,7 @@ pub fn Plan.pallet(self) -> List<PanelId> {
   @layout.panels_in(:stock).filter(is_new)
 }
 
-spec fn Plan.has_new_at(self, slot: Slot) -> Bool {
+pub spec fn Plan.has_new_at(self, slot: Slot) -> Bool {
   @layout.panel_at(slot) is some(panel) and panel >= slot_count
 }
 
@@ -190,6 +190,9 @@ pub fn Plan.slots_without_new(self, string: StringId) -> List<Slot> {
 
   block.slots_of(string).filter(slot => @layout.panel_at(slot).map(is_new) != true)
 }
+
+// The ticked strings need one new panel for each of their positions that hasn't one.
+pub fn Plan.new_needed(self) -> Int { @stripped.sum(string => @slots_without_new(string).size) }
 
 // Any survivors that are still in the string go to stock. If the pallet hasn't enough for the whole
 // string, this changes nothing and returns false.
