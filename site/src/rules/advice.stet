@@ -14,6 +14,8 @@ pub fn ceiling(plan: Plan, string: StringId) -> Int {
 
 // The gaps and broken panels in the strings that are being kept.
 pub fn holes(plan: Plan) -> List<Slot> {
+  claim every slot in result { not plan.stripped.has(block.string_of(slot)) }
+
   kept = block.strings.filter(string => not plan.stripped.has(string))
   kept.flat_map(block.slots_of).filter(slot => plan.is_hole(slot))
 }
@@ -27,6 +29,9 @@ pub fn donors(plan: Plan) -> List<PanelId> {
 
 // The donors, and the next new panel, with the best match for this position first.
 pub fn matches(plan: Plan, slot: Slot) -> List<PanelId> {
+  // A new panel is only ever offered from the stock.
+  claim every panel in result { not is_new(panel) or plan.layout.places[panel] == :stock }
+
   level = ceiling(plan, block.string_of(slot))
   var offered = donors(plan)
   if plan.pallet().first() is some(top) { offered.push(top) }
@@ -61,33 +66,35 @@ pub fn suggested(plan: Plan) -> Plan {
   suggestion
 }
 
-// Fills the stripped strings with new panels, and every other hole with its best match. A string
-// that the pallet can't fill is kept after all.
+// Fills the stripped strings with new panels, and every other hole with its best match. If the
+// pallet is short, she has to choose what to give up, so this does nothing.
 pub fn finish(edit plan: Plan) {
   // The ticks are hers.
   claim plan.stripped == old plan.stripped
 
   // A short pallet changes nothing, and otherwise every ticked string ends with eight new panels.
   spec is_short = (old plan).new_needed() > (old plan).pallet().size
-  claim if is_short { identical(plan, old plan) }
-  claim every slot: Slot {
-    if not is_short and plan.stripped.has(block.string_of(slot)) { plan.has_new_at(slot) }
-  }
+  claim if is_short { identical(plan, old plan) } else { plan.has_only_new_in(plan.stripped) }
 
-  for string in copy plan.stripped {
-    if not plan.fill_with_new(string) { plan.set_stripped(string, false) }
-  }
+  if not plan.fill_stripped() { return }
 
   set_weakened_aside(edit plan)
 
   // The strongest strings choose first, since fewer donors are good enough for them.
   for slot in holes(plan).sorted_by(hole => -ceiling(plan, block.string_of(hole))) {
+    invariant plan.stripped == old plan.stripped and plan.has_only_new_in(plan.stripped)
+
     plan.put(matches(plan, slot).first() else return, :rack(slot))
   }
 }
 
 // If there are more sound panels than positions, the weakest needn't stay on the racks.
 fn set_weakened_aside(edit plan: Plan) {
+  claim plan.stripped == old plan.stripped
+  claim every panel: PanelId {
+    if is_new(panel) { plan.layout.places[panel] == old plan.layout.places[panel] }
+  }
+
   sound =
     panels.ids.filter(id => not plan.survey[id].is_broken and plan.layout.places[id] != :scrap)
   surplus = max(sound.size - slot_count, 0)

@@ -17,9 +17,14 @@ test "patching in place gains nothing from the stronger panels" {
   expect watts(plan) == output.watts_if_unbroken(sample_survey()) and plan.pallet().size == 29
 }
 
-test "finishing keeps a stripped string that the pallet can't fill" {
+test "finishing waits until she has unticked what the pallet can't fill" {
   var plan = Plan(1, sample_survey())
   for string in [5, 4, 3, 2, 1] { plan.set_stripped(string, true) }
+  before = plan
+  finish(edit plan)
+  expect plan == before
+
+  plan.set_stripped(1, false)
   finish(edit plan)
   expect plan.stripped == [5, 4, 3, 2] and plan.layout.places[9] == :stock
   expect watts(plan) == 4 * 3280 + 20 * 2400
@@ -46,7 +51,13 @@ test "whatever she has done, finishing scraps nothing sound, and leaves no hole 
 ) {
   var plan = Plan.for_storm(storm)
   for (panel, to) in edits { plan.put(panel, to) }
-  for string in ticks { plan.set_stripped(string, true) }
+  for string in ticks {
+    plan.set_stripped(string, true)
+
+    // She heeds the warning. The next test tries plans that are short.
+    if plan.shortfall() > 0 { plan.set_stripped(string, false) }
+  }
+
   before = plan
   finish(edit plan)
 

@@ -177,8 +177,15 @@ pub fn Plan.pallet(self) -> List<PanelId> {
   @layout.panels_in(:stock).filter(is_new)
 }
 
-pub spec fn Plan.has_new_at(self, slot: Slot) -> Bool {
+spec fn Plan.has_new_at(self, slot: Slot) -> Bool {
   @layout.panel_at(slot) is some(panel) and panel >= slot_count
+}
+
+// Whether each of these strings has eight new panels.
+pub spec fn Plan.has_only_new_in(self, strings: [StringId]) -> Bool {
+  every slot: Slot {
+    if strings.has(block.string_of(slot)) { @has_new_at(slot) }
+  }
 }
 
 pub fn Plan.slots_without_new(self, string: StringId) -> List<Slot> {
@@ -191,8 +198,29 @@ pub fn Plan.slots_without_new(self, string: StringId) -> List<Slot> {
   block.slots_of(string).filter(slot => @layout.panel_at(slot).map(is_new) != true)
 }
 
+// What a string needs only changes if a panel moves into it, out of it or within it.
+proof fn needs_are_independent(a: Plan, b: Plan, string: StringId) {
+  require every panel in 0..panel_count {
+    (in_a, in_b) = (a.layout.places[panel], b.layout.places[panel])
+    in_a == in_b or (in_a.string() != string and in_b.string() != string)
+  }
+
+  claim a.slots_without_new(string) == b.slots_without_new(string)
+
+  prove every slot in block.slots_of(string) { a.layout.panel_at(slot) == b.layout.panel_at(slot) }
+
+  filter_same(
+    block.slots_of(string),
+    slot => a.layout.panel_at(slot).map(is_new) != true,
+    slot => b.layout.panel_at(slot).map(is_new) != true,
+  )
+}
+
 // The ticked strings need one new panel for each of their positions that hasn't one.
 pub fn Plan.new_needed(self) -> Int { @stripped.sum(string => @slots_without_new(string).size) }
+
+// By how many the pallet is short of that, which is 0 if it has enough.
+pub fn Plan.shortfall(self) -> Int { max(@new_needed() - @pallet().size, 0) }
 
 // Any survivors that are still in the string go to stock. If the pallet hasn't enough for the whole
 // string, this changes nothing and returns false.
@@ -208,6 +236,12 @@ pub fn Plan.fill_with_new(edit self, string: StringId) -> ignorable Bool {
   }
 
   claim if result { @string_watts(string) == string_length * new_watts }
+
+  // It takes no more than this string needs, and leaves the others' needs as they were.
+  claim @pallet().size >= (old self).pallet().size - (old self).slots_without_new(string).size
+  claim every other: StringId {
+    other == string or @slots_without_new(other) == (old self).slots_without_new(other)
+  }
 
   // The string's originals leave it, and the only other panels to move come to it from the pallet.
   claim every panel in 0..panel_count {
@@ -240,6 +274,41 @@ pub fn Plan.fill_with_new(edit self, string: StringId) -> ignorable Bool {
     }
 
     @put(pallet[i], :rack(slot))
+  }
+
+  // The rest of the pallet is still in stock.
+  proof pigeonhole(pallet[slots.size..], panel => panel, @pallet())
+  prove every other: StringId {
+    if other != string {
+      @slots_without_new(other) == (old self).slots_without_new(other)
+    }
+  } by {
+    needs_are_independent(self, old self, other)
+  }
+
+  true
+}
+
+// Fills every ticked string. If the pallet is short, this changes nothing and returns false.
+pub fn Plan.fill_stripped(edit self) -> Bool {
+  claim result == ((old self).new_needed() <= (old self).pallet().size)
+  claim if result { @has_only_new_in(@stripped) } else { identical(self, old self) }
+  claim @differs_only_in_layout(old self)
+
+  if @shortfall() > 0 { return false }
+
+  for i, string in copy @stripped {
+    // The first i are filled, and the pallet still has enough for the rest.
+    invariant @differs_only_in_layout(old self)
+    invariant @has_only_new_in(@stripped[..i])
+    invariant every left in i..@stripped.size {
+      @slots_without_new(@stripped[left]) == (old self).slots_without_new(@stripped[left])
+    }
+
+    invariant @pallet().size
+      >= (old @stripped)[i..].sum(left => (old self).slots_without_new(left).size)
+
+    @fill_with_new(string)
   }
 
   true

@@ -105,7 +105,14 @@ pub fn fill_with_new(string: StringId) {
 }
 
 pub fn finish() {
-  _ = change(edited => advice.finish(edit edited)) else return
+  before = change(edited => advice.finish(edit edited)) else return
+  if before.shortfall() > 0 {
+    needed = before.new_needed().with_noun("new panel", "new panels")
+    @news = "The ticked strings need {needed}, and the stock has {before.pallet().size}. "
+      + "Untick a string, or bring new panels back to stock."
+    return
+  }
+
   holes = advice.holes(@current).size
   @news = if holes == 0 {
     "Every string is whole. Swap or move panels to see if you can do better."

@@ -115,6 +115,20 @@ test "a tab that missed another's edit says that the pallet is too short to fill
   expect note(tab) == "The stock hasn't enough new panels to fill string 1B."
 }
 
+test "a tab that missed another's edit counts the newest plan's pallet before it finishes" {
+  tab = open_sample()
+  tab.click("Strip 1B")
+  var plan = Plan(1, sample_survey())
+  plan.set_stripped(1, true)
+  plan.fill_with_new(1)
+  for panel in plan.pallet() + [192] { plan.put(panel, :scrap) }
+  tab.store(:unsent, "plan", json.encode(plan), is_heard: false)
+
+  tab.click("Do steps 2 and 3 for me")
+  expect tab.stored(:unsent, "plan") == json.encode(plan)
+  expect note(tab).starts_with("The ticked strings need 1 new panel, and the stock has 0. ")
+}
+
 test "a tab that missed another's edit warns when it replaces that work" {
   tab = open_sample()
   edit_unheard(tab)

@@ -1,5 +1,5 @@
 import test_tabs { BrowserTab, css, open_tab }
-import ../helpers { at, held_at, note, open_sample, tally }
+import ../helpers { at, figures, held_at, note, open_sample, tally }
 
 with test_tabs
 
@@ -39,7 +39,7 @@ test "whatever replaces the plan, Undo brings it back" {
 }
 
 fn put_first_new(tab: BrowserTab, to: Str) {
-  tab.click("Stock: N01, 410 W")
+  tab.press_in("Stock: N01, 410 W", "enter")
   tab.press_in(to, "enter")
 }
 
@@ -50,6 +50,11 @@ fn tick_four(tab: BrowserTab) {
 
 fn ticked(tab: BrowserTab) -> Text { tab.texts(css(".guide small"))[0] }
 
+fn refusal(needed: Int, in_stock: Int) -> Text {
+  "The ticked strings need {needed} new panels, and the stock has {in_stock}. "
+    + "Untick a string, or bring new panels back to stock."
+}
+
 test "a pallet that's one short leaves her ticks and her map alone" {
   tab = open_tab("/")
   put_first_new(tab, at(1, 23))
@@ -57,4 +62,36 @@ test "a pallet that's one short leaves her ticks and her map alone" {
   expect tab.is_visible("Move sheet (2)")
   tab.click("Do steps 2 and 3 for me")
   expect ticked(tab) == "3C, 4B, 5B, 5C" and tab.is_visible("Move sheet (2)")
+  expect note(tab) == refusal(32, 31)
+
+  tab.click("Strip 5C")
+  tab.click("Do steps 2 and 3 for me")
+  expect figures(tab) == ["32.42 kW", "73", "1,937 m"]
+}
+
+test "a press with five strings ticked leaves no step to undo" {
+  tab = open_tab("/")
+  tick_four(tab)
+  tab.click("Strip 6A")
+  tab.click("Do steps 2 and 3 for me")
+  expect note(tab) == refusal(40, 32) and tab.is_visible("Move sheet (0)")
+  tab.click("Undo")
+  expect ticked(tab) == "3C, 4B, 5B, 5C"
+}
+
+test "a new panel that's already in a ticked string isn't needed again" {
+  tab = open_tab("/")
+  put_first_new(tab, at(3, 17))
+  tick_four(tab)
+  tab.click("Do steps 2 and 3 for me")
+  expect figures(tab) == ["33.49 kW", "79", "2,213 m"]
+  expect note(tab) == "Every string is whole. Swap or move panels to see if you can do better."
+}
+
+test "a new panel in scrap isn't in stock, and stays where it is" {
+  tab = open_tab("/")
+  put_first_new(tab, "Put in scrap")
+  tick_four(tab)
+  tab.click("Do steps 2 and 3 for me")
+  expect note(tab) == refusal(32, 31) and tab.is_visible("Scrap: N01, 410 W")
 }
