@@ -13,6 +13,7 @@ header {
 }
 
 small { font: 12px var(--lettering); color: var(--donor) }
+strong { display: block; color: var(--broken) }
 
 li::before {
   content: counter(list-item);

@@ -13,6 +13,7 @@ pub view Guide(plan: Plan, is_brief: Bool) {
   live donors = advice.donors(plan).size.with_noun("donor", "donors")
   live filled = plan.stripped.count(string => plan.slots_without_new(string).is_empty())
   live is_filled = @filled == plan.stripped.size
+  live shortfall = plan.shortfall()
 
   <section class="guide" class.brief={is_brief} aria-label="Method">
     <h2 class="caption">"Method"</h2>
@@ -35,6 +36,7 @@ pub view Guide(plan: Plan, is_brief: Bool) {
         title="Refill"
         is_done={@has_begun and @is_filled}
         progress="{@filled} of {plan.stripped.size} filled"
+        warning={if @shortfall > 0 { "The pallet is {@shortfall} short." } else { none }}
       >
         "Select each stripped string, and fill it with new."
       </Step>
@@ -53,9 +55,10 @@ pub view Guide(plan: Plan, is_brief: Bool) {
   </section>
 }
 
-view Step(title: Str, is_done: Bool, progress: Str, children: view()) {
+view Step(title: Str, is_done: Bool, progress: Str, warning: Text? = none, children: view()) {
   <li class.done={is_done}>
     <header><b>{title}</b><small>{progress}</small></header>
+    if warning is some(words) { <strong role="alert">{words}</strong> }
     <p>children()</p>
   </li>
 }

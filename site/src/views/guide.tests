@@ -50,6 +50,8 @@ fn tick_four(tab: BrowserTab) {
 
 fn ticked(tab: BrowserTab) -> Text { tab.texts(css(".guide small"))[0] }
 
+fn refill_warnings(tab: BrowserTab) -> List<Text> { tab.texts(css(".guide li:last-child strong")) }
+
 fn refusal(needed: Int, in_stock: Int) -> Text {
   "The ticked strings need {needed} new panels, and the stock has {in_stock}. "
     + "Untick a string, or bring new panels back to stock."
@@ -59,12 +61,16 @@ test "a pallet that's one short leaves her ticks and her map alone" {
   tab = open_tab("/")
   put_first_new(tab, at(1, 23))
   tick_four(tab)
-  expect tab.is_visible("Move sheet (2)")
+  expect refill_warnings(tab) == ["The pallet is 1 short."] and tab.is_visible("Move sheet (2)")
+
+  // The inspector is open, which hides the steps' explanations.
+  expect tab.is_visible(css(".inspector")) and tab.is_visible("The pallet is 1 short.")
   tab.click("Do steps 2 and 3 for me")
   expect ticked(tab) == "3C, 4B, 5B, 5C" and tab.is_visible("Move sheet (2)")
   expect note(tab) == refusal(32, 31)
 
   tab.click("Strip 5C")
+  expect refill_warnings(tab).is_empty()
   tab.click("Do steps 2 and 3 for me")
   expect figures(tab) == ["32.42 kW", "73", "1,937 m"]
 }
@@ -73,6 +79,7 @@ test "a press with five strings ticked leaves no step to undo" {
   tab = open_tab("/")
   tick_four(tab)
   tab.click("Strip 6A")
+  expect refill_warnings(tab) == ["The pallet is 8 short."]
   tab.click("Do steps 2 and 3 for me")
   expect note(tab) == refusal(40, 32) and tab.is_visible("Move sheet (0)")
   tab.click("Undo")
@@ -83,6 +90,7 @@ test "a new panel that's already in a ticked string isn't needed again" {
   tab = open_tab("/")
   put_first_new(tab, at(3, 17))
   tick_four(tab)
+  expect refill_warnings(tab).is_empty()
   tab.click("Do steps 2 and 3 for me")
   expect figures(tab) == ["33.49 kW", "79", "2,213 m"]
   expect note(tab) == "Every string is whole. Swap or move panels to see if you can do better."
@@ -94,4 +102,14 @@ test "a new panel in scrap isn't in stock, and stays where it is" {
   tick_four(tab)
   tab.click("Do steps 2 and 3 for me")
   expect note(tab) == refusal(32, 31) and tab.is_visible("Scrap: N01, 410 W")
+}
+
+test "bringing a new panel back to stock lets her fill all four strings" {
+  tab = open_tab("/")
+  put_first_new(tab, at(1, 23))
+  tick_four(tab)
+  tab.click("To stock")
+  expect refill_warnings(tab).is_empty()
+  tab.click("Do steps 2 and 3 for me")
+  expect figures(tab)[0] == "33.49 kW"
 }
