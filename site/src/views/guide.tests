@@ -113,3 +113,13 @@ test "bringing a new panel back to stock lets her fill all four strings" {
   tab.click("Do steps 2 and 3 for me")
   expect figures(tab)[0] == "33.49 kW"
 }
+
+test "the note says why nothing was done, even if she had a panel in hand" {
+  tab = open_tab("/")
+  tick_four(tab)
+  tab.click("Strip 6A")
+  tab.press_in(at(1, 1), "enter")
+  expect note(tab).ends_with("Choose where it goes.")
+  tab.click("Do steps 2 and 3 for me")
+  expect note(tab) == refusal(40, 32) and tab.is_visible("Move sheet (0)")
+}
