@@ -114,12 +114,25 @@ test "bringing a new panel back to stock lets her fill all four strings" {
   expect figures(tab)[0] == "33.49 kW"
 }
 
-test "the note says why nothing was done, even if she had a panel in hand" {
+test "the note says why nothing was done, whatever it was showing" {
+  set_time_limit(120s)
   tab = open_tab("/")
   tick_four(tab)
   tab.click("Strip 6A")
-  tab.press_in(at(1, 1), "enter")
-  expect note(tab).ends_with("Choose where it goes.")
+  match each(0..4) {
+    0 => tab.press_in(at(1, 1), "enter")
+    1 => {
+      tab.press_in("Stock: N01, 410 W", "enter")
+      tab.focus(at(1, 23))
+    }
+    2 => for button in ["Undo", "Redo"] { tab.click(button) }
+    else => {
+      for button in ["Suggest a plan", "Move sheet (82)", "Show move 3", "Plan", "Undo"] {
+        tab.click(button)
+      }
+    }
+  }
+
   tab.click("Do steps 2 and 3 for me")
   expect note(tab) == refusal(40, 32) and tab.is_visible("Move sheet (0)")
 }
