@@ -4,6 +4,13 @@ import ../rules/block { string_length, string_name }
 import ../rules/panels { new_watts, pallet_size }
 import ../rules/plan { Plan }
 import ../state/desk
+import ../state/hand
+
+// A panel in hand would hide the note, which may be all that comes of the press.
+fn finish() {
+  hand.let_go()
+  desk.finish()
+}
 
 // A brief guide leaves out its explanations, to make room for the inspector.
 pub view Guide(plan: Plan, is_brief: Bool) {
@@ -44,7 +51,7 @@ pub view Guide(plan: Plan, is_brief: Bool) {
     <button
       class="small"
       disabled={not @has_begun or (@holes == 0 and @is_filled)}
-      on.click={desk.finish()}
+      on.click={finish()}
     >
       "Do steps 2 and 3 for me"
     </button>
