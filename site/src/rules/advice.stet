@@ -88,6 +88,12 @@ pub fn finish(edit plan: Plan) {
   }
 }
 
+// How many new panels went from the stock into unticked strings, between these two plans.
+pub fn new_scattered(before: Plan, after: Plan) -> Int {
+  strings = before.pallet().filter_map(panel => after.layout.places[panel].string())
+  strings.count(string => not after.stripped.has(string))
+}
+
 // If there are more sound panels than positions, the weakest needn't stay on the racks.
 fn set_weakened_aside(edit plan: Plan) {
   claim plan.stripped == old plan.stripped

@@ -119,6 +119,12 @@ pub fn finish() {
   } else {
     "The stock ran out with {holes} still to mend. Take the sound panels back out of scrap."
   }
+
+  scattered = advice.new_scattered(before, @current)
+  if scattered > 0 {
+    strings = if scattered == 1 { "an unticked string" } else { "unticked strings" }
+    @news = "{scattered.with_noun("new panel", "new panels")} went into {strings}. {@news}"
+  }
 }
 
 pub fn suggest() {

@@ -1,5 +1,7 @@
 import test_tabs { BrowserTab, css, open_tab }
-import ../helpers { at, figures, held_at, note, open_sample, tally }
+import ../helpers { at, figures, held_at, note, open_plan, open_sample, tally }
+import ../rules/plan { Plan }
+import ../rules/samples { sample_survey }
 
 with test_tabs
 
@@ -52,6 +54,8 @@ fn ticked(tab: BrowserTab) -> Text { tab.texts(css(".guide small"))[0] }
 
 fn refill_warnings(tab: BrowserTab) -> List<Text> { tab.texts(css(".guide li:last-child strong")) }
 
+const all_whole = "Every string is whole. Swap or move panels to see if you can do better."
+
 fn refusal(needed: Int, in_stock: Int) -> Text {
   "The ticked strings need {needed} new panels, and the stock has {in_stock}. "
     + "Untick a string, or bring new panels back to stock."
@@ -73,6 +77,9 @@ test "a pallet that's one short leaves her ticks and her map alone" {
   expect refill_warnings(tab).is_empty()
   tab.click("Do steps 2 and 3 for me")
   expect figures(tab) == ["32.42 kW", "73", "1,937 m"]
+
+  // She put N01 in an unticked string herself, so it isn't counted.
+  expect note(tab) == "6 new panels went into unticked strings. {all_whole}"
 }
 
 test "a press with five strings ticked leaves no step to undo" {
@@ -93,7 +100,7 @@ test "a new panel that's already in a ticked string isn't needed again" {
   expect refill_warnings(tab).is_empty()
   tab.click("Do steps 2 and 3 for me")
   expect figures(tab) == ["33.49 kW", "79", "2,213 m"]
-  expect note(tab) == "Every string is whole. Swap or move panels to see if you can do better."
+  expect note(tab) == all_whole
 }
 
 test "a new panel in scrap isn't in stock, and stays where it is" {
@@ -135,4 +142,18 @@ test "the note says why nothing was done, whatever it was showing" {
 
   tab.click("Do steps 2 and 3 for me")
   expect note(tab) == refusal(40, 32) and tab.is_visible("Move sheet (0)")
+}
+
+test "a new panel that went into an unticked string is reported when the stock runs out, too" {
+  // String 1B has no survivors to give, and 1A has three holes. The pallet has nine panels.
+  var plan = Plan(1, sample_survey())
+  plan.set_stripped(1, true)
+  for panel in [0, 1, 9, 10, 11, 12, 13, 14] { plan.put(panel, :scrap) }
+  for panel in plan.pallet()[9..] { plan.put(panel, :scrap) }
+
+  tab = open_plan(plan)
+  tab.click("Do steps 2 and 3 for me")
+  expect note(tab)
+    == "1 new panel went into an unticked string. The stock ran out with 2 still to mend. "
+      + "Take the sound panels back out of scrap."
 }
