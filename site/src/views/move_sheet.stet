@@ -51,6 +51,9 @@ pub view MoveSheet() {
         {summary(progress.end_of(desk.stages))}
         " Follow the moves in order, and each position will be clear when it's needed."
       </p>
+      if desk.moves.any(move => move.job() == :fit_new) {
+        <p><b>"Any new panel will do,"</b> " since the N numbers are only the map's labels."</p>
+      }
       if not @dead.is_empty() {
         <p class="unfinished">
           "These strings will still give nothing: {@dead.map(block.string_name).join(", ")}."

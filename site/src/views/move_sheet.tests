@@ -89,3 +89,30 @@ test "the longest sheet is shown, printed and downloaded in full" {
   expect tab.bounding_box(css(".lines"))
     .overlaps(tab.bounding_box(css(".lines tbody tr:last-child")))
 }
+
+const any_will_do = "Any new panel will do, since the N numbers are only the map's labels."
+const suggested_sheet: Str = embed "suggested_sheet.csv"
+
+test "the suggested sheet says once that any new panel will do, but not in its lines or download" {
+  set_time_limit(120s)
+  tab = open_tab("/")
+  tab.click("Suggest a plan")
+  open_sheet(tab)
+  tab.click("CSV")
+  expect tab.downloads()[0].text() == suggested_sheet
+
+  for is_on_paper in [false, true] {
+    tab.set_printing(is_on_paper)
+    expect tab.is_visible(any_will_do) and tab.count(css("p", text: any_will_do)) == 1
+    expect lines(tab) == csv.rows(suggested_sheet, ',')[1..].map(row => row.join(" "))
+  }
+}
+
+test "only a sheet that fits a new panel says that any will do" {
+  var plan = Plan(1, sample_survey())
+  plan.put(10, :rack(2))
+  plan.put(192, each(:stock, :scrap, :rack(10)))
+  tab = open_plan(plan)
+  open_sheet(tab)
+  expect tab.is_visible(any_will_do) == (plan.layout.places[192] == :rack(10))
+}
