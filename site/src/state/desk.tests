@@ -241,3 +241,18 @@ test "Restore keeps the work that it replaces, and can be undone" {
   tab.click(each("Restore", "Undo"))
   expect tab.texts(css("#storm")) == ["No. 2"] and tab.is_checked("Strip 3A")
 }
+
+test "Restore brings back the plan that was replaced last, even if this tab didn't hear of it" {
+  first = open_tab("/")
+  for button in ["Strip 1A", "Start over"] { first.click(button) }
+
+  // A test can't freeze a tab, so the second works apart, and what it saves is copied over unheard.
+  second = open_tab("/", browser: "apart")
+  for button in ["Strip 2B", "Start over"] { second.click(button) }
+  for key in second.stored_keys(:unsent) {
+    first.store(:unsent, key, second.stored(:unsent, key), is_heard: false)
+  }
+
+  first.click("Restore")
+  expect first.is_checked("Strip 2B") and not first.is_checked("Strip 1A")
+}
