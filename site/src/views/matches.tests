@@ -1,0 +1,33 @@
+import test_tabs { css, open_tab }
+import ../helpers { at, open_plan, open_sheet }
+import ../rules/plan { Plan }
+import ../rules/samples { sample_survey }
+
+with test_tabs
+
+test "a match that's in stock is measured from where it was found, as the sheet carries it" {
+  set_time_limit(120s)
+  tab = open_tab("/")
+  tab.click(at(2, 1))
+  tab.click("To stock")
+  tab.click(at(1, 23))
+  expect tab.texts(css(".matches span")) == ["Fit P025 29 m", "Fit N01 56 m"]
+
+  tab.click(css(".matches button", showing: "Fit P025"))
+  open_sheet(tab)
+  cells = tab.texts(css(".lines td"))
+  expect cells.size == 12 and cells[8].starts_with("P025,")
+  expect cells[9..] == ["Row 2, pos 1", "Row 1, pos 23", "29"]
+  expect not tab.has_text(css(".move-sheet"), "new panel")
+}
+
+test "a match that she has moved along the rack is ranked and measured from where it was found" {
+  set_time_limit(120s)
+  var plan = Plan(1, sample_survey())
+  plan.set_stripped(1, true)
+  plan.put(16, :scrap)
+  plan.put(14, :rack(10))
+  tab = open_plan(plan)
+  tab.click(at(1, 17))
+  expect tab.texts(css(".matches span")) == ["Fit P015 3 m", "Fit P014 4 m", "Fit P013 5 m"]
+}
