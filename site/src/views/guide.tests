@@ -157,3 +157,12 @@ test "a new panel that went into an unticked string is reported when the stock r
     == "1 new panel went into an unticked string. The stock ran out with 2 still to mend. "
       + "Take the sound panels back out of scrap."
 }
+
+test "with every string ticked, the pallet is 160 short" {
+  var plan = Plan.for_storm(1)
+  for string in 0..24 { plan.set_stripped(string, true) }
+  tab = open_plan(plan)
+  tab.click("Do steps 2 and 3 for me")
+  expect refill_warnings(tab) == ["The pallet is 160 short."]
+  expect note(tab) == refusal(192, 32) and tab.is_disabled("Undo")
+}
