@@ -207,8 +207,6 @@ proof fn needs_are_independent(a: Plan, b: Plan, string: StringId) {
 
   claim a.slots_without_new(string) == b.slots_without_new(string)
 
-  prove every slot in block.slots_of(string) { a.layout.panel_at(slot) == b.layout.panel_at(slot) }
-
   filter_same(
     block.slots_of(string),
     slot => a.layout.panel_at(slot).map(is_new) != true,
