@@ -40,6 +40,11 @@ The map (`layout.stet`, `plan.stet`):
 - Filling a string does all of it or nothing, and is refused just when the pallet is short. A filled string gives 3,280 W. Its broken panels go to scrap and its survivors to stock, and no other string is touched.
 - Putting a panel and filling a string change no rating, damage or tick. Ticking a string changes only that tick.
 
+Finishing (`advice.stet`):
+
+- **Do steps 2 and 3 for me** never changes a tick.
+- It changes nothing if the pallet is short. Otherwise every ticked string ends with eight new panels. Which positions need a new panel, and which new panels are in stock, are proved. Adding up the ticked strings' needs is only tested.
+
 The output (`output.stet`, `progress.stet`):
 
 - **A string gives eight times its weakest panel's rating,** and nothing if it has a gap or a broken panel. The block gives the sum of its strings.
@@ -65,7 +70,7 @@ Working out the sheet, replaying it, putting a panel, filling a string and addin
 
 ### Only tested
 
-The other proofs stop at `rules/`. Nothing proves that the page passes those functions the right plan, or draws what they return. So dragging, undo, saving, sharing between tabs, the charts, the walk-through's controls, the table and printing are only tested. So are the invented damage, the suggestions, the output with nothing broken, and the words for a row, a position and a panel. The proofs take from the code where each panel was found, which ones are new and which string a position is in, so those are only tested too.
+The other proofs stop at `rules/`. Nothing proves that the page passes those functions the right plan, or draws what they return. So dragging, undo, saving, sharing between tabs, the charts, the walk-through's controls, the table and printing are only tested. So are the invented damage, the suggestions, how finishing mends the unticked strings, the numbers in the note and the Refill step, the output with nothing broken, and the words for a row, a position and a panel. The proofs take from the code where each panel was found, which ones are new and which string a position is in, so those are only tested too.
 
 In `crew.tests`, a crew follows the sheet's words, and compares the result with the map and the yard on the screen. It does that after each line of a walk-through, and after rounds of random clicks. `session.tests` also sets the page beside a plain model, after each step of three seeded sessions of edits, undo and redo, and at both ends of the 500 steps of undo. A sheet of 320 lines, in which every panel moves, is shown, downloaded and laid out for printing. `test/real_browser.py` needs Python and Chromium. It presses Print part way through a walk-through, and kills the browser after some edits.
 
@@ -74,6 +79,7 @@ In `crew.tests`, a crew follows the sheet's words, and compares the result with 
 - A panel that's put on a sound one swaps with it. If it came from stock or scrap, the other goes to stock.
 - Stripping a string only marks it. Filling it sends any survivors that are left to stock, and is refused if the pallet hasn't enough for the whole string.
 - If there are panels to spare, **Do steps 2 and 3 for me** treats the most weakened ones as donors, and only fits one again where it's the best match.
+- Pressing **Do steps 2 and 3 for me** lets go of a panel that's in hand, even if the pallet is short, so that the note can be read.
 - However a panel wanders on the map, the sheet takes it straight to its last place. Where panels wait on each other in a ring, as in a swap, one of them waits in stock.
 - *Recovered* is the output above what the storm left. *Handled* counts each panel once. *Carried* is the walk with a panel in hand, along the rows and aisles, and leaves out the walk back.
 - The pallet came after the storm, so a saved plan with a broken or weaker new panel isn't read.
