@@ -27,6 +27,17 @@ The charts show output recovered against panels handled and distance carried, be
 
 The arrow keys select, Enter picks up and puts down, Escape lets go, and Ctrl+Z and Ctrl+Shift+Z undo and redo. On a touch screen, rest a finger on a panel to lift it.
 
+## Her own survey
+
+The **Survey** tab shows the block as found. There she can mark an original broken or sound, rate a panel or a string (1 to 999 W), set the pallet's count (0 to 96) and rating, and name the site (1 to 40 characters). Each correction is saved, and is one step of Undo. Anything else is refused, with the reason beside the control. **New survey** starts from 192 sound panels of 330 W. It, or a corrected storm, says "Own survey".
+
+- **Her plan carries on.** A correction changes no tick, and every position that had a new panel still has one. The only original to move is a newly broken one that the plan had put in another position or in stock. That goes to scrap, and the note names it and any gap.
+- **The pallet grows and shrinks in stock,** so its count can't go below the new panels on racks and in scrap. Their labels always run from N01 to the count.
+- **Save survey** downloads the 192 originals as `Row,Pos,Watts,State`. **Load survey** applies any of those lines as one step. One bad line refuses the whole file, and the page gives its number.
+- **A survivor is weakened** when it's under 90% of the fourth-highest rating found in its string, broken panels included. Shades follow her ratings.
+- **Suggest a plan** runs as many strings as the sound panels allow. It never leaves the pallet short, and never recovers less than Patch in place, which goes row by row until the pallet runs out.
+- **Start over** and **Suggest a plan** keep her survey. For **Restore** it's her own work, even with no moves.
+
 ## The rules
 
 These are proved, for every plan.
