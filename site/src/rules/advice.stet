@@ -2,14 +2,14 @@
 // cost output but can't break a rule.
 import ./block { Slot, StringId, slot_count, string_length }
 import ./output
-import ./panels { PanelId, home_of, is_new, is_weakened, new_watts, pallet_size }
+import ./panels { PanelId, home_of, is_new, is_weakened }
 import ./plan { Plan }
 import ./walking
 
 // The most that a string can run at once its holes are filled, which is its weakest sound panel.
 pub fn ceiling(plan: Plan, string: StringId) -> Int {
   levels = block.slots_of(string).map(slot => output.slot_level(plan.survey, plan.layout, slot))
-  levels.filter(level => level > 0).min() else new_watts
+  levels.filter(level => level > 0).min() else plan.pallet_watts
 }
 
 // The gaps and broken panels in the strings that are being kept.
@@ -30,7 +30,7 @@ pub fn donors(plan: Plan) -> List<PanelId> {
 // The donors, and the next new panel, with the best match for this position first.
 pub fn matches(plan: Plan, slot: Slot) -> List<PanelId> {
   // A new panel is only ever offered from the stock.
-  claim every panel in result { not is_new(panel) or plan.layout.places[panel] == :stock }
+  claim every panel in result { not is_new(panel) or plan.layout.places.get(panel) == :stock }
 
   level = ceiling(plan, block.string_of(slot))
   var offered = donors(plan)
@@ -61,7 +61,10 @@ pub fn suggested(plan: Plan) -> Plan {
     ceiling(suggestion, string) - 20 * broken
   })
 
-  for string in ranked[..pallet_size / string_length] { suggestion.set_stripped(string, true) }
+  for string in ranked[..plan.pallet_count() / string_length] {
+    suggestion.set_stripped(string, true)
+  }
+
   finish(edit suggestion)
   suggestion
 }
@@ -98,11 +101,13 @@ pub fn new_scattered(before: Plan, after: Plan) -> Int {
 fn set_weakened_aside(edit plan: Plan) {
   claim plan.stripped == old plan.stripped
   claim every panel: PanelId {
-    if is_new(panel) { plan.layout.places[panel] == old plan.layout.places[panel] }
+    if is_new(panel) {
+      plan.layout.places.get(panel) == (old plan).layout.places.get(panel)
+    }
   }
 
-  sound =
-    panels.ids.filter(id => not plan.survey[id].is_broken and plan.layout.places[id] != :scrap)
+  sound = panels.ids(plan.survey)
+    .filter(id => not plan.survey[id].is_broken and plan.layout.places[id] != :scrap)
   surplus = max(sound.size - slot_count, 0)
   for panel in sound.sorted_by(id => plan.survey[id].watts)[..surplus] {
     if is_weakened(plan.survey[panel].watts) { plan.put(panel, :stock) }

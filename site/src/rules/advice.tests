@@ -1,5 +1,9 @@
+import codec
+import sha256
 import ./block { Place }
-import ./samples { sample_survey }
+import ./samples { UsualPanel, sample_survey }
+import ./sheet
+import ./sheet_lines
 import ./storm { StormNumber }
 
 fn watts(plan: Plan) -> Int { output.block_watts(plan.survey, plan.layout) }
@@ -46,7 +50,7 @@ test "a suggestion mends every string, and beats patching in place" {
 
 test "whatever she has done, finishing scraps nothing sound, and leaves no hole that it could mend" (
   storm: StormNumber,
-  edits: List<(PanelId, Place)>,
+  edits: List<(UsualPanel, Place)>,
   ticks: List<StringId>,
 ) {
   var plan = Plan.for_storm(storm)
@@ -61,7 +65,7 @@ test "whatever she has done, finishing scraps nothing sound, and leaves no hole 
   before = plan
   finish(edit plan)
 
-  sound = panels.ids.filter(id => not plan.survey[id].is_broken)
+  sound = panels.ids(plan.survey).filter(id => not plan.survey[id].is_broken)
   usable = sound.filter(id => before.layout.places[id] != :scrap)
   expect usable.all(id => plan.layout.places[id] != :scrap)
   expect sound.count(id => plan.layout.places[id] is :rack(_)) == min(usable.size, 192)
@@ -94,4 +98,20 @@ test "finishing keeps her ticks, and fills them all with new panels or else chan
 
 fn new_in_ticked(plan: Plan) -> Int {
   plan.layout.places[192..].count(place => place is :rack(slot) and plan.stripped.has(slot / 8))
+}
+
+// The digest is that of the last version in which every survey was invented.
+test "every uncorrected storm keeps its suggestion, its patch and their sheets" {
+  set_time_limit(180s)
+  var all = sha256.Sha256.new()
+  for storm in 1..=999 {
+    plan = Plan.for_storm(storm)
+    for repair in [suggested(plan), patched(plan)] {
+      all.add(repair.stripped.map(block.string_name).join(" "))
+      all.add(sheet_lines.to_csv(sheet_lines.lines_of(plan.survey, sheet.moves_for(repair.layout))))
+    }
+  }
+
+  expect codec.hex(all.digest())
+    == "4c9c549136240eaffeda8f7226e8309ad3ee24b7cf4d2115389c03cc9ed43317"
 }

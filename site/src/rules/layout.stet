@@ -1,13 +1,13 @@
 // Where every panel is.
 import json { Json }
-import ./block { Place, Slot }
-import ./panels { PanelId, home_of, panel_count }
+import ./block { Place, Slot, slot_count }
+import ./panels { PanelCount, PanelId, home_of, most_panels }
 
 // There's one entry for each panel, so none can be lost or be in two places at once.
-pub type Layout { pub readonly places: List<Place> } where places.size == panel_count
+pub type Layout { pub readonly places: List<Place> } where slot_count <= places.size <= most_panels
   // No two panels share a position on a rack.
-  claim every a in 0..panel_count {
-    every b in 0..panel_count {
+  claim every a in 0..@places.size {
+    every b in 0..@places.size {
       if @places[a] is :rack(_) and @places[a] == @places[b] { a == b }
     }
   }
@@ -15,24 +15,27 @@ pub type Layout { pub readonly places: List<Place> } where places.size == panel_
 pub Layout is Json
 
 // The block as the storm left it, with the pallet in stock.
-pub fn Layout.as_found() -> Layout {
-  claim every panel in 0..panel_count { result.places[panel] == home_of(panel) }
+pub fn Layout.as_found(count: PanelCount) -> Layout {
+  claim result.places.size == count
+  claim every panel in 0..count { result.places[panel] == home_of(panel) }
 
-  Layout { places: List.filled_by(panel_count, panel => home_of(panel)) }
+  Layout { places: List.filled_by(count, panel => home_of(panel)) }
 }
 
 pub fn Layout.panel_at(self, slot: Slot) -> PanelId? {
-  claim every panel in 0..panel_count { (result == some(panel)) == (@places[panel] == :rack(slot)) }
+  claim every panel in 0..@places.size {
+    (result == some(panel)) == (@places[panel] == :rack(slot))
+  }
 
   PanelId(try @places.find_where(place => place is :rack(other) and other == slot))
 }
 
 pub fn Layout.panels_in(self, place: Place) -> List<PanelId> {
-  claim every panel: PanelId { result.has(panel) == (@places[panel] == place) }
+  claim every panel: PanelId { result.has(panel) == (@places.get(panel) == place) }
   claim result.all_distinct(panel => panel)
 
   var found = List<PanelId>()
-  for panel in 0..panel_count {
+  for panel in 0..@places.size {
     if @places[panel] == place { found.push(panel) }
   }
 
@@ -47,16 +50,20 @@ pub fn Layout.has_room(self, place: Place) -> Bool {
 }
 
 pub fn Layout.move(edit self, panel: PanelId, to: Place) {
+  require panel < @places.size
+  claim @places.size == old @places.size
   claim @places[panel] == to
-  claim every other in 0..panel_count { other == panel or @places[other] == old @places[other] }
+  claim every other in 0..@places.size { other == panel or @places[other] == old @places[other] }
 
   if not @has_room(to) { panic("a position has to be cleared before it's filled") }
   @places[panel] = to
 }
 
 pub fn Layout.swap(edit self, a: PanelId, b: PanelId) {
+  require a < @places.size, b < @places.size
+  claim @places.size == old @places.size
   claim @places[a] == old @places[b] and @places[b] == old @places[a]
-  claim every other in 0..panel_count {
+  claim every other in 0..@places.size {
     other == a or other == b or @places[other] == old @places[other]
   }
 

@@ -2,15 +2,16 @@
 // or a broken panel counts for nothing.
 import ./block { Slot, StringId, first_slot, string_count, string_length }
 import ./layout { Layout }
-import ./panels { Panel, Survey, new_watts, panel_count }
+import ./panels { Panel, Survey, most_watts }
 
 // What each panel of a string gives, in watts.
-pub type Level = Int where 0 <= it <= new_watts
+pub type Level = Int where 0 <= it <= most_watts
 
 // A gap or a broken panel gives 0.
 pub fn slot_level(survey: Survey, layout: Layout, slot: Slot) -> Level {
+  require layout.places.size == survey.size
   claim if not layout.places.has(:rack(slot)) { result == 0 }
-  claim every panel in 0..panel_count {
+  claim every panel in 0..survey.size {
     if layout.places[panel] == :rack(slot) {
       result == if survey[panel].is_broken { 0 } else { survey[panel].watts }
     }
@@ -21,6 +22,8 @@ pub fn slot_level(survey: Survey, layout: Layout, slot: Slot) -> Level {
 }
 
 pub fn string_watts(survey: Survey, layout: Layout, string: StringId) -> Int {
+  require layout.places.size == survey.size
+
   // No panel is counted for more than it can give, and the weakest is counted in full.
   spec first = string * string_length
   claim every slot in first..first + string_length {
@@ -37,7 +40,8 @@ pub fn string_watts(survey: Survey, layout: Layout, string: StringId) -> Int {
 
 // A string's output only changes if a panel moves into it, out of it or within it.
 pub proof fn strings_are_independent(survey: Survey, a: Layout, b: Layout, string: StringId) {
-  require every panel in 0..panel_count {
+  require a.places.size == survey.size, b.places.size == survey.size
+  require every panel in 0..survey.size {
     a.places[panel] == b.places[panel]
       or (a.places[panel].string() != string and b.places[panel].string() != string)
   }
@@ -46,6 +50,8 @@ pub proof fn strings_are_independent(survey: Survey, a: Layout, b: Layout, strin
 }
 
 pub fn block_watts(survey: Survey, layout: Layout) -> Int {
+  require layout.places.size == survey.size
+
   // Each string is counted once.
   claim result == range_list(0, string_count).sum(string => string_watts(survey, layout, string))
   claim never panics
@@ -54,5 +60,5 @@ pub fn block_watts(survey: Survey, layout: Layout) -> Int {
 }
 
 pub fn watts_if_unbroken(survey: Survey) -> Int {
-  block_watts(survey.map(panel => Panel { watts: panel.watts }), Layout.as_found())
+  block_watts(survey.map(panel => Panel { watts: panel.watts }), Layout.as_found(survey.size))
 }

@@ -1,34 +1,40 @@
 // The panels, as the survey after the storm found them.
 import json { Json }
-import ./block { Place, slot_count, string_length }
+import ./block { Place, slot_count }
 
-pub const pallet_size = 4 * string_length
-pub const panel_count = slot_count + pallet_size
-pub const new_watts = 410
+pub const largest_pallet = 96
+pub const most_panels = slot_count + largest_pallet
+pub const most_watts = 999
+
+// The pallet that a storm or a new survey starts with.
+pub const usual_pallet_count = 32
+pub const usual_pallet_watts = 410
 
 // An original panel has the number of the slot that it was found in. The new ones come after them.
-pub type PanelId = Int where 0 <= it < panel_count
+pub type PanelId = Int where 0 <= it < most_panels
 
-pub const ids = List.filled_by(panel_count, panel => PanelId(panel))
+pub type PanelCount = Int where slot_count <= it <= most_panels
 
-pub type Watts = Int where 1 <= it <= new_watts
+pub type Watts = Int where 1 <= it <= most_watts
 
 // A broken panel keeps the rating that it had before the storm.
 pub data Panel { watts: Watts, is_broken: Bool = false }
 pub Panel is Json
 
 // Every panel, by its id.
-pub type Survey = List<Panel> where it.size == panel_count
+pub type Survey = List<Panel> where slot_count <= it.size <= most_panels
+
+pub fn ids(survey: Survey) -> List<PanelId> { List.filled_by(survey.size, panel => PanelId(panel)) }
 
 pub fn is_new(panel: PanelId) -> Bool { panel >= slot_count }
 
-// The pallet came after the storm, so all of it should be sound and at full strength.
-pub fn has_sound_pallet(survey: Survey) -> Bool {
-  claim result == every panel in slot_count..panel_count {
-    not survey[panel].is_broken and survey[panel].watts == new_watts
+// The pallet came after the storm, so all of it should be sound and have its one rating.
+pub fn has_sound_pallet(survey: Survey, watts: Watts) -> Bool {
+  claim result == every panel in slot_count..survey.size {
+    not survey[panel].is_broken and survey[panel].watts == watts
   }
 
-  survey[slot_count..].all(panel => not panel.is_broken and panel.watts == new_watts)
+  survey[slot_count..].all(panel => not panel.is_broken and panel.watts == watts)
 }
 
 // No original was this weak when it was installed.

@@ -3,7 +3,7 @@ import json { Json }
 import ./block { Place, Slot, StringId, slot_count, string_length }
 import ./layout { Layout }
 import ./output
-import ./panels { PanelId, Survey, has_sound_pallet, home_of, is_new, new_watts, panel_count }
+import ./panels { PanelId, Survey, Watts, has_sound_pallet, home_of, is_new, usual_pallet_watts }
 import ./sheet { Move, can_be_followed, leads_to }
 import ./storm { StormNumber, survey_after }
 
@@ -12,14 +12,16 @@ pub type Plan {
   pub readonly survey: Survey,
   pub readonly layout: Layout,
   pub readonly stripped: List<StringId> = [],
-}
+  // An empty pallet has no panel to keep its rating.
+  pub readonly pallet_watts: Watts = usual_pallet_watts,
+} where layout.places.size == survey.size
   // A broken panel is never fitted somewhere else, or put in stock.
-  claim every panel in 0..panel_count {
+  claim every panel in 0..@survey.size {
     not @survey[panel].is_broken
       or @layout.places[panel] == home_of(panel)
       or @layout.places[panel] == :scrap
   }
-  claim has_sound_pallet(@survey)
+  claim has_sound_pallet(@survey, @pallet_watts)
   // A string that was listed twice would have its donors counted twice.
   // allow(slow-guard): there are only 24 strings, so a longer list soon repeats one.
   claim every later in 0..@stripped.size {
@@ -29,14 +31,19 @@ pub type Plan {
 pub Plan is Json
 
 pub fn Plan.new(storm: StormNumber, take survey: Survey) -> Plan {
-  proved require has_sound_pallet(survey)
+  proved require has_sound_pallet(survey, usual_pallet_watts)
 
-  Plan { storm, survey, layout: Layout.as_found() }
+  Plan { storm, layout: Layout.as_found(survey.size), survey }
 }
 
 pub fn Plan.for_storm(storm: StormNumber) -> Plan { Plan(storm, survey_after(storm)) }
 
-pub fn Plan.untouched(self) -> Plan { Plan(@storm, @survey) }
+pub fn Plan.untouched(self) -> Plan {
+  Plan { ..self, layout: Layout.as_found(@survey.size), stripped: [] }
+}
+
+// How many new panels there are, wherever they've gone.
+pub fn Plan.pallet_count(self) -> Int { @survey.size - slot_count }
 
 pub fn Plan.string_watts(self, string: StringId) -> Int {
   output.string_watts(@survey, @layout, string)
@@ -63,6 +70,8 @@ spec fn came_about(
   before: Layout,
   after: Layout,
 ) -> Bool {
+  require panel < before.places.size
+
   moved = before.places.with_item_at(panel, to)
   match outcome {
     :stays => after.places == before.places and before.places[panel] == to
@@ -74,17 +83,23 @@ spec fn came_about(
   }
 }
 
+// Whether two plans are for the same block, with the same damage, ratings and pallet.
+pub fn Plan.has_survey_of(self, other: Plan) -> Bool {
+  @storm == other.storm and @survey == other.survey and @pallet_watts == other.pallet_watts
+}
+
 spec fn Plan.differs_only_in_layout(self, other: Plan) -> Bool {
-  @storm == other.storm and @survey == other.survey and @stripped == other.stripped
+  @has_survey_of(other) and @stripped == other.stripped
 }
 
 pub fn Plan.put(edit self, panel: PanelId, to: Place) {
+  require panel < @survey.size
   spec is_allowed = not (old @survey)[panel].is_broken or to == :scrap or to == home_of(panel)
   claim never panics
   claim if is_allowed { @layout.places[panel] == to } else { identical(self, old self) }
 
   // The only other panel to move is one that was in the way, and it's only scrapped if it's broken.
-  claim every other in 0..panel_count {
+  claim every other in 0..@survey.size {
     if other != panel and @layout.places[other] != old @layout.places[other] {
       to is :rack(_)
         and old @layout.places[other] == to
@@ -94,7 +109,7 @@ pub fn Plan.put(edit self, panel: PanelId, to: Place) {
 
   // A sound one takes the position that this panel left. If it left none, that one goes to stock.
   spec from = old @layout.places[panel]
-  claim every other in 0..panel_count {
+  claim every other in 0..@survey.size {
     is_displaced =
       is_allowed and other != panel and to is :rack(_) and old @layout.places[other] == to
     if is_displaced and not @survey[other].is_broken {
@@ -121,14 +136,16 @@ pub fn Plan.put(edit self, panel: PanelId, to: Place) {
 
 // Whether a crew could make these moves, and would carry a broken panel nowhere but to scrap.
 spec fn Plan.allows(self, moves: [Move]) -> Bool {
-  can_be_followed(moves)
-    and every move in moves { not @survey[move.panel].is_broken or move.to == :scrap }
+  can_be_followed(moves) and every move in moves {
+    move.panel < @survey.size and (not @survey[move.panel].is_broken or move.to == :scrap)
+  }
 }
 
 // The block once the crew has made these moves, which are the start of a sheet.
 pub fn Plan.after(self, moves: [Move]) -> Plan {
+  require every move in moves { move.panel < @survey.size }
   claim never panics
-  claim result.storm == @storm and result.survey == @survey
+  claim result.has_survey_of(self)
   claim if @allows(moves) { leads_to(moves, result.layout) }
 
   var ground = @untouched()
@@ -154,7 +171,7 @@ pub proof fn walk_through_follows_the_sheet(plan: Plan, made: Int) {
 
 // Stripping a string only marks it. Its survivors stay where they are until they're wanted.
 pub fn Plan.set_stripped(edit self, string: StringId, is_stripped: Bool) {
-  claim @storm == old @storm and @survey == old @survey and @layout == old @layout
+  claim @has_survey_of(old self) and @layout == old @layout
   claim every other: StringId {
     @stripped.has(other) == if other == string { is_stripped } else { (old @stripped).has(other) }
   }
@@ -169,7 +186,7 @@ pub fn Plan.is_hole(self, slot: Slot) -> Bool { output.slot_level(@survey, @layo
 // The new panels that are in stock.
 pub fn Plan.pallet(self) -> List<PanelId> {
   claim every panel: PanelId {
-    result.has(panel) == (is_new(panel) and @layout.places[panel] == :stock)
+    result.has(panel) == (is_new(panel) and @layout.places.get(panel) == :stock)
   }
 
   claim result.all_distinct(panel => panel)
@@ -200,7 +217,8 @@ pub fn Plan.slots_without_new(self, string: StringId) -> List<Slot> {
 
 // What a string needs only changes if a panel moves into it, out of it or within it.
 proof fn needs_are_independent(a: Plan, b: Plan, string: StringId) {
-  require every panel in 0..panel_count {
+  require a.survey.size == b.survey.size
+  require every panel in 0..a.survey.size {
     (in_a, in_b) = (a.layout.places[panel], b.layout.places[panel])
     in_a == in_b or (in_a.string() != string and in_b.string() != string)
   }
@@ -233,7 +251,7 @@ pub fn Plan.fill_with_new(edit self, string: StringId) -> ignorable Bool {
     if result and block.string_of(slot) == string { @has_new_at(slot) }
   }
 
-  claim if result { @string_watts(string) == string_length * new_watts }
+  claim if result { @string_watts(string) == string_length * @pallet_watts }
 
   // It takes no more than this string needs, and leaves the others' needs as they were.
   claim @pallet().size >= (old self).pallet().size - (old self).slots_without_new(string).size
@@ -242,7 +260,7 @@ pub fn Plan.fill_with_new(edit self, string: StringId) -> ignorable Bool {
   }
 
   // The string's originals leave it, and the only other panels to move come to it from the pallet.
-  claim every panel in 0..panel_count {
+  claim every panel in 0..@survey.size {
     (was, now) = (old @layout.places[panel], @layout.places[panel])
     if is_new(panel) {
       now == was or (was == :stock and now.string() == string)
@@ -261,7 +279,7 @@ pub fn Plan.fill_with_new(edit self, string: StringId) -> ignorable Bool {
     invariant @differs_only_in_layout(old self)
     invariant every done in 0..i { @layout.places[pallet[done]] == :rack(slots[done]) }
     invariant every left in i..pallet.size { @layout.places[pallet[left]] == :stock }
-    invariant every panel in 0..panel_count {
+    invariant every panel in 0..@survey.size {
       (was, now) = (old @layout.places[panel], @layout.places[panel])
       now == was
         or if is_new(panel) {

@@ -62,3 +62,25 @@ test "a saved plan isn't read if it ticks a string twice" {
   expect json.try_decode<Plan>(saved.replace(`"stripped":[]`, `"stripped":[1,2]`)) is not none
   expect json.try_decode<Plan>(saved.replace(`"stripped":[]`, `"stripped":[1,1]`)) is none
 }
+
+test "a saved plan isn't read if its map loses a panel, or has one that its survey hasn't" {
+  saved = json.encode(sample())
+  expect json.try_decode<Plan>(saved.replace(`{"rack":191},`, "")) is none
+  expect json.try_decode<Plan>(saved.replace(`{"rack":191},`, `{"rack":191},"stock",`)) is none
+}
+
+test "a plan that was saved when every pallet was the same still opens" {
+  var plan = Plan.for_storm(7)
+  plan.fill_with_new(3)
+  plan.set_stripped(3, true)
+  (survey, layout) = (json.encode(plan.survey), json.encode(plan.layout))
+  saved = `{"storm":7,"survey":` + survey + `,"layout":` + layout + `,"stripped":[3]}`
+  expect json.try_decode<Plan>(saved) == plan
+  expect plan.pallet_count() == 32 and plan.pallet_watts == 410
+}
+
+test "a pallet can have any count from 0 to 96" {
+  count = each(0, 7, 8, 96)
+  var plan = Plan(1, sample_survey()[..192] + List.filled(count, Panel { watts: 410 }))
+  expect plan.pallet().size == count and plan.fill_with_new(1) == (count >= 8)
+}

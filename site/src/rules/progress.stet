@@ -1,7 +1,7 @@
 // What a move sheet wins back, and what it costs, as the crew works through it.
 import ./block { StringId, string_count }
 import ./output
-import ./panels { PanelId, Survey, home_of, panel_count }
+import ./panels { PanelId, Survey, home_of }
 import ./layout { Layout }
 import ./plan { Plan }
 import ./sheet { Move, can_be_followed, leads_to, lifts }
@@ -12,40 +12,45 @@ pub data Stage { recovered: Int = 0, handled: Int = 0, meters: Int = 0 }
 
 // The block's output on this ground, over what the storm left.
 spec fn gain(survey: Survey, ground: Layout) -> Int {
-  output.block_watts(survey, ground) - output.block_watts(survey, Layout.as_found())
+  require ground.places.size == survey.size
+
+  output.block_watts(survey, ground) - output.block_watts(survey, Layout.as_found(survey.size))
 }
 
 // Whether these are the figures once the crew has made these moves, with each worked out afresh.
 spec fn Stage.is_after(self, survey: Survey, moves: [Move]) -> Bool {
-  @handled == range_list(0, panel_count).count(panel => lifts(moves, panel))
+  @handled == range_list(0, survey.size).count(panel => lifts(moves, panel))
     and @meters == moves.sum(move => move.meters())
     and every ground: Layout {
-      if leads_to(moves, ground) { @recovered == gain(survey, ground) }
+      if ground.places.size == survey.size and leads_to(moves, ground) {
+        @recovered == gain(survey, ground)
+      }
     }
 }
 
 // There's a stage for the start, and one after each move.
 pub fn stages(survey: Survey, moves: [Move]) -> List<Stage> {
+  require every move in moves { move.panel < survey.size }
   claim result.size == moves.size + 1
   claim every made, stage in result {
     if can_be_followed(moves) { stage.is_after(survey, moves[..made]) }
   }
 
-  var ground = Layout.as_found(), handled = Set<PanelId>(), stage = Stage {}
+  var ground = Layout.as_found(survey.size), handled = Set<PanelId>(), stage = Stage {}
   var all: List<Stage> = [stage]
 
   // The same moves can't lead to two different grounds, here or at the end of the loop.
   prove every other: Layout {
-    if leads_to(moves[..0], other) { other == ground }
+    if other.places.size == survey.size and leads_to(moves[..0], other) { other == ground }
   }
 
   prove stage.is_after(survey, moves[..0])
   for made, move in moves {
     // `ground`, `handled` and `stage` are what the moves so far come to.
-    invariant all.size == made + 1
+    invariant all.size == made + 1 and ground.places.size == survey.size
     invariant leads_to(moves[..made], ground)
     invariant every panel: PanelId { handled.has(panel) == lifts(moves[..made], panel) }
-    invariant handled.size == range_list(0, panel_count).count(panel => lifts(moves[..made], panel))
+    invariant handled.size == range_list(0, survey.size).count(panel => lifts(moves[..made], panel))
     invariant stage.meters == moves[..made].sum(done => done.meters())
     invariant if can_be_followed(moves) { stage.recovered == gain(survey, ground) }
     invariant every i, earlier in all {
@@ -58,7 +63,7 @@ pub fn stages(survey: Survey, moves: [Move]) -> List<Stage> {
 
     // Only this move's panel can join those that have been handled.
     proof count_differs_at(
-      range_list(0, panel_count),
+      range_list(0, survey.size),
       move.panel,
       panel => lifts(moves[..made], panel),
       panel => lifts(moves[..made + 1], panel),
@@ -75,7 +80,7 @@ pub fn stages(survey: Survey, moves: [Move]) -> List<Stage> {
 
     prove leads_to(moves[..made + 1], ground)
     prove every other: Layout {
-      if leads_to(moves[..made + 1], other) { other == ground }
+      if other.places.size == survey.size and leads_to(moves[..made + 1], other) { other == ground }
     }
 
     handled.add(move.panel)
@@ -100,6 +105,7 @@ fn watts_of(survey: Survey, ground: Layout, string: StringId?) -> Int {
 }
 
 proof fn only_the_ends_change(survey: Survey, before: Layout, after: Layout, move: Move) {
+  require before.places.size == survey.size, move.panel < survey.size
   require before.places[move.panel] == move.from
   require after.places == before.places.with_item_at(move.panel, move.to)
   claim gain(survey, after) - gain(survey, before)
@@ -134,7 +140,7 @@ pub fn stages_of(plan: Plan) -> List<Stage> {
   // The figures at the end of a plan's sheet are those of its map.
   claim result.last()?.recovered == gain(plan.survey, plan.layout)
   claim result.last()?.handled
-    == range_list(0, panel_count).count(panel => plan.layout.places[panel] != home_of(panel))
+    == range_list(0, plan.survey.size).count(panel => plan.layout.places[panel] != home_of(panel))
 
   stages(plan.survey, sheet.moves_for(plan.layout))
 }

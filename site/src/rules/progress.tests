@@ -1,5 +1,5 @@
 import ./block { Place }
-import ./samples { sample_survey }
+import ./samples { UsualPanel, sample_survey }
 
 test "a swap handles two panels, and carries one of them by way of the stock" {
   var plan = Plan(1, sample_survey())
@@ -12,13 +12,14 @@ test "a swap handles two panels, and carries one of them by way of the stock" {
   ]
 }
 
-test "the last stage agrees with the map" (edits: List<(PanelId, Place)>) {
+test "the last stage agrees with the map" (edits: List<(UsualPanel, Place)>) {
   var plan = Plan(1, sample_survey())
   for (panel, to) in edits { plan.put(panel, to) }
 
   end = end_of(stages_of(plan))
   expect end.recovered == output.block_watts(plan.survey, plan.layout) - 22 * 2400
-  expect end.handled == panels.ids.count(id => plan.layout.places[id] != panels.home_of(id))
+  expect end.handled
+    == panels.ids(plan.survey).count(id => plan.layout.places[id] != panels.home_of(id))
 }
 
 expect kilowatts(29_488) == "29.49 kW" and kilowatts(-160) == "-0.16 kW"

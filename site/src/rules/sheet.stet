@@ -2,12 +2,12 @@
 // so an undone or roundabout edit leaves no trace here.
 import ./block { Place, slot_count }
 import ./layout { Layout }
-import ./panels { PanelId, home_of, panel_count }
+import ./panels { PanelId, home_of, most_panels }
 import ./rings { waits_on }
 import ./walking
 
 // No panel is lifted more than twice, so no sheet is longer than this.
-pub const most_moves = 2 * panel_count
+pub const most_moves = 2 * most_panels
 
 pub data Move { panel: PanelId, from: Place, to: Place }
 
@@ -37,14 +37,14 @@ spec fn place_after(moves: [Move], panel: PanelId) -> Place {
 
 // Whether these moves leave every panel where this layout has it.
 pub spec fn leads_to(moves: [Move], ground: Layout) -> Bool {
-  every panel in 0..panel_count { place_after(moves, panel) == ground.places[panel] }
+  every panel in 0..ground.places.size { place_after(moves, panel) == ground.places[panel] }
 }
 
 // Whether each move, in its turn, finds its panel where it says, and finds no panel in its way.
 pub spec fn can_be_followed(moves: [Move]) -> Bool {
   last = moves.last() else return true
   earlier = moves[..moves.size - 1]
-  is_vacant = every panel in 0..panel_count { place_after(earlier, panel) != last.to }
+  is_vacant = every panel in 0..most_panels { place_after(earlier, panel) != last.to }
 
   can_be_followed(earlier)
     and place_after(earlier, last.panel) == last.from
@@ -64,7 +64,7 @@ pub spec fn lifts(moves: [Move], panel: Int) -> Bool {
 
 spec fn times_lifted(moves: [Move], panel: Int) -> Int { moves.count(move => move.panel == panel) }
 
-spec fn Move.is_detour(self, drawn: Layout) -> Bool { @to != drawn.places[@panel] }
+spec fn Move.is_detour(self, drawn: Layout) -> Bool { @to != drawn.places.get(@panel) }
 
 // Whether each detour breaks a ring, and one that no earlier detour has broken.
 spec fn has_one_detour_a_ring(moves: [Move], drawn: Layout) -> Bool {
@@ -82,9 +82,10 @@ pub fn moves_for(drawn: Layout) -> List<Move> {
   claim never panics
   claim can_be_followed(result)
   claim leads_to(result, drawn)
+  claim every move in result { move.panel < drawn.places.size }
 
   // The crew lifts just the panels that have to move, and never scraps one that's still wanted.
-  claim every panel in 0..panel_count {
+  claim every panel in 0..drawn.places.size {
     lifts(result, panel) == (drawn.places[panel] != home_of(panel))
   }
 
@@ -106,26 +107,28 @@ pub fn moves_for(drawn: Layout) -> List<Move> {
     move.from != move.to and move.from != drawn.places[move.panel]
   }
 
-  claim every panel in 0..panel_count { times_lifted(result, panel) <= 2 }
+  claim every panel in 0..drawn.places.size { times_lifted(result, panel) <= 2 }
   claim result.size <= most_moves
   claim has_one_detour_a_ring(result, drawn)
 
-  var ground = Layout.as_found(), moves = List<Move>()
+  var ground = Layout.as_found(drawn.places.size), moves = List<Move>()
   loop {
     // The moves so far can be followed, and `ground` is where they leave the panels.
     invariant can_be_followed(moves)
+    invariant ground.places.size == drawn.places.size
+    invariant every made in moves { made.panel < drawn.places.size }
     invariant leads_to(moves, ground)
-    invariant every panel in 0..panel_count {
+    invariant every panel in 0..drawn.places.size {
       if drawn.places[panel] == home_of(panel) { ground.places[panel] == home_of(panel) }
     }
 
     // Each panel has yet to move, is waiting in stock or has arrived.
-    invariant every panel in 0..panel_count {
+    invariant every panel in 0..drawn.places.size {
       now = ground.places[panel]
       now == home_of(panel) or now == :stock or now == drawn.places[panel]
     }
 
-    invariant every panel in 0..panel_count {
+    invariant every panel in 0..drawn.places.size {
       lifts(moves, panel) or ground.places[panel] == home_of(panel)
     }
 
@@ -136,13 +139,14 @@ pub fn moves_for(drawn: Layout) -> List<Move> {
     invariant every made in moves { not rings.is_yet_to_leave(ground, drawn, made.panel) }
 
     // Each move uses up a lift.
-    invariant every panel in 0..panel_count {
+    invariant every panel in 0..drawn.places.size {
       times_lifted(moves, panel) + lifts_left(ground, drawn, panel) <= 2
     }
 
-    invariant moves.size + range_list(0, panel_count).sum(panel => lifts_left(ground, drawn, panel))
+    invariant moves.size
+        + range_list(0, drawn.places.size).sum(panel => lifts_left(ground, drawn, panel))
       <= most_moves
-    decreases range_list(0, panel_count).sum(panel => lifts_left(ground, drawn, panel))
+    decreases range_list(0, drawn.places.size).sum(panel => lifts_left(ground, drawn, panel))
 
     move = next_move(ground, drawn) else return moves
     prove if move.is_detour(drawn) { rings.is_jammed(ground, drawn) }
@@ -166,24 +170,26 @@ spec fn lifts_left(ground: Layout, drawn: Layout, panel: Int) -> Int {
 
 // The first move that has room, or none once the ground matches the map.
 fn next_move(ground: Layout, drawn: Layout) -> Move? {
+  require ground.places.size == drawn.places.size
   claim if result is some(move) {
-    move.from == ground.places[move.panel]
+    move.panel < drawn.places.size
+      and move.from == ground.places[move.panel]
       and ground.has_room(move.to)
       and move.from != drawn.places[move.panel]
       and (move.to == drawn.places[move.panel] or (move.from is :rack(_) and move.to == :stock))
   } else {
-    every panel in 0..panel_count { ground.places[panel] == drawn.places[panel] }
+    every panel in 0..drawn.places.size { ground.places[panel] == drawn.places[panel] }
   }
 
   // A detour is the last resort.
   claim if result is some(move) and move.is_detour(drawn) {
-    every panel in 0..panel_count {
+    every panel in 0..drawn.places.size {
       ground.places[panel] == drawn.places[panel] or not ground.has_room(drawn.places[panel])
     }
   }
 
   var best: Move? = none, blocked: Move? = none
-  for panel in 0..panel_count {
+  for panel in 0..drawn.places.size {
     // Until there's a move to make, the only panels out of place are waiting off the racks.
     invariant every seen in 0..panel {
       if best is none and blocked is none and ground.places[seen] != drawn.places[seen] {

@@ -1,7 +1,7 @@
-expect moves_for(Layout.as_found()).is_empty()
+expect moves_for(Layout.as_found(288)).is_empty()
 
 test "a position is cleared before it's filled" {
-  var drawn = Layout.as_found()
+  var drawn = Layout.as_found(288)
   drawn.move(9, :stock)
   drawn.move(192, :rack(9))
   drawn.move(2, :scrap)
@@ -14,7 +14,7 @@ test "a position is cleared before it's filled" {
 }
 
 test "a ring of three takes four moves, since one panel waits in stock" {
-  var drawn = Layout.as_found()
+  var drawn = Layout.as_found(288)
   drawn.swap(0, 1)
   drawn.swap(1, 2)
   expect moves_for(drawn) == [
@@ -26,7 +26,7 @@ test "a ring of three takes four moves, since one panel waits in stock" {
 }
 
 test "each ring has one detour, and a queue that ends in the yard has none" {
-  var drawn = Layout.as_found()
+  var drawn = Layout.as_found(288)
   drawn.move(2, :stock)
   drawn.move(1, :rack(2))
   drawn.move(0, :rack(1))
@@ -38,12 +38,12 @@ test "no panel is lifted more than twice" (
   swaps: List<(PanelId, PanelId)>,
   scrapped: List<PanelId>,
 ) {
-  var drawn = Layout.as_found()
+  var drawn = Layout.as_found(288)
   for panel in scrapped { drawn.move(panel, :scrap) }
   for (a, b) in swaps { drawn.swap(a, b) }
 
   moves = moves_for(drawn)
-  var ground = Layout.as_found()
+  var ground = Layout.as_found(288)
   for move in moves { ground.move(move.panel, move.to) }
   expect ground == drawn
   expect moves.all(move => moves.count(other => other.panel == move.panel) <= 2)

@@ -1,7 +1,7 @@
 // Invents a block and the damage to it. The same number always gives the same storm.
 import random { Rng }
 import ./block { Slot, row_count, row_length, slot_count, string_count, string_length }
-import ./panels { Panel, Survey, new_watts, pallet_size }
+import ./panels { Panel, Survey, usual_pallet_count, usual_pallet_watts }
 
 pub const storm_count = 999
 
@@ -15,13 +15,13 @@ const drift = 3
 const bruised_count = 4
 
 pub fn survey_after(storm: StormNumber) -> Survey {
-  claim panels.has_sound_pallet(result)
+  claim panels.has_sound_pallet(result, usual_pallet_watts)
 
   var rng = random.new(storm)
   var survey = installed_panels(edit rng)
 
   // The pallet always has enough to replace every broken panel.
-  broken_count = pallet_size - rng.between(2, 5)
+  broken_count = usual_pallet_count - rng.between(2, 5)
   for order, slot in hits(edit rng, broken_count + bruised_count) {
     if order < broken_count {
       survey[slot].is_broken = true
@@ -30,7 +30,7 @@ pub fn survey_after(storm: StormNumber) -> Survey {
     }
   }
 
-  survey.grow_by(pallet_size, Panel { watts: new_watts })
+  survey.grow_by(usual_pallet_count, Panel { watts: usual_pallet_watts })
   survey
 }
 
@@ -70,7 +70,7 @@ test "every storm leaves a block that the pallet can mend" {
   for storm in 1..=storm_count {
     survey = survey_after(storm)
     expect 27 <= survey.count(panel => panel.is_broken) <= 30
-    expect survey[..slot_count].all(panel => panel.watts < new_watts)
+    expect survey[..slot_count].all(panel => panel.watts < usual_pallet_watts)
     expect survey[slot_count..].all(panel => panel == Panel { watts: 410 })
   }
 }

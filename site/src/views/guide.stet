@@ -1,7 +1,6 @@
 // The method in three steps, with how far each has got.
 import ../rules/advice
 import ../rules/block { string_length, string_name }
-import ../rules/panels { new_watts, pallet_size }
 import ../rules/plan { Plan }
 import ../state/desk
 import ../state/hand
@@ -25,7 +24,7 @@ pub view Guide(plan: Plan, is_brief: Bool) {
   <section class="guide" class.brief={is_brief} aria-label="Method">
     <h2 class="caption">"Method"</h2>
     <p>
-      "Hail has broken panels all over this block. A new {new_watts} W panel is wasted among "
+      "Hail has broken panels all over this block. A new {plan.pallet_watts} W panel is wasted among "
       "weaker ones, so give the new ones strings of their own."
     </p>
     <ol>
@@ -34,7 +33,7 @@ pub view Guide(plan: Plan, is_brief: Bool) {
         is_done={@has_begun}
         progress={if @has_begun { @names } else { "None yet" }}
       >
-        "Tick the worst strings on the map. The pallet has enough to refill {pallet_size / string_length}."
+        "Tick the worst strings on the map. The pallet has enough to refill {plan.pallet_count() / string_length}."
       </Step>
       <Step title="Mend" is_done={@holes == 0} progress="{@holes} to mend, {@donors} free">
         "Drag their survivors onto the broken panels and gaps elsewhere. Like shades match."

@@ -2,7 +2,7 @@
 import icons { Icon }
 import ../rules/block { Place, Slot, StringId, string_length }
 import ../rules/output
-import ../rules/panels { PanelId, new_watts }
+import ../rules/panels { PanelId }
 import ../rules/plan { Plan }
 import ../state/desk
 import ../state/hand
@@ -74,6 +74,7 @@ view PanelButtons(plan: Plan, panel: PanelId?) {
 // A bar for each panel's rating, with a line across them at the level that the string runs at.
 view Bars(plan: Plan, selected: Slot) {
   live string = block.string_of(selected)
+  live tallest = plan.survey.map(panel => panel.watts).max() else panic("a block has panels")
   live running_level = plan.string_watts(@string) / string_length
 
   <div class="bars" aria-hidden="true">
@@ -82,13 +83,13 @@ view Bars(plan: Plan, selected: Slot) {
       <div
         class="bar tone-{look.tone.name}"
         class.selected={slot == selected}
-        style.height="{look.watts * 100 / new_watts}%"
+        style.height="{look.watts * 100 / @tallest}%"
       >
         <span>"{look.watts}"</span>
       </div>
     }
     if @running_level > 0 {
-      <div class="level" style.bottom="{@running_level * 100 / new_watts}%"></div>
+      <div class="level" style.bottom="{@running_level * 100 / @tallest}%"></div>
     }
   </div>
 }

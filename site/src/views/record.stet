@@ -15,7 +15,7 @@ pub view Record(plan: Plan) {
     aria-label="Drawing"
     on.touchmove={if hand.is_dragging { event.prevent_default() }}
   >
-    <Key/>
+    <Key plan={plan}/>
     <BlockMap plan={plan}/>
     <div class="yard">
       <Stock plan={plan}/>

@@ -1,10 +1,9 @@
 // The drawing's key, and the title block in its corner, which accounts for every panel.
-import ../rules/panels { new_watts }
 import ../rules/plan { Plan }
 import ../rules/walking { row_spacing }
 import ./symbol { Look, Swatch }
 
-pub view Key() {
+pub view Key(plan: Plan) {
   <ul class="key" aria-label="Key">
     <li>
       <Swatch look={Look { tone: :low, watts: 300 }}/>
@@ -15,7 +14,7 @@ pub view Key() {
     <li><Swatch look={Look { tone: :broken }}/>"Broken"</li>
     <li><Swatch look={Look { tone: :gap }}/>"Gap"</li>
     <li><Swatch look={Look { tone: :middle, watts: 315, is_moved: true }}/>"Relocated"</li>
-    <li><Swatch look={Look { tone: :new, watts: new_watts }}/>"New"</li>
+    <li><Swatch look={Look { tone: :new, watts: plan.pallet_watts }}/>"New"</li>
   </ul>
 }
 

@@ -1,6 +1,6 @@
 // The stock and the scrap, which are drawn along the south edge of the block.
 import ../rules/block { Place }
-import ../rules/panels { PanelId, pallet_size }
+import ../rules/panels { PanelId }
 import ../rules/plan { Plan }
 import ../state/hand
 import ./symbol { Swatch }
@@ -19,7 +19,7 @@ pub view Stock(plan: Plan) {
     <div class="pile">
       <div class="pallet">
         if @pallet.first() is some(top) { <LoosePanel plan={plan} panel={top}/> }
-        for i in 0..pallet_size { <i class.taken={i >= @pallet.size}></i> }
+        for i in 0..plan.pallet_count() { <i class.taken={i >= @pallet.size}></i> }
       </div>
       for panel in @spares { <LoosePanel plan={plan} panel={panel}/> }
     </div>
