@@ -69,3 +69,27 @@ pub fn Layout.swap(edit self, a: PanelId, b: PanelId) {
 
   @places.swap(a, b)
 }
+
+// How many new panels are on racks and in scrap.
+pub fn Layout.new_in_use(self) -> Int { @places[slot_count..].count(place => place != :stock) }
+
+// Adds new panels to the stock, or takes away the last that are there, until there are this many
+// panels. Those that are left keep their order, so their ids close up.
+pub fn Layout.resize(edit self, count: PanelCount) {
+  require count >= slot_count + @new_in_use()
+  claim @places.size == count
+  claim every panel in 0..slot_count { @places[panel] == old @places[panel] }
+  claim @new_in_use() == (old self).new_in_use()
+  claim every slot: Slot { @has_new_at(slot) == (old self).has_new_at(slot) }
+
+  while @places.size < count { @places.push(:stock) }
+  while @places.size > count {
+    spare = @places[slot_count..].find_last_where(place => place == :stock)
+      else panic("the rest of the pallet is in stock")
+    @places.remove(slot_count + spare)
+  }
+}
+
+pub spec fn Layout.has_new_at(self, slot: Slot) -> Bool {
+  any panel in slot_count..@places.size { @places[panel] == :rack(slot) }
+}

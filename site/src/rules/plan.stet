@@ -1,9 +1,13 @@
 // The manager's plan, and the edits that she can make to it.
 import json { Json }
 import ./block { Place, Slot, StringId, slot_count, string_length }
+import ./corrections { Correction, PalletCount, SiteName }
 import ./layout { Layout }
 import ./output
-import ./panels { PanelId, Survey, Watts, has_sound_pallet, home_of, is_new, usual_pallet_watts }
+import ./panels {
+  Panel, PanelId, Survey, Watts, has_sound_pallet, home_of, is_new, usual_pallet_count,
+  usual_pallet_watts,
+}
 import ./sheet { Move, can_be_followed, leads_to }
 import ./storm { StormNumber, survey_after }
 
@@ -14,6 +18,9 @@ pub type Plan {
   pub readonly stripped: List<StringId> = [],
   // An empty pallet has no panel to keep its rating.
   pub readonly pallet_watts: Watts = usual_pallet_watts,
+  pub readonly site: SiteName = "Larkfield Solar, block 7",
+  // Her own survey still has a storm's number, for New storm to go on from.
+  pub readonly is_own: Bool = false,
 } where layout.places.size == survey.size
   // A broken panel is never fitted somewhere else, or put in stock.
   claim every panel in 0..@survey.size {
@@ -37,6 +44,13 @@ pub fn Plan.new(storm: StormNumber, take survey: Survey) -> Plan {
 }
 
 pub fn Plan.for_storm(storm: StormNumber) -> Plan { Plan(storm, survey_after(storm)) }
+
+// A block with no damage, for her to enter her own on.
+pub fn Plan.for_new_survey(last_storm: StormNumber) -> Plan {
+  var survey = List.filled(slot_count, Panel { watts: 330 })
+  survey.grow_by(usual_pallet_count, Panel { watts: usual_pallet_watts })
+  Plan { ..Plan(last_storm, survey), site: "My block", is_own: true }
+}
 
 pub fn Plan.untouched(self) -> Plan {
   Plan { ..self, layout: Layout.as_found(@survey.size), stripped: [] }
@@ -85,7 +99,11 @@ spec fn came_about(
 
 // Whether two plans are for the same block, with the same damage, ratings and pallet.
 pub fn Plan.has_survey_of(self, other: Plan) -> Bool {
-  @storm == other.storm and @survey == other.survey and @pallet_watts == other.pallet_watts
+  @storm == other.storm
+    and @survey == other.survey
+    and @pallet_watts == other.pallet_watts
+    and @site == other.site
+    and @is_own == other.is_own
 }
 
 spec fn Plan.differs_only_in_layout(self, other: Plan) -> Bool {
@@ -328,4 +346,60 @@ pub fn Plan.fill_stripped(edit self) -> Bool {
   }
 
   true
+}
+
+// Corrects the survey, and carries the plan on. A count that's below the number of new panels on
+// racks and in scrap changes nothing, and returns false.
+pub fn Plan.correct(edit self, correction: Correction) -> ignorable Bool {
+  claim result == not (correction is :count_pallet(count) and count < old @layout.new_in_use())
+  claim if not result { identical(self, old self) }
+
+  // Her ticks stay, and so do the new panels that she has fitted or scrapped.
+  claim @stripped == old @stripped
+  claim every slot: Slot { @layout.has_new_at(slot) == (old @layout).has_new_at(slot) }
+  claim @layout.new_in_use() == (old @layout).new_in_use()
+
+  // An original only moves if it's newly broken and away from where it was found, and then to
+  // scrap.
+  claim every panel in 0..slot_count {
+    was = old @layout.places[panel]
+    is_newly_broken = @survey[panel].is_broken and not old @survey[panel].is_broken
+    @layout.places[panel] == if is_newly_broken and was != :rack(panel) { :scrap } else { was }
+  }
+
+  // What she corrected is corrected in full, and nothing else is.
+  claim every slot: Slot {
+    @survey[slot] == correction.applied_to(slot, old @survey[slot])
+  }
+
+  claim @pallet_count()
+    == if result and correction is :count_pallet(count) { count } else { (old self).pallet_count() }
+  claim @pallet_watts == if correction is :rate_pallet(watts) { watts } else { old @pallet_watts }
+  claim @site == if correction is :name(site) { site } else { old @site }
+
+  before = copy self
+  match correction {
+    :count_pallet(count) if count < @layout.new_in_use() => return false
+    :count_pallet(count) => @set_pallet(count, @pallet_watts)
+    :rate_pallet(watts) => @set_pallet(@pallet_count(), watts)
+    :name(site) => @site = site
+    else => @correct_originals(correction)
+  }
+
+  if self != before { @is_own = true }
+  true
+}
+
+fn Plan.set_pallet(edit self, count: PalletCount, watts: Watts) {
+  @layout.resize(slot_count + count)
+  @survey = @survey[..slot_count] + List.filled(count, Panel { watts })
+  @pallet_watts = watts
+}
+
+fn Plan.correct_originals(edit self, correction: Correction) {
+  for slot in 0..slot_count {
+    found = correction.applied_to(slot, @survey[slot])
+    if found.is_broken and @layout.places[slot] != :rack(slot) { @layout.move(slot, :scrap) }
+    @survey[slot] = found
+  }
 }
