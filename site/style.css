@@ -43,6 +43,9 @@ html, body { background: var(--desk); color: var(--ink) }
 .tone-low { --face: light-dark(#e9edf0, #1f344e); --edge: var(--pencil); --figure: var(--ink) }
 .tone-middle { --face: light-dark(#d0d9e1, #2f4a6b); --edge: var(--pencil); --figure: var(--ink) }
 .tone-high { --face: light-dark(#b2c1cf, #426289); --edge: var(--pencil); --figure: var(--ink) }
+.tone-higher { --face: light-dark(#96aabd, #5577a3); --edge: var(--pencil); --figure: light-dark(#1d2733, #fff) }
+.tone-very_high { --face: light-dark(#7c92a8, #8096b0); --edge: var(--pencil); --figure: #111a24 }
+.tone-highest { --face: light-dark(#5c7187, #a5b4c6); --edge: var(--pencil); --figure: var(--paper) }
 .tone-new { --face: var(--new); --edge: var(--new); --figure: var(--paper) }
 .tone-broken { --face: var(--broken-wash); --edge: var(--broken); --figure: var(--broken) }
 .tone-gap { --face: transparent; --edge: var(--broken); --figure: var(--broken) }

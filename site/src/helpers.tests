@@ -37,11 +37,13 @@ pub fn carry(tab: BrowserTab, from: Str, to: Str) {
 pub fn figures(tab: BrowserTab) -> List<Text> { tab.texts(css(".figures dd")) }
 
 // String 1B has given P011 to string 1A, and has been filled with new panels.
-pub fn open_mended_sample() -> BrowserTab {
+pub fn mended_sample() -> Plan {
   var mended = Plan(1, sample_survey())
   mended.put(10, :rack(2))
   mended.fill_with_new(1)
-  open_plan(mended)
+  mended
 }
+
+pub fn open_mended_sample() -> BrowserTab { open_plan(mended_sample()) }
 
 pub fn open_sheet(tab: BrowserTab) { tab.click(css("[role=tab]", showing: "Move sheet")) }

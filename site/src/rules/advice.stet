@@ -97,7 +97,7 @@ pub fn new_scattered(before: Plan, after: Plan) -> Int {
   strings.count(string => not after.stripped.has(string))
 }
 
-// If there are more sound panels than positions, the weakest needn't stay on the racks.
+// If there are more sound panels than positions, the most weakened needn't stay on the racks.
 fn set_weakened_aside(edit plan: Plan) {
   claim plan.stripped == old plan.stripped
   claim every panel: PanelId {
@@ -109,7 +109,6 @@ fn set_weakened_aside(edit plan: Plan) {
   sound = panels.ids(plan.survey)
     .filter(id => not plan.survey[id].is_broken and plan.layout.places[id] != :scrap)
   surplus = max(sound.size - slot_count, 0)
-  for panel in sound.sorted_by(id => plan.survey[id].watts)[..surplus] {
-    if is_weakened(plan.survey[panel].watts) { plan.put(panel, :stock) }
-  }
+  weakened = sound.filter(id => is_weakened(plan.survey, id)).sorted_by(id => plan.survey[id].watts)
+  for panel in weakened[..min(surplus, weakened.size)] { plan.put(panel, :stock) }
 }

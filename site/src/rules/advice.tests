@@ -23,6 +23,7 @@ test "patching in place gains nothing from the stronger panels" {
 
 test "finishing waits until she has unticked what the pallet can't fill" {
   var plan = Plan(1, sample_survey())
+  plan.correct(:rate(9, 269))
   for string in [5, 4, 3, 2, 1] { plan.set_stripped(string, true) }
   before = plan
   finish(edit plan)

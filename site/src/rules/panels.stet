@@ -1,6 +1,6 @@
 // The panels, as the survey after the storm found them.
 import json { Json }
-import ./block { Place, slot_count }
+import ./block { Place, slot_count, string_length }
 
 pub const largest_pallet = 96
 pub const most_panels = slot_count + largest_pallet
@@ -37,8 +37,12 @@ pub fn has_sound_pallet(survey: Survey, watts: Watts) -> Bool {
   survey[slot_count..].all(panel => not panel.is_broken and panel.watts == watts)
 }
 
-// No original was this weak when it was installed.
-pub fn is_weakened(watts: Int) -> Bool { watts <= 290 }
+// Whether an original is rated under 90% of the fourth-highest of the eight found in its string.
+pub fn is_weakened(survey: Survey, panel: PanelId) -> Bool {
+  if is_new(panel) { return false }
+  ratings = block.slots_of(block.string_of(panel)).map(slot => survey[slot].watts).sorted()
+  10 * survey[panel].watts < 9 * ratings[string_length - 4]
+}
 
 // Where a panel is before the crew starts.
 pub fn home_of(panel: PanelId) -> Place {

@@ -1,5 +1,6 @@
-import test_tabs { css }
-import ../helpers { at, note, open_mended_sample, open_sample }
+import test_tabs { css, open_tab }
+import ../helpers { at, mended_sample, note, open_plan, open_sample }
+import ../rules/plan { Plan }
 
 with test_tabs
 
@@ -13,11 +14,31 @@ test "the numbers along the edges line up with their positions" {
 }
 
 test "each panel is drawn as the key says" {
-  tab = open_mended_sample()
+  var plan = mended_sample()
+  plan.correct(:rate(9, 269))
+  tab = open_plan(plan)
   expect tab.count(css("#map .moved")) == 1 and tab.count(css("#slot-2 .moved")) == 1
   expect tab.count(css("#map .tone-new")) == 8 and tab.count(css("#map .tone-middle")) == 7
   expect tab.count(css("#map .tone-low")) == 177
-  expect tab.texts(css("#stock .tone-weak")) == ["280"] and tab.count(css(".pallet .taken")) == 8
+  expect tab.texts(css("#stock .tone-weak")) == ["269"] and tab.count(css(".pallet .taken")) == 8
+}
+
+test "the shades and the key follow her ratings" {
+  expect open_tab("/").texts(css(".key text")) == ["300", "330", "260", "315", "410"]
+
+  var plan = Plan.for_new_survey(1)
+  for string in 0..24 {
+    plan.correct(:rate_string(string, [535, 550, 565][string % 3]))
+  }
+
+  plan.correct(:rate(0, 481))
+  plan.correct(:rate_pallet(600))
+  tab = open_plan(plan)
+  expect tab.texts(css("#map .tone-weak")) == ["481"]
+  expect tab.texts(css("#map .tone-low")) == List.filled(63, "535")
+  expect tab.texts(css("#map .tone-middle")) == List.filled(64, "550")
+  expect tab.texts(css("#map .tone-high")) == List.filled(64, "565")
+  expect tab.texts(css(".key text")) == ["535", "565", "463", "550", "600"]
 }
 
 test "holding Enter down doesn't put the panel straight back" {

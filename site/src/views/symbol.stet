@@ -2,10 +2,20 @@
 import ../rules/panels { PanelId }
 import ../rules/plan { Plan }
 import ../rules/drawing { panel_height, panel_width }
+import ../rules/shades
+import ../state/desk
 
-pub type Tone = gap | broken | weak | low | middle | high | new
+pub type Tone = gap | broken | weak | low | middle | high | higher | very_high | highest | new
 
 pub data Look { tone: Tone, watts: Int = 0, is_moved: Bool = false }
+
+const grays: List<Tone> = [:low, :middle, :high, :higher, :very_high, :highest]
+
+// Every plan that's drawn has the current one's survey, so its bands are only worked out once.
+live survey = desk.current.survey
+pub live bands = shades.bands_of(@survey)
+
+pub fn gray_of(watts: Int) -> Tone { grays[shades.shade_of(@bands, watts)] }
 
 pub fn look_of(plan: Plan, found: PanelId?) -> Look {
   id = found else return Look { tone: :gap }
@@ -15,12 +25,8 @@ pub fn look_of(plan: Plan, found: PanelId?) -> Look {
 
   place = plan.layout.places[id]
   is_moved = place is :rack(_) and place != panels.home_of(id)
-  Look { tone: tone_of_original(panel.watts), watts: panel.watts, is_moved }
-}
-
-fn tone_of_original(watts: Int) -> Tone {
-  if panels.is_weakened(watts) { return :weak }
-  if watts < 308 { :low } else if watts < 323 { :middle } else { :high }
+  tone = if panels.is_weakened(plan.survey, id) { Tone.weak } else { gray_of(panel.watts) }
+  Look { tone, watts: panel.watts, is_moved }
 }
 
 pub fn describe(plan: Plan, found: PanelId?) -> Text {

@@ -3,17 +3,25 @@ import ../rules/plan { Plan }
 import ../rules/walking { row_spacing }
 import ./symbol { Look, Swatch }
 
+fn survivor(watts: Int) -> Look { Look { tone: symbol.gray_of(watts), watts } }
+
+// Its examples are taken from her ratings.
 pub view Key(plan: Plan) {
+  live ratings = symbol.bands.map(band => band.middle())
+  live weakest = @ratings[0]
+  live typical = @ratings[@ratings.size / 2]
+  live strongest = @ratings[@ratings.size - 1]
+
   <ul class="key" aria-label="Key">
     <li>
-      <Swatch look={Look { tone: :low, watts: 300 }}/>
-      <Swatch look={Look { tone: :high, watts: 330 }}/>
+      <Swatch look={survivor(@weakest)}/>
+      if @strongest > @weakest { <Swatch look={survivor(@strongest)}/> }
       "Survivor, in watts"
     </li>
-    <li><Swatch look={Look { tone: :weak, watts: 260 }}/>"Weakened"</li>
+    <li><Swatch look={Look { tone: :weak, watts: @weakest * 13 / 15 }}/>"Weakened"</li>
     <li><Swatch look={Look { tone: :broken }}/>"Broken"</li>
     <li><Swatch look={Look { tone: :gap }}/>"Gap"</li>
-    <li><Swatch look={Look { tone: :middle, watts: 315, is_moved: true }}/>"Relocated"</li>
+    <li><Swatch look={Look { ..survivor(@typical), is_moved: true }}/>"Relocated"</li>
     <li><Swatch look={Look { tone: :new, watts: plan.pallet_watts }}/>"New"</li>
   </ul>
 }
