@@ -1,6 +1,6 @@
 // Suggestions. They're rules of thumb, and act only through the plan's own edits, so a poor one can
 // cost output but can't break a rule.
-import ./block { Slot, StringId, slot_count, string_length }
+import ./block { Slot, StringId, slot_count, string_count, string_length }
 import ./output
 import ./panels { PanelId, home_of, is_new, is_weakened }
 import ./plan { Plan }
@@ -46,27 +46,71 @@ fn watts_lost(watts: Int, level: Int) -> Int {
   if watts >= level { watts - level } else { (level - watts) * string_length }
 }
 
-// The obvious repair, which puts a new panel wherever one is broken.
+// The obvious repair, which puts a new panel wherever one is broken, row by row, while they last.
 pub fn patched(plan: Plan) -> Plan {
   var repair = plan.untouched()
   for slot in holes(repair) { repair.put(repair.pallet().first() else break, :rack(slot)) }
   repair
 }
 
-// Strips the strings that are worst hit and weakest, since they have the least to lose.
+// Either way runs as many strings as the sound panels allow. Stripping usually recovers more, but
+// not if the new panels are no stronger than the old.
 pub fn suggested(plan: Plan) -> Plan {
-  var suggestion = plan.untouched()
-  ranked = block.strings.sorted_by(string => {
-    broken = block.slots_of(string).count(slot => suggestion.is_hole(slot))
-    ceiling(suggestion, string) - 20 * broken
-  })
+  (stripping, patching) = (by_stripping(plan), by_patching(plan))
+  if stripping.block_watts() > patching.block_watts() { stripping } else { patching }
+}
 
-  for string in ranked[..plan.pallet_count() / string_length] {
-    suggestion.set_stripped(string, true)
+// Strips the strings that are worst hit and weakest, since they have the least to lose.
+fn by_stripping(plan: Plan) -> Plan {
+  var suggestion = plan.untouched()
+  given_up = beyond_mending(suggestion)
+  kept = block.strings.filter(string => not given_up.has(string))
+  ranked = kept.sorted_by(string => ceiling(suggestion, string) - 20 * holes_in(suggestion, string))
+
+  // A string is worth stripping if its donors are needed, or if new panels would be stronger.
+  for_donors = kept.sum(string => holes_in(suggestion, string)).ceil_div(string_length)
+  for_output = kept.count(string => ceiling(suggestion, string) < plan.pallet_watts)
+  count = min(max(for_donors, for_output), plan.pallet_count() / string_length)
+  for string in ranked[..count] { suggestion.set_stripped(string, true) }
+
+  if not suggestion.fill_stripped() { panic("the pallet has enough for these strings") }
+  set_weakened_aside(edit suggestion, kept.size * string_length)
+  mend_at_the_cost_of(edit suggestion, given_up)
+  suggestion
+}
+
+// This only touches strings that the patch left dead, so it can't recover less than the patch does.
+fn by_patching(plan: Plan) -> Plan {
+  var suggestion = patched(plan)
+  mend_at_the_cost_of(edit suggestion, beyond_mending(suggestion))
+  suggestion
+}
+
+fn holes_in(plan: Plan, string: StringId) -> Int {
+  block.slots_of(string).count(slot => plan.is_hole(slot))
+}
+
+// If there aren't sound panels enough for every string, these are the ones to leave dead.
+fn beyond_mending(plan: Plan) -> List<StringId> {
+  can_run = min(plan.survey.count(panel => not panel.is_broken) / string_length, string_count)
+  ranked = block.strings.sorted_by(string => (-holes_in(plan, string), ceiling(plan, string)))
+  ranked[..string_count - can_run]
+}
+
+// The strings that are given up lend their survivors. They aren't ticked, since a tick asks for new
+// panels, and the crew is spared lifting whatever isn't wanted from them.
+fn mend_at_the_cost_of(edit plan: Plan, given_up: [StringId]) {
+  slots = given_up.flat_map(block.slots_of)
+  for slot in slots {
+    if not plan.is_hole(slot) and plan.layout.panel_at(slot) is some(panel) {
+      plan.put(panel, :stock)
+    }
   }
 
-  finish(edit suggestion)
-  suggestion
+  mend(edit plan, holes(plan).filter(hole => not slots.has(hole)))
+  for slot in slots {
+    if plan.layout.places[slot] is not :rack(_) { plan.put(slot, :rack(slot)) }
+  }
 }
 
 // Fills the stripped strings with new panels, and every other hole with its best match. If the
@@ -81,11 +125,24 @@ pub fn finish(edit plan: Plan) {
 
   if not plan.fill_stripped() { return }
 
-  set_weakened_aside(edit plan)
+  set_weakened_aside(edit plan, slot_count)
+  mend(edit plan, holes(plan))
+}
+
+// Gives each of these holes its best match, for as long as there are any.
+fn mend(edit plan: Plan, slots: [Slot]) {
+  spec are_kept = every slot in slots { not (old plan).stripped.has(block.string_of(slot)) }
+  claim plan.stripped == old plan.stripped
+  claim if are_kept and (old plan).has_only_new_in(plan.stripped) {
+    plan.has_only_new_in(plan.stripped)
+  }
 
   // The strongest strings choose first, since fewer donors are good enough for them.
-  for slot in holes(plan).sorted_by(hole => -ceiling(plan, block.string_of(hole))) {
-    invariant plan.stripped == old plan.stripped and plan.has_only_new_in(plan.stripped)
+  for slot in slots.sorted_by(hole => -ceiling(plan, block.string_of(hole))) {
+    invariant plan.stripped == old plan.stripped
+    invariant if are_kept and (old plan).has_only_new_in(plan.stripped) {
+      plan.has_only_new_in(plan.stripped)
+    }
 
     plan.put(matches(plan, slot).first() else return, :rack(slot))
   }
@@ -98,7 +155,7 @@ pub fn new_scattered(before: Plan, after: Plan) -> Int {
 }
 
 // If there are more sound panels than positions, the most weakened needn't stay on the racks.
-fn set_weakened_aside(edit plan: Plan) {
+fn set_weakened_aside(edit plan: Plan, positions: Int) {
   claim plan.stripped == old plan.stripped
   claim every panel: PanelId {
     if is_new(panel) {
@@ -108,7 +165,7 @@ fn set_weakened_aside(edit plan: Plan) {
 
   sound = panels.ids(plan.survey)
     .filter(id => not plan.survey[id].is_broken and plan.layout.places[id] != :scrap)
-  surplus = max(sound.size - slot_count, 0)
+  surplus = max(sound.size - positions, 0)
   weakened = sound.filter(id => is_weakened(plan.survey, id)).sorted_by(id => plan.survey[id].watts)
   for panel in weakened[..min(surplus, weakened.size)] { plan.put(panel, :stock) }
 }

@@ -1,6 +1,10 @@
 import codec
+import random
 import sha256
 import ./block { Place }
+import ./corrections { PalletCount }
+import ./panels { Panel, Watts }
+import ./progress { kilowatts }
 import ./samples { UsualPanel, sample_survey }
 import ./sheet
 import ./sheet_lines
@@ -115,4 +119,68 @@ test "every uncorrected storm keeps its suggestion, its patch and their sheets" 
 
   expect codec.hex(all.digest())
     == "4c9c549136240eaffeda8f7226e8309ad3ee24b7cf4d2115389c03cc9ed43317"
+}
+
+fn running(plan: Plan) -> Int { block.strings.count(string => plan.string_watts(string) > 0) }
+
+fn recovered(plan: Plan) -> Int { watts(plan) - watts(plan.untouched()) }
+
+test "with too few new panels, the suggestion gives up some strings to run the rest" {
+  (count, strings, by_patch) =
+    each((0, 20, "0.00"), (12, 21, "9.36"), (13, 22, "9.36"), (29, 24, "29.49"))
+  var plan = Plan.for_storm(1)
+  plan.correct(:count_pallet(PalletCount(count)))
+  expect running(suggested(plan)) == strings
+  expect kilowatts(recovered(patched(plan))) == "{by_patch} kW"
+  expect recovered(suggested(plan)) >= recovered(patched(plan))
+}
+
+test "patching goes row by row until the pallet runs out" {
+  var plan = Plan(1, sample_survey())
+  plan.correct(:count_pallet(2))
+  expect patched(plan).layout.places[192..] == [:rack(2), :rack(8)]
+}
+
+test "a string that's given up only loses the survivors that are wanted" {
+  var plan = Plan(1, sample_survey())
+  plan.correct(:count_pallet(0))
+  expect sheet.moves_for(suggested(plan).layout).map(move => move.panel) == [2, 10]
+}
+
+test "a weaker pallet is only used where it has to be" {
+  var plan = Plan.for_new_survey(1)
+  plan.correct(:rate_pallet(300))
+  expect suggested(plan) == plan
+  plan.correct(:mark(0, true))
+  expect suggested(plan) == patched(plan) and recovered(patched(plan)) == 2400
+}
+
+type Damage = Int where 0 <= it <= 192
+
+test "with any survey, the suggestion runs all that it can, isn't short, and is no worse than patching" (
+  seed: u16,
+  broken: Damage,
+  ratings: (Watts, Watts),
+  count: PalletCount,
+  pallet_watts: Watts,
+) {
+  set_time_limit(180s)
+  var rng = random.new(seed), slots = List.filled_by(192, slot => Slot(slot))
+  rng.shuffle(edit slots)
+  (low, high) = (min(ratings.0, ratings.1), max(ratings.0, ratings.1))
+  var found = Map<Slot, Panel>()
+  for order, slot in slots {
+    found[slot] = Panel { watts: rng.between(low, high), is_broken: order < broken }
+  }
+
+  var plan = Plan.for_storm(1)
+  plan.correct(:load(found))
+  plan.correct(:count_pallet(count))
+  plan.correct(:rate_pallet(pallet_watts))
+  suggestion = suggested(plan)
+  expect running(suggestion) == min((192 - broken + count) / 8, 24)
+  expect suggestion.shortfall() == 0 and new_in_ticked(suggestion) == 8 * suggestion.stripped.size
+  expect watts(suggestion) >= watts(patched(plan))
+  expect suggestion.untouched() == plan
+  expect suggestion.layout.panels_in(:scrap).all(panel => plan.survey[panel].is_broken)
 }

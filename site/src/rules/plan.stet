@@ -63,6 +63,8 @@ pub fn Plan.string_watts(self, string: StringId) -> Int {
   output.string_watts(@survey, @layout, string)
 }
 
+pub fn Plan.block_watts(self) -> Int { output.block_watts(@survey, @layout) }
+
 // What putting a panel in a place would do. The last three name the panel that's in its way.
 pub type Outcome = stays | refused | moves | scraps(PanelId) | swaps(PanelId) | sets_aside(PanelId)
 
