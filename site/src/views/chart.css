@@ -1,4 +1,4 @@
-svg { width: 100% }
+svg { width: 100%; overflow: visible }
 text { font: 10px var(--lettering); fill: var(--pencil) }
 .tick { text-anchor: end }
 .title { text-anchor: middle }

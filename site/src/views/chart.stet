@@ -7,7 +7,10 @@ pub table Cost | label: Str       | step: Int {
   meters       | "meters carried" | 500
 }
 
-const watts_step = 10_000
+const least_watts_step = 10_000
+
+// Any more lines than this would crowd their numbers.
+const most_steps = 7
 
 // The edges of the plot, in the units of the viewBox.
 const left = 20
@@ -22,7 +25,7 @@ fn Cost.of_stage(self, stage: Stage) -> Int {
 }
 
 fn Axes.around(cost: Cost, stages: [Stage]) -> Axes {
-  var axes = Axes { cost, most_cost: cost.step, least_watts: 0, most_watts: watts_step }
+  var axes = Axes { cost, most_cost: cost.step, least_watts: 0, most_watts: least_watts_step }
   for stage in stages {
     axes.most_cost = max(axes.most_cost, cost.of_stage(stage).ceil_div(cost.step) * cost.step)
     axes.most_watts = max(axes.most_watts, stage.recovered)
@@ -30,6 +33,10 @@ fn Axes.around(cost: Cost, stages: [Stage]) -> Axes {
   }
 
   axes
+}
+
+fn Axes.watts_step(self) -> Int {
+  least_watts_step * (@most_watts - @least_watts).ceil_div(most_steps * least_watts_step)
 }
 
 fn Axes.x(self, stage: Stage) -> F64 {
@@ -42,6 +49,7 @@ fn Axes.y(self, watts: Int) -> F64 {
 
 pub view Chart(cost: Cost, yours: List<Stage>, patched: List<Stage>, suggested: List<Stage>) {
   live axes = Axes.around(cost, yours + patched + suggested)
+  live step = @axes.watts_step()
 
   <svg
     id="chart-{cost.name}"
@@ -50,10 +58,10 @@ pub view Chart(cost: Cost, yours: List<Stage>, patched: List<Stage>, suggested: 
     aria-label="Output recovered against {cost.label}"
   >
     <text x="0" y="9">"kW recovered"</text>
-    for tick in @axes.least_watts.ceil_div(watts_step)..=@axes.most_watts / watts_step {
-      y = @axes.y(tick * watts_step)
+    for tick in @axes.least_watts.ceil_div(@step)..=@axes.most_watts / @step {
+      y = @axes.y(tick * @step)
       <line class.zero={tick == 0} x1={left} x2={right} y1={y} y2={y}/>
-      <text class="tick" x={left - 6} y={y + 3.0}>"{tick * watts_step / 1000}"</text>
+      <text class="tick" x={left - 6} y={y + 3.0}>"{tick * @step / 1000}"</text>
     }
     <line class="zero" x1={left} x2={left} y1={top - 4} y2={bottom}/>
     <text x={left} y={bottom + 13}>"0"</text>

@@ -1,5 +1,6 @@
 import test_tabs { css }
-import ../helpers { at, carry, figures, open_mended_sample, open_sample }
+import ../helpers { at, carry, figures, open_mended_sample, open_plan, open_sample }
+import ../rules/plan { Plan }
 
 with test_tabs
 
@@ -46,4 +47,17 @@ test "each chart's dot is where its axes say that it should be" {
   most_cost = ticks[2].replace(",", "").to_float() else panic("the axis ends in a number")
   expect (dot.x + dot.width / 2.0 - zero.x - zero.width * cost / most_cost).abs() < 1.0
   expect (dot.y + dot.height / 2.0 - zero.y - (ten.y - zero.y) * 0.568).abs() < 1.0
+}
+
+test "a chart's numbers don't crowd each other when there's much more to recover" {
+  var plan = Plan.for_new_survey(1)
+  for string in 0..24 {
+    plan.correct(:rate_string(string, 999))
+    plan.correct(:mark(8 * string, true))
+  }
+
+  plan.correct(:rate_pallet(999))
+  tab = open_plan(plan)
+  expect tab.texts(css("li.patched span"))[0].starts_with("191.81 kW, 48 panels")
+  expect tab.texts(css("#chart-handled .tick"))[..7] == ["0", "30", "60", "90", "120", "150", "180"]
 }

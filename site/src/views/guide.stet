@@ -1,6 +1,6 @@
 // The method in three steps, with how far each has got.
 import ../rules/advice
-import ../rules/block { string_length, string_name }
+import ../rules/block { slot_count, string_length, string_name }
 import ../rules/plan { Plan }
 import ../state/desk
 import ../state/hand
@@ -9,6 +9,26 @@ import ../state/hand
 fn finish() {
   hand.let_go()
   desk.finish()
+}
+
+fn about_the_damage(plan: Plan) -> Text {
+  if not plan.is_own { return "Hail has broken panels all over this block." }
+  broken = plan.survey.count(panel => panel.is_broken)
+  if broken == 0 { return "Nothing in this block is broken." }
+  "Hail has broken {broken.with_noun("panel", "panels")} in this block."
+}
+
+fn about_the_pallet(plan: Plan) -> Text {
+  if plan.pallet_count() == 0 {
+    return "There are no new panels, so a string can only be mended with another's survivors."
+  }
+
+  weaker = plan.survey.count(panel => panel.watts < plan.pallet_watts)
+  if 2 * weaker > slot_count {
+    "A new {plan.pallet_watts} W panel is wasted among weaker ones, so give the new ones strings of their own."
+  } else {
+    "A new {plan.pallet_watts} W panel holds back any that are stronger, so fit the new ones where they match."
+  }
 }
 
 // A brief guide leaves out its explanations, to make room for the inspector.
@@ -20,20 +40,19 @@ pub view Guide(plan: Plan, is_brief: Bool) {
   live filled = plan.stripped.count(string => plan.slots_without_new(string).is_empty())
   live is_filled = @filled == plan.stripped.size
   live shortfall = plan.shortfall()
+  live new_panels = plan.pallet_count().with_noun("new panel", "new panels")
+  live refills = (plan.pallet_count() / string_length).with_noun("string", "strings")
 
   <section class="guide" class.brief={is_brief} aria-label="Method">
     <h2 class="caption">"Method"</h2>
-    <p>
-      "Hail has broken panels all over this block. A new {plan.pallet_watts} W panel is wasted among "
-      "weaker ones, so give the new ones strings of their own."
-    </p>
+    <p>"{about_the_damage(plan)} {about_the_pallet(plan)}"</p>
     <ol>
       <Step
         title="Strip"
         is_done={@has_begun}
         progress={if @has_begun { @names } else { "None yet" }}
       >
-        "Tick the worst strings on the map. The pallet has enough to refill {plan.pallet_count() / string_length}."
+        "Tick the worst strings on the map. The pallet has {@new_panels}, enough to refill {@refills}."
       </Step>
       <Step title="Mend" is_done={@holes == 0} progress="{@holes} to mend, {@donors} free">
         "Drag their survivors onto the broken panels and gaps elsewhere. Like shades match."

@@ -166,3 +166,48 @@ test "with every string ticked, the pallet is 160 short" {
   expect refill_warnings(tab) == ["The pallet is 160 short."]
   expect note(tab) == refusal(192, 32) and tab.is_disabled("Undo")
 }
+
+test "the guide's words follow her pallet and her damage" {
+  (count, watts, broken, advice, strip) = each(
+    (
+      15,
+      500,
+      1,
+      "Hail has broken 1 panel in this block. A new 500 W panel is wasted among weaker ones, so give the new ones strings of their own.",
+      "15 new panels, enough to refill 1 string",
+    ),
+    (
+      96,
+      300,
+      2,
+      "Hail has broken 2 panels in this block. A new 300 W panel holds back any that are stronger, so fit the new ones where they match.",
+      "96 new panels, enough to refill 12 strings",
+    ),
+    (
+      0,
+      410,
+      0,
+      "Nothing in this block is broken. There are no new panels, so a string can only be mended with another's survivors.",
+      "0 new panels, enough to refill 0 strings",
+    ),
+  )
+  var plan = Plan.for_new_survey(1)
+  plan.correct(:count_pallet(count))
+  plan.correct(:rate_pallet(watts))
+  for slot in 0..broken { plan.correct(:mark(slot, true)) }
+
+  // The Strip step speaks of the whole pallet, even once some of it is fitted.
+  plan.fill_with_new(5)
+  expect open_plan(plan).texts(css(".guide p"))[..2]
+    == [advice, "Tick the worst strings on the map. The pallet has {strip}."]
+}
+
+test "when a small pallet runs out, she isn't sent to a scrap heap that has nothing sound" {
+  var plan = Plan.for_storm(1)
+  plan.correct(:count_pallet(8))
+  plan.set_stripped(8, true)
+  tab = open_plan(plan)
+  tab.click("Do steps 2 and 3 for me")
+  expect note(tab)
+    == "The stock ran out with 21 still to mend. There aren't enough sound panels for every string."
+}

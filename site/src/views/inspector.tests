@@ -1,5 +1,6 @@
 import test_tabs { css }
-import ../helpers { at, held_at, open_mended_sample, open_sample }
+import ../helpers { at, held_at, open_mended_sample, open_plan, open_sample }
+import ../rules/plan { Plan }
 
 with test_tabs
 
@@ -48,4 +49,12 @@ test "the line across the bars rests on the weakest one" {
   (line, bars) = (tab.bounding_box(css(".level")), tab.bounding_boxes(css(".bar")))
   expect (line.y + line.height - bars[2].y).abs() < 0.5
   expect (bars[2].height / bars[0].height - 300.0 / 320.0).abs() < 0.01
+}
+
+test "the bars stay inside their frame when the originals are stronger than the pallet" {
+  var plan = Plan.for_new_survey(1)
+  plan.correct(:rate_string(0, 999))
+  tab = open_plan(plan)
+  tab.click(at(1, 1))
+  expect tab.bounding_boxes(css(".bar"))[0].height <= tab.bounding_box(css(".bars")).height
 }

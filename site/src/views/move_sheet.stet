@@ -24,9 +24,8 @@ live columns = [
 live all_lines = Query { page_size: sheet.most_moves }
 
 fn download() {
-  Files.download(
-    File([sheet_lines.to_csv(desk.lines)], "move-sheet-storm-{desk.current.storm}.csv")
-  )
+  subject = if desk.current.is_own { desk.current.site } else { "storm-{desk.current.storm}" }
+  Files.download(File([sheet_lines.to_csv(desk.lines)], "move-sheet-{subject}.csv"))
 }
 
 pub view MoveSheet() {
@@ -34,7 +33,10 @@ pub view MoveSheet() {
 
   <section class="move-sheet" aria-label="Sheet for the crew">
     <header>
-      <h2 class="caption">"Move sheet, storm no. {desk.current.storm}"</h2>
+      <h2 class="caption">
+        "Move sheet, "
+        if desk.current.is_own { "Own survey" } else { "storm no. {desk.current.storm}" }
+      </h2>
       <button class="small" disabled={desk.moves.is_empty()} on.click={download()}>
         <Icon name={icons.download}/>"CSV"
       </button>
@@ -42,6 +44,7 @@ pub view MoveSheet() {
         <Icon name={icons.printer}/>"Print"
       </button>
     </header>
+    <p class="site">{desk.current.site}</p>
     if desk.moves.is_empty() {
       <p class="empty">
         "There's nothing for the crew to do yet. Move some panels on the Plan tab."

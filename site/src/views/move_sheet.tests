@@ -69,16 +69,17 @@ test "a printout has the map and every line, and no buttons" {
 test "the longest sheet is shown, printed and downloaded in full" {
   set_time_limit(120s)
 
-  // Each of 96 swaps takes three moves, and each of the 32 new panels takes one.
+  // Each of 96 swaps takes three moves, and each of the 96 new panels takes one.
   var plan = Plan(1, sample_survey().map(panel => Panel { ..panel, is_broken: false }))
+  plan.correct(:count_pallet(96))
   for panel in 0..192 by 2 { plan.put(panel, :rack(panel + 1)) }
   for panel in plan.pallet() { plan.put(panel, :scrap) }
 
   tab = open_plan(plan)
   open_sheet(tab)
   on_screen = lines(tab)
-  expect on_screen.size == 320
-    and on_screen[319] == "320 Relocate P191, 300 W Stock Row 8, pos 24 22"
+  expect on_screen.size == 384
+    and on_screen[383] == "384 Relocate P191, 300 W Stock Row 8, pos 24 22"
 
   tab.click("CSV")
   expect csv.rows(tab.downloads()[0].text(), ',')[1..].map(row => row.join(" ")) == on_screen
@@ -115,4 +116,33 @@ test "only a sheet that fits a new panel says that any will do" {
   tab = open_plan(plan)
   open_sheet(tab)
   expect tab.is_visible(any_will_do) == (plan.layout.places[192] == :rack(10))
+}
+
+test "the title block and the sheet name the site, and say whose survey it is" {
+  is_own = each(false, true)
+  var plan = Plan(1, sample_survey())
+  plan.put(10, :rack(2))
+  if is_own { plan.correct(:name("East field")) }
+  tab = open_plan(plan)
+  open_sheet(tab)
+  tab.click("CSV")
+  expect tab.texts(css("#site, #storm, .move-sheet h2, .move-sheet .site"))
+      + [tab.downloads()[0].name]
+    == if is_own {
+      [
+        "East field",
+        "Own survey",
+        "Move sheet, Own survey",
+        "East field",
+        "move-sheet-East field.csv",
+      ]
+    } else {
+      [
+        "Larkfield Solar, block 7",
+        "No. 1",
+        "Move sheet, storm no. 1",
+        "Larkfield Solar, block 7",
+        "move-sheet-storm-1.csv",
+      ]
+    }
 }

@@ -43,3 +43,4 @@ dt {
 }
 
 dd { margin: 0; font: 700 12px/1.5 var(--lettering); white-space: nowrap }
+#site { white-space: normal; overflow-wrap: anywhere }
