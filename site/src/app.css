@@ -24,7 +24,7 @@ h1 { margin: 0; font: 700 16px var(--lettering); letter-spacing: 0.06em; text-tr
 .margin > :global(section + section) { border-top: 1px solid var(--ink) }
 
 @media screen and (min-width: 1001px) {
-  .showing-plan { grid-template-columns: minmax(0, 1fr) max(360px, 27%) }
+  .showing-plan, .showing-survey { grid-template-columns: minmax(0, 1fr) max(360px, 27%) }
   .showing-sheet { grid-template-columns: minmax(0, 1fr) 480px }
 }
 

@@ -11,7 +11,8 @@ import ./views/ghost { Ghost }
 import ./views/guide { Guide }
 import ./views/inspector { Inspector }
 import ./views/move_sheet { MoveSheet }
-import ./views/record { Record }
+import ./views/record { Record, SurveyRecord }
+import ./views/survey { Survey }
 import ./views/toolbar { Toolbar }
 
 claim never uses Window.print except [rehearsal.print]
@@ -28,7 +29,11 @@ view Page() {
         on.select={screen.show(value)}
       >
         view label(tab) {
-          if tab is :plan { "Plan" } else { "Move sheet ({desk.moves.size})" }
+          match tab {
+            :plan => "Plan"
+            :sheet => "Move sheet ({desk.moves.size})"
+            :survey => "Survey"
+          }
         }
       </tabs.Tabs>
       <Toolbar/>
@@ -40,9 +45,17 @@ view Page() {
         </p>
       }
       <tabs.Panel id="views" class="spread showing-{screen.tab.name}">
-        <Record plan={rehearsal.shown}/>
+        if screen.tab is :survey {
+          <SurveyRecord plan={desk.as_found}/>
+        } else {
+          <Record plan={rehearsal.shown}/>
+        }
         <aside class="margin">
-          if screen.tab is :plan { <Planning/> } else { <MoveSheet/> }
+          match screen.tab {
+            :plan => <Planning/>
+            :sheet => <MoveSheet/>
+            :survey => <Survey plan={desk.as_found}/>
+          }
         </aside>
       </tabs.Panel>
     </main>

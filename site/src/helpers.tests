@@ -47,3 +47,12 @@ pub fn mended_sample() -> Plan {
 pub fn open_mended_sample() -> BrowserTab { open_plan(mended_sample()) }
 
 pub fn open_sheet(tab: BrowserTab) { tab.click(css("[role=tab]", showing: "Move sheet")) }
+
+pub fn open_survey() -> BrowserTab {
+  tab = open_tab("/")
+  tab.click("Survey")
+  tab
+}
+
+// The site and the storm, as the title block gives them.
+pub fn title(tab: BrowserTab) -> List<Text> { tab.texts(css("#site, #storm")) }

@@ -4,10 +4,12 @@ import extra/undo { History }
 import widgets/toasts
 import ../rules/advice
 import ../rules/block { Place, StringId, string_name }
+import ../rules/corrections { Correction }
 import ../rules/forecast
 import ../rules/panels { PanelId }
 import ../rules/plan { Plan }
 import ../rules/progress
+import ../rules/report
 import ../rules/sheet
 import ../rules/sheet_lines
 import ../rules/storm { storm_count }
@@ -28,6 +30,7 @@ live saved =
 live replaced = storage.slot<Plan?>("replaced", none, area: :unsent)
 
 pub live current = @saved.value
+pub live as_found = @current.untouched()
 pub live moves = sheet.moves_for(@current.layout)
 pub live lines = sheet_lines.lines_of(@current.survey, @moves)
 pub live stages = progress.stages(@current.survey, @moves)
@@ -46,12 +49,12 @@ fn follow_other_tab() {
   @news = "The plan was changed in another tab, or recovered after a crash."
 }
 
-// Returns the plan as it was. If another tab has gone on to a different storm, the edit was meant
-// for another block, so this leaves it out and returns none.
+// Returns the plan as it was. If another tab has gone on to a different storm or survey, the edit
+// was meant for other panels, so this leaves it out and returns none.
 fn change(make_change: pure fn(edit Plan)) -> Plan? {
-  shown_storm = @current.storm
+  shown = copy @current
   @saved.read_again()
-  if @current.storm != shown_storm { return none }
+  if not @current.has_survey_of(shown) { return none }
 
   before = @saved.change(edited => {
     original = copy edited
@@ -114,7 +117,8 @@ pub fn finish() {
   }
 
   holes = advice.holes(@current).size
-  has_sound_scrap = @current.layout.panels_in(:scrap).any(panel => not @current.survey[panel].is_broken)
+  has_sound_scrap =
+    @current.layout.panels_in(:scrap).any(panel => not @current.survey[panel].is_broken)
   @news = if holes == 0 {
     "Every string is whole. Swap or move panels to see if you can do better."
   } else if has_sound_scrap {
@@ -128,6 +132,19 @@ pub fn finish() {
     strings = if scattered == 1 { "an unticked string" } else { "unticked strings" }
     @news = "{scattered.with_noun("new panel", "new panels")} went into {strings}. {@news}"
   }
+}
+
+// Returns the reason, if the correction wasn't made.
+pub fn correct(correction: Correction) -> Text? {
+  before = change(edited => edited.correct(correction))
+    else return "The survey was changed in another tab, so check it and try again."
+  if correction is :count_pallet(count) and count != @current.pallet_count() {
+    in_use = @current.layout.new_in_use()
+    return "The count can't be below {in_use}, the number of new panels on racks and in scrap."
+  }
+
+  @news = report.sentences(before, correction, @current).join(" ")
+  none
 }
 
 pub fn suggest() {
@@ -146,6 +163,13 @@ pub fn next_storm() {
   replace_plan(Plan.for_storm(number), "This is storm no. {number}.")
 }
 
+pub fn new_survey() {
+  replace_plan(
+    Plan.for_new_survey(@current.storm),
+    "This is a new survey, with nothing broken yet.",
+  )
+}
+
 pub fn restore() {
   @replaced.read_again()
   replace_plan(@replaced.value else return, "This is the last plan of yours that was replaced.")
@@ -154,9 +178,24 @@ pub fn restore() {
 fn replace_plan(next: Plan, what_it_is: Str) {
   before = change(edited => edited = copy next) else return
   @news = what_it_is
-  if before == before.untouched() or before == next { return }
+  if before == next { return }
 
-  // The suggestion is only ever a press away, so it doesn't take the place of her own work.
-  if before != advice.suggested(before) { @replaced.set(before) }
-  toasts.show("Your plan was replaced. Undo brings it back.")
+  loses_survey = before.is_own and not next.has_survey_of(before)
+  if loses_survey or has_own_moves(before) or (before.is_own and not has_kept_moves_for(before)) {
+    @replaced.set(copy before)
+  }
+
+  if loses_survey or before != before.untouched() {
+    toasts.show("Your plan was replaced. Undo brings it back.")
+  }
+}
+
+// The suggestion is only ever a press away, so it doesn't take the place of her own work.
+fn has_own_moves(plan: Plan) -> Bool { plan != plan.untouched() and plan != advice.suggested(plan) }
+
+// Her survey is her own work too, but one that's still on the desk mustn't push out the moves that
+// she made on it.
+fn has_kept_moves_for(plan: Plan) -> Bool {
+  @replaced.read_again()
+  @replaced.value is some(kept) and kept.has_survey_of(plan) and has_own_moves(kept)
 }

@@ -1,6 +1,8 @@
 import json
 import test_tabs { BrowserTab, css, open_blank_tab, open_tab }
-import ../helpers { at, carry, held_at, note, open_mended_sample, open_sample, tally }
+import ../helpers {
+  at, carry, held_at, note, open_mended_sample, open_sample, open_survey, tally, title,
+}
 import ../rules/plan { Plan }
 import ../rules/samples { sample_survey }
 
@@ -255,4 +257,58 @@ test "Restore brings back the plan that was replaced last, even if this tab didn
 
   first.click("Restore")
   expect first.is_checked("Strip 2B") and not first.is_checked("Strip 1A")
+}
+
+test "her survey is her own work, even with no moves or only the suggested ones" {
+  set_time_limit(180s)
+  tab = open_survey()
+  tab.click(at(1, 9))
+  if each(true, false) { tab.click("Suggest a plan") }
+  work = tab.stored(:unsent, "plan")
+  tab.click(each("New storm", "New survey"))
+  expect tab.is_visible("Your plan was replaced. Undo brings it back.")
+  tab.reload()
+  tab.click("Restore")
+  expect tab.stored(:unsent, "plan") == work
+}
+
+test "Restore brings back the suggested moves on her own survey" {
+  tab = open_survey()
+  for button in [at(1, 9), "Suggest a plan"] { tab.click(button) }
+  work = tab.stored(:unsent, "plan")
+  for button in ["Start over", "Restore"] { tab.click(button) }
+  expect tab.stored(:unsent, "plan") == work
+}
+
+test "the page's own plans for her survey don't push out the moves that she made on it" {
+  tab = open_survey()
+  for button in [at(1, 9), "Plan", "Strip 1B"] { tab.click(button) }
+  work = tab.stored(:unsent, "plan")
+  for button in ["Suggest a plan", "Start over", "Suggest a plan", "Restore"] { tab.click(button) }
+  expect tab.stored(:unsent, "plan") == work
+}
+
+test "two tabs share her corrections" {
+  (first, second) = (open_survey(), open_survey())
+  first.click(at(1, 1))
+  second.click(at(1, 2))
+  expect held_at(first, 1, 2) == "P002, broken" and held_at(second, 1, 1) == "P001, broken"
+  expect first.is_disabled("Undo") and title(first)[1] == "Own survey"
+}
+
+test "a tab that missed a correction or a new survey only catches up" {
+  set_time_limit(180s)
+  tab = open_sample()
+  tab.click(at(1, 3))
+  var plan = Plan(1, sample_survey())
+  if each(true, false) { plan.correct(:mark(2, false)) } else { plan = Plan.for_new_survey(1) }
+  tab.store(:unsent, "plan", json.encode(plan), is_heard: false)
+  match each(0..3) {
+    0 => tab.click("To scrap")
+    1 => tab.click("Suggest a plan")
+    else => for button in ["Survey", at(1, 1)] { tab.click(button) }
+  }
+
+  expect tab.stored(:unsent, "plan") == json.encode(plan) and title(tab)[1] == "Own survey"
+  expect note(tab) == "The plan was changed in another tab, or recovered after a crash."
 }

@@ -1,9 +1,9 @@
-// Which of the page's two tabs is showing.
+// Which of the page's three tabs is showing.
 import ./hand
 import ./rehearsal
 import ./selection
 
-pub type Tab = plan | sheet
+pub type Tab = plan | sheet | survey
 
 pub var tab = Tab.plan
 

@@ -7,6 +7,7 @@ import ../state/desk
 import ../state/hand
 import ../state/rehearsal
 import ../state/selection
+import ../state/surveying
 import ./symbol { Symbol }
 import ./trails { Arrowhead, Route, Trails }
 
@@ -24,8 +25,31 @@ pub view BlockMap(plan: Plan) {
       if rehearsal.latest is some(move) {
         <Route key={rehearsal.moves_made} from={move.from} to={move.to}/>
       }
-      if selection.slot is some(slot) { <Outline plan={plan} slot={slot}/> }
+      if selection.slot is some(slot) {
+        <Outline slot={slot}/>
+        <Journeys plan={plan} slot={slot}/>
+      }
       if hand.aim is some(:rack(slot)) { <Frame slot={slot} class="aim"/> }
+    </svg>
+  </div>
+}
+
+pub view SurveyMap(plan: Plan) {
+  <div id="map-frame">
+    <svg
+      id="map"
+      viewBox="0 0 {drawing.width} {drawing.height}"
+      role="group"
+      aria-label="Map of the block as found"
+    >
+      <Grid/>
+      for string in block.strings {
+        <g role="group" aria-label="String {block.string_name(string)}">
+          <Tag plan={plan} string={string}/>
+          for slot in block.slots_of(string) { <FoundPosition plan={plan} slot={slot}/> }
+        </g>
+      }
+      if selection.slot is some(slot) { <Outline slot={slot}/> }
     </svg>
   </div>
 }
@@ -52,7 +76,6 @@ view Grid() {
 
 view StringGroup(plan: Plan, string: StringId) {
   live corner = drawing.corner_of(string)
-  live watts = plan.string_watts(string)
 
   <g role="group" aria-label="String {block.string_name(string)}">
     if plan.stripped.has(string) {
@@ -64,15 +87,22 @@ view StringGroup(plan: Plan, string: StringId) {
         height={drawing.panel_height + 26}
       />
     }
-    <text class="tag" class.dead={@watts == 0} x={@corner.x + 1} y={@corner.y - 8}>
-      <tspan class="name">"{block.string_name(string)} "</tspan>
-      "{@watts.with_commas()} W"
-    </text>
+    <Tag plan={plan} string={string}/>
     if not rehearsal.is_part_way {
       <StripBox string={string} is_checked={plan.stripped.has(string)}/>
     }
     for slot in block.slots_of(string) { <Position plan={plan} slot={slot}/> }
   </g>
+}
+
+view Tag(plan: Plan, string: StringId) {
+  live corner = drawing.corner_of(string)
+  live watts = plan.string_watts(string)
+
+  <text class="tag" class.dead={@watts == 0} x={@corner.x + 1} y={@corner.y - 8}>
+    <tspan class="name">"{block.string_name(string)} "</tspan>
+    "{@watts.with_commas()} W"
+  </text>
 }
 
 view StripBox(string: StringId, is_checked: Bool) {
@@ -136,10 +166,36 @@ view Position(plan: Plan, slot: Slot) {
   </g>
 }
 
+view FoundPosition(plan: Plan, slot: Slot) {
+  live center = drawing.center_of(:rack(slot))
+
+  fn press_key(event: KeyEvent) {
+    if selection.neighbor(slot, event.key) is some(next) {
+      selection.focus(next)
+      event.prevent_default()
+    } else if event.key is "Enter" | " " {
+      if not event.repeat { surveying.press(slot) }
+      event.prevent_default()
+    }
+  }
+
+  <g
+    id="slot-{slot}"
+    class="position"
+    transform="translate({@center.x} {@center.y})"
+    role="button"
+    tabindex={if slot == (selection.slot else 0) { 0 } else { -1 }}
+    aria-label="{Place.rack(slot).label()}: {symbol.describe(plan, slot)}"
+    on.click={surveying.press(slot)}
+    on.keydown={press_key(event)}
+  >
+    <Symbol look={symbol.look_of(plan, slot)}/>
+  </g>
+}
+
 // A heavy line goes round the whole string, and a lighter one round the selected position.
-view Outline(plan: Plan, slot: Slot) {
+view Outline(slot: Slot) {
   live corner = drawing.corner_of(block.string_of(slot))
-  live panel = plan.layout.panel_at(slot)
 
   <rect
     class="outline"
@@ -149,6 +205,12 @@ view Outline(plan: Plan, slot: Slot) {
     height={drawing.panel_height + 8}
   />
   <Frame slot={slot} class="cursor"/>
+}
+
+// Where the selected string's survivors went, and how the selected panel gets to its position.
+view Journeys(plan: Plan, slot: Slot) {
+  live panel = plan.layout.panel_at(slot)
+
   <Trails plan={plan} string={block.string_of(slot)}/>
   for number, move in desk.moves[..rehearsal.moves_made] key number {
     if move.panel == @panel { <Route from={move.from} to={move.to}/> }

@@ -4,7 +4,8 @@ import ../rules/plan { Plan }
 import ../state/desk
 import ../state/hand
 import ../state/rehearsal
-import ./map { BlockMap }
+import ./map { BlockMap, SurveyMap }
+import ./survey { SurveyTools }
 import ./symbol
 import ./title_block { Key, TitleBlock }
 import ./yard { Scrap, Stock }
@@ -20,6 +21,19 @@ pub view Record(plan: Plan) {
     <div class="yard">
       <Stock plan={plan}/>
       <Scrap plan={plan}/>
+      <TitleBlock plan={plan}/>
+    </div>
+    <Note/>
+  </section>
+}
+
+// The block as found, where a click corrects a panel instead of moving it.
+pub view SurveyRecord(plan: Plan) {
+  <section class="record" aria-label="Drawing">
+    <SurveyTools/>
+    <Key plan={plan}/>
+    <SurveyMap plan={plan}/>
+    <div class="yard surveyed">
       <TitleBlock plan={plan}/>
     </div>
     <Note/>

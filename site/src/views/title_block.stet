@@ -31,7 +31,12 @@ pub view TitleBlock(plan: Plan) {
 
   <dl class="title-block">
     <div class="whole"><dt>"Site"</dt><dd id="site">{plan.site}</dd></div>
-    <div><dt>"Storm"</dt><dd id="storm">if plan.is_own { "Own survey" } else { "No. {plan.storm}" }</dd></div>
+    <div>
+      <dt>"Storm"</dt>
+      <dd id="storm">
+        if plan.is_own { "Own survey" } else { "No. {plan.storm}" }
+      </dd>
+    </div>
     <div class="double"><dt>"Not to scale"</dt><dd>"Rows {row_spacing} m apart"</dd></div>
     <div><dt>"Racks"</dt><dd class="tally">"{@places.count(place => place is :rack(_))}"</dd></div>
     <div><dt>"Stock"</dt><dd class="tally">"{@places.count(place => place == :stock)}"</dd></div>

@@ -1,0 +1,41 @@
+// Says what a correction did, to the survey and to her plan.
+import ./block { slot_count, string_name }
+import ./corrections { Correction }
+import ./panels { serial }
+import ./plan { Plan }
+
+// The first sentence says what was corrected. There's then one for each panel that went to scrap.
+pub fn sentences(before: Plan, correction: Correction, after: Plan) -> List<Text> {
+  var said: List<Text> = [what_changed(before, correction, after)]
+  for panel in 0..slot_count {
+    was = before.layout.places[panel]
+    if was == after.layout.places[panel] { continue }
+    if was == :stock {
+      said.push("{serial(panel)} went from stock to scrap.")
+    } else {
+      said.push("{serial(panel)} went to scrap, and left a gap at {was.label().lower_ascii()}.")
+    }
+  }
+
+  said
+}
+
+fn what_changed(before: Plan, correction: Correction, after: Plan) -> Text {
+  match correction {
+    :mark(slot, true) => "{serial(slot)} is marked broken."
+    :mark(slot, false) if after.layout.places[slot] == :scrap => {
+      "{serial(slot)} is marked sound, and is still in scrap."
+    }
+    :mark(slot, false) => "{serial(slot)} is marked sound."
+    :rate(slot, watts) => "{serial(slot)} is rated {watts} W."
+    :rate_string(string, watts) =>
+      "Each panel found in string {string_name(string)} is rated {watts} W."
+    :load(listed) => {
+      changed = listed.count((slot, found) => found != before.survey[slot])
+      "The file lists {listed.size.with_noun("panel", "panels")}, and corrected {changed}."
+    }
+    :count_pallet(count) => "The pallet has {count.with_noun("new panel", "new panels")}."
+    :rate_pallet(watts) => "The new panels are rated {watts} W."
+    :name(site) => "The site is named “{site}”."
+  }
+}

@@ -1,0 +1,8 @@
+.tools { display: flex; flex-wrap: wrap; align-items: center; gap: 6px; padding: 6px 10px }
+
+.part { display: grid; gap: 8px }
+p { margin: 0; font-size: 13px; line-height: 1.4 }
+
+@media print {
+  .tools { display: none }
+}
