@@ -56,3 +56,11 @@ pub fn open_survey() -> BrowserTab {
 
 // The site and the storm, as the title block gives them.
 pub fn title(tab: BrowserTab) -> List<Text> { tab.texts(css("#site, #storm")) }
+
+pub fn enter(tab: BrowserTab, field: Str, text: Str) {
+  tab.type(field, text)
+  tab.press_in(field, "enter")
+}
+
+// The reasons that show beside the Survey tab's controls.
+pub fn refusals(tab: BrowserTab) -> List<Text> { tab.texts(css("p.danger")) }

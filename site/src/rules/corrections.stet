@@ -37,13 +37,23 @@ pub fn read_number(typed: Str) -> Int? { unicode.trim(typed).bytes.parse_digits(
 
 pub fn read_watts(typed: Str) -> Watts? { Watts.of(try read_number(typed)) }
 
-pub fn read_count(typed: Str) -> PalletCount? { PalletCount.of(try read_number(typed)) }
+pub fn panel_rating(slot: Slot, typed: Str) -> Correction? { :rate(slot, try read_watts(typed)) }
 
-pub fn read_name(typed: Str) -> SiteName? { SiteName.of(unicode.trim(typed)) }
+pub fn string_rating(string: StringId, typed: Str) -> Correction? {
+  :rate_string(string, try read_watts(typed))
+}
+
+pub fn pallet_rating(typed: Str) -> Correction? { :rate_pallet(try read_watts(typed)) }
+
+pub fn pallet_count(typed: Str) -> Correction? {
+  :count_pallet(try PalletCount.of(try read_number(typed)))
+}
+
+pub fn site_name(typed: Str) -> Correction? { :name(try SiteName.of(unicode.trim(typed))) }
 
 expect read_watts("1") == 1 and read_watts(" 999 ") == 999
 expect read_watts(each("0", "1000", "296.5", "abc", "", "-5", "1e2", "9".repeat(30))) is none
-expect read_count("0") == 0 and read_count("96") == 96
-expect read_count(each("97", "-1", "7.5", "")) is none
-expect read_name(" East field ") == "East field" and read_name("é".repeat(40)) == "é".repeat(40)
-expect read_name(each("", "  ", "a".repeat(41))) is none
+expect pallet_count("0") == :count_pallet(0) and pallet_count("96") == :count_pallet(96)
+expect pallet_count(each("97", "-1", "7.5", "")) is none
+expect site_name(" East field ") == :name("East field") and site_name("é".repeat(40)) is not none
+expect site_name(each("", "  ", "a".repeat(41))) is none

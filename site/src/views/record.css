@@ -2,6 +2,7 @@
 .record > :global(* + *) { border-top: 1px solid var(--ink) }
 
 .yard { display: grid; grid-template-columns: 44fr 29fr minmax(190px, 27fr) }
+.surveyed { grid-template-columns: 73fr minmax(190px, 27fr) }
 .yard > :global(* + *) { border-left: 1px solid var(--ink) }
 
 .note {
@@ -15,7 +16,7 @@
   background: var(--paper);
 }
 
-.note p { flex: 1; margin: 0; font-size: 13px }
+.note p { flex: 1; margin: 0; font-size: 13px; overflow-wrap: anywhere }
 
 @media print {
   .note { display: none }

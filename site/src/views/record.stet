@@ -5,7 +5,7 @@ import ../state/desk
 import ../state/hand
 import ../state/rehearsal
 import ./map { BlockMap, SurveyMap }
-import ./survey { SurveyTools }
+import ./survey { Ratings, SurveyTools }
 import ./symbol
 import ./title_block { Key, TitleBlock }
 import ./yard { Scrap, Stock }
@@ -34,6 +34,7 @@ pub view SurveyRecord(plan: Plan) {
     <Key plan={plan}/>
     <SurveyMap plan={plan}/>
     <div class="yard surveyed">
+      <Ratings plan={plan}/>
       <TitleBlock plan={plan}/>
     </div>
     <Note/>

@@ -1,0 +1,61 @@
+// A field for one correction, which is made when she presses Enter or leaves the field.
+import browser
+import ../rules/corrections { Correction }
+import ../state/desk
+
+// `read_typed` gives none for text that breaks the rule. The field then goes back to what it
+// showed.
+pub view Entry(
+  id: HtmlName,
+  label: Str,
+  subject: Str,
+  shown: Text,
+  rule: Str,
+  read_typed: fn(Str) -> Correction?,
+  ...input,
+) {
+  var refusal: Text? = none
+
+  task forget_refusal {
+    restart on desk.current
+
+    @refusal = none
+  }
+
+  // She may have gone on to another panel by the time that she reads this, so it names its subject.
+  fn enter(typed: Str) {
+    reason: Text? = if read_typed(typed) is some(correction) {
+      desk.correct(correction)
+    } else {
+      rule
+    }
+
+    @refusal = reason.map(why => "{subject} wasn't changed. {why}")
+    if reason is not none { Window.scroll_into_view("{id}-refusal") }
+  }
+
+  <div class="entry">
+    <label>
+      {label}
+      <input
+        id={id}
+        value={shown}
+        autocomplete="off"
+        aria-invalid={@refusal is not none}
+        aria-describedby="{id}-refusal"
+        on.change={enter(value)}
+        on.focus={select_all()}
+        ...
+      />
+    </label>
+    if @refusal is some(reason) {
+      <p id="{id}-refusal" class="danger" role="alert">{reason}</p>
+    }
+  </div>
+}
+
+// What she types then takes the place of what's there.
+fn select_all() {
+  field = document.active_element?.as<HTMLInputElement>() else return
+  field.select()
+}
