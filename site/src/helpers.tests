@@ -21,6 +21,12 @@ pub fn held_at(tab: BrowserTab, row: Int, position: Int) -> Text {
   name.strip_prefix("Row {row}, pos {position}: ") else panic("the position is mislabeled")
 }
 
+// How many strings her plan runs, and what they give.
+pub fn output(tab: BrowserTab) -> Text {
+  tab.click("Plan")
+  tab.texts(css("#block-output"))[0].cut_text(". With").0
+}
+
 // How many panels are on racks, in stock and in scrap.
 pub fn tally(tab: BrowserTab) -> List<Text> { tab.texts(css(".tally")) }
 
@@ -64,3 +70,8 @@ pub fn enter(tab: BrowserTab, field: Str, text: Str) {
 
 // The reasons that show beside the Survey tab's controls.
 pub fn refusals(tab: BrowserTab) -> List<Text> { tab.texts(css("p.danger")) }
+
+pub fn load_survey(tab: BrowserTab, contents: [u8]) {
+  tab.add_file("survey.csv", "text/csv", contents)
+  tab.type(css("input[type=file]"), "survey.csv")
+}

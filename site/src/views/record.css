@@ -18,6 +18,9 @@
 
 .note p { flex: 1; margin: 0; font-size: 13px; overflow-wrap: anywhere }
 
+/* A file can send many panels to scrap, and naming them all mustn't cover the map. */
+.note p { max-height: 8em; overflow-y: auto }
+
 @media print {
   .note { display: none }
 }

@@ -1,5 +1,6 @@
 // The Survey tab's controls, with which she enters what she found.
 import icons { Icon }
+import uploads
 import ../rules/block { Place, Slot, string_count }
 import ../rules/corrections { count_rule, name_rule, rating_rule }
 import ../rules/panels { serial }
@@ -26,6 +27,18 @@ pub view SurveyTools() {
     <button class="small" on.click={desk.new_survey()}>
       <Icon name={icons.file_plus}/>"New survey"
     </button>
+    <button class="small" on.click={surveying.save()}>
+      <Icon name={icons.download}/>"Save survey"
+    </button>
+    <uploads.FileButton
+      class="small"
+      accept=".csv,text/csv"
+      multiple={false}
+      on.files={for file in value { surveying.load(file) }}
+    >
+      <Icon name={icons.upload}/>"Load survey"
+    </uploads.FileButton>
+    if surveying.file_refusal is some(reason) { <p class="danger" role="alert">{reason}</p> }
   </div>
 }
 
@@ -126,5 +139,12 @@ pub view Survey(plan: Plan) {
       rule={name_rule}
       read_typed={corrections.site_name}
     />
+  </section>
+  <section class="part" aria-label="The file">
+    <h2 class="caption">"The file"</h2>
+    <p class="muted">
+      "Save survey gives a spreadsheet with the columns Row, Pos, Watts and State, which is sound or "
+      "broken. A file that you load may list only some of the positions, and leaves the rest as they are."
+    </p>
   </section>
 }

@@ -1,17 +1,11 @@
-import test_tabs { BrowserTab, css, open_tab }
+import test_tabs { css, open_tab }
 import ../crew
 import ../helpers {
-  at, enter, refusals, figures, held_at, note, open_mended_sample, open_sheet, open_survey, tally,
-  title,
+  at, enter, refusals, output, figures, held_at, note, open_mended_sample, open_sheet, open_survey,
+  tally, title,
 }
 
 with test_tabs
-
-// How many strings her plan runs, and what they give.
-fn output(tab: BrowserTab) -> Text {
-  tab.click("Plan")
-  tab.texts(css("#block-output"))[0].cut_text(". With").0
-}
 
 test "the Survey tab shows the block as found, whatever she has planned" {
   tab = open_mended_sample()

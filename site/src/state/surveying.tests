@@ -1,0 +1,80 @@
+import test_tabs { css, open_tab }
+import ../crew
+import ../helpers {
+  held_at, load_survey, note, open_plan, open_sheet, open_survey, output, refusals, tally, title,
+}
+import ../rules/advice
+import ../rules/plan { Plan }
+
+with test_tabs
+
+test "a file is loaded as one step, and a saved one brings the survey back" {
+  set_time_limit(180s)
+  tab = open_survey()
+  tab.click("Save survey")
+  [saved] = tab.downloads() else panic("there's one download")
+  expect saved.text().lines().size == 193 and saved.text().lines()[1] == "1,1,330,sound"
+
+  load_survey(
+    tab,
+    ["row,pos,watts,state", "1, 9, 318, BROKEN", "", `"1","1","296","sound"`].join("\n"),
+  )
+  expect note(tab) == "The file lists 2 panels, and corrected 2."
+  expect output(tab).ends_with("26.38 kW") and held_at(tab, 1, 1) == "P001, 296 W"
+  tab.click("Undo")
+  expect output(tab).ends_with("29.12 kW") and tab.is_disabled("Undo")
+
+  for button in ["Redo", "Survey"] { tab.click(button) }
+  load_survey(tab, saved.text())
+  expect output(tab).ends_with("29.12 kW") and held_at(tab, 1, 1) == "P001, 330 W"
+}
+
+test "one bad line refuses the whole file" {
+  set_time_limit(180s)
+  tab = open_survey()
+  for line in [
+    "1,1,260,sound", "9,1,300,sound", "1,25,300,sound", "1,2,300,cracked", "1,2,,broken", "1,2,300",
+  ] {
+    load_survey(tab, "Row,Pos,Watts,State\n1,1,250,sound\n\n{line}\n")
+    [reason] = refusals(tab) else panic("there's one reason")
+    expect reason.starts_with("The file wasn't loaded. Line 4: ")
+    expect held_at(tab, 1, 1) == "P001, 330 W" and tab.is_disabled("Undo")
+  }
+
+  load_survey(tab, concat(["Row,Pos,Watts,State\n1,1,250,s", [0xf6], "und"]))
+  expect refusals(tab) == ["The file wasn't loaded. Line 2: State has to be sound or broken."]
+  load_survey(tab, "Row,Pos,Watts,State\n1,1,330,sound")
+  expect refusals(tab).is_empty() and tab.is_disabled("Undo") and title(tab)[1] == "No. 1"
+}
+
+test "on a phone, the reason for refusing a file is just below the button" {
+  set_time_limit(120s)
+  tab = open_survey()
+  tab.resize(390, 800)
+  load_survey(tab, "1,1,250,sound")
+  (button, reason) = (tab.bounding_box("Load survey"), tab.bounding_box(css("p.danger")))
+  expect 0.0 <= reason.y - button.y - button.height < 20.0 and reason.y + reason.height < 700.0
+  expect not tab.overflows_horizontally(css("html"))
+}
+
+test "a file that breaks every panel leaves the pallet and the name, and each loss is named" {
+  set_time_limit(180s)
+  var plan = Plan.for_storm(1)
+  plan.correct(:name("East field"))
+  plan.correct(:count_pallet(96))
+  plan = advice.suggested(plan)
+  moved = crew.as_found().keys()[..192].filter(serial => {
+    slot = (serial[1..].to_int() else panic("a serial has a number")) - 1
+    plan.layout.places[slot] != :rack(slot) and not plan.survey[slot].is_broken
+  })
+
+  tab = open_plan(plan)
+  tab.click("Survey")
+  lines = List.filled_by(192, slot => "{slot / 24 + 1},{slot % 24 + 1},999,broken")
+  load_survey(tab, "Row,Pos,Watts,State\n{lines.join("\n")}")
+  said = note(tab)
+  expect moved.size > 20 and said.split_text(" went ").list().size == moved.size + 1
+  expect moved.all(serial => said.contains("{serial} went"))
+  expect title(tab) == ["East field", "Own survey"] and tally(tab) == ["192", "96", "0"]
+  expect output(tab) == "12 of 24 strings run, and give 39.36 kW"
+}
