@@ -7,17 +7,17 @@ pub type Ground = Map<Text, Text>
 
 pub fn position(slot: Int) -> Text { "Row {slot / 24 + 1}, pos {slot % 24 + 1}" }
 
-pub fn as_found() -> Ground {
+pub fn as_found(pallet: Int = 32) -> Ground {
   var ground = Map<Text, Text>()
   for slot in 0..192 { ground["P{(slot + 1).zero_pad(3)}"] = position(slot) }
-  for number in 1..=32 { ground["N{number.zero_pad(2)}"] = "Stock" }
+  for number in 1..=pallet { ground["N{number.zero_pad(2)}"] = "Stock" }
   ground
 }
 
 // Follows the sheet that's open, and gives the ground at the start and after each line. The test
 // fails if a line doesn't find its panel, or sends it to an occupied position.
-pub fn follow_sheet(tab: BrowserTab) -> List<Ground> {
-  var ground = as_found()
+pub fn follow_sheet(tab: BrowserTab, pallet: Int = 32) -> List<Ground> {
+  var ground = as_found(pallet: pallet)
   var grounds: List<Ground> = [ground]
   for cells in tab.texts(css(".lines td")).chunks(6) {
     (serial, from, to) = (cells[2].cut(',').0, cells[3], cells[4])
@@ -47,7 +47,7 @@ pub fn expect_map(tab: BrowserTab, ground: Ground) {
   top = stock.first_where(serial => serial.starts_with("N"))
   expect pile(tab, "stock") == stock.filter(serial => serial == top or serial.starts_with("P"))
   expect pile(tab, "scrap") == scrap
-  expect tally(tab) == ["{224 - stock.size - scrap.size}", "{stock.size}", "{scrap.size}"]
+  expect tally(tab) == ["{ground.size - stock.size - scrap.size}", "{stock.size}", "{scrap.size}"]
 }
 
 pub fn panels_in(ground: Ground, place: Str) -> List<Text> {

@@ -2,29 +2,43 @@
 import random { Rng }
 import test_tabs { BrowserTab, css }
 import ./crew { Ground, panels_in, position }
-import ./helpers { figures, open_sample, open_sheet }
+import ./helpers { enter, figures, refusals, open_sample, open_sheet }
 
 with test_tabs
 
-data Model { ground: Ground, past: List<Ground> = [], future: List<Ground> = [] }
+// `ratings` and `broken` are of the originals, by their serials.
+data State { ground: Ground, ratings: Map<Text, Int>, broken: List<Text>, pallet_watts: Int = 410 }
 
-fn Model.record(edit self, next: Ground) {
-  if next == @ground { return }
-  @past.push(@ground)
-  (@ground, @future) = (next, [])
+data Model { now: State, past: List<State> = [], future: List<State> = [] }
+
+fn Model.record(edit self, next: State) {
+  if next == @now { return }
+  @past.push(@now)
+  (@now, @future) = (next, [])
+}
+
+table sample_rating(serial: Str) -> Int {
+  "P001" or "P002" or "P003" or "P004" or "P005" or "P006" or "P007" or "P008" => 320
+  "P010" => 280
+  else   => 300
+}
+
+fn sample_model() -> Model {
+  ground = crew.as_found()
+  ratings = Map.of(ground.keys()[..192], serial => (serial, sample_rating(serial)))
+  Model { now: State { ground, ratings, broken: ["P003", "P009", "P016"] } }
 }
 
 // A broken panel gives 0.
-table watts(serial: Str) -> Int {
-  "P003" or "P009" or "P016" => 0
-  "P001" or "P002" or "P004" or "P005" or "P006" or "P007" or "P008" => 320
-  "P010"                     => 280
-  else                       => if serial.starts_with("N") { 410 } else { 300 }
+fn State.watts(self, serial: Str) -> Int {
+  if @broken.has(serial) { 0 } else { @ratings.get(serial) else @pallet_watts }
 }
 
-fn output(ground: Ground) -> Int {
+fn State.pallet(self) -> Int { @ground.size - 192 }
+
+fn State.output(self, ground: Ground) -> Int {
   var levels = Map<Text, Int>()
-  for serial, place in ground { levels[place] = watts(serial) }
+  for serial, place in ground { levels[place] = @watts(serial) }
   strings = List.filled_by(
     24,
     string => List.filled_by(8, i => levels.get(position(8 * string + i)) else 0),
@@ -32,13 +46,13 @@ fn output(ground: Ground) -> Int {
   strings.sum(string => 8 * string.sorted()[0])
 }
 
-fn put(edit ground: Ground, serial: Str, to: Str) {
-  from: Text = ground.get(serial) else panic("there's no such panel")
+fn State.put(edit self, serial: Str, to: Str) {
+  from: Text = @ground.get(serial) else panic("there's no such panel")
   if from == to { return }
-  if watts(serial) == 0 and to != "Scrap" and crew.as_found().get(serial) != to { return }
+  if @watts(serial) == 0 and to != "Scrap" and crew.as_found().get(serial) != to { return }
 
-  if to.starts_with("Row") and panels_in(ground, to).first() is some(other) {
-    ground[other] = if watts(other) == 0 {
+  if to.starts_with("Row") and panels_in(@ground, to).first() is some(other) {
+    @ground[other] = if @watts(other) == 0 {
       "Scrap"
     } else if from.starts_with("Row") {
       from
@@ -47,7 +61,7 @@ fn put(edit ground: Ground, serial: Str, to: Str) {
     }
   }
 
-  ground[serial] = to
+  @ground[serial] = to
 }
 
 // Moves a panel by the keys, on the page and in the model.
@@ -62,16 +76,16 @@ fn carry(tab: BrowserTab, edit model: Model, serial: Str, to: Str) {
     "enter",
   )
 
-  var next = copy model.ground
-  put(edit next, serial, to)
+  var next = copy model.now
+  next.put(serial, to)
   model.record(next)
 }
 
 fn fill(tab: BrowserTab, edit model: Model, string: Int) {
-  pallet = panels_in(model.ground, "Stock").filter(serial => serial.starts_with("N"))
+  pallet = panels_in(model.now.ground, "Stock").filter(serial => serial.starts_with("N"))
   wanting = List
     .filled_by(8, i => position(8 * string + i))
-    .filter(place => not panels_in(model.ground, place).any(serial => serial.starts_with("N")))
+    .filter(place => not panels_in(model.now.ground, place).any(serial => serial.starts_with("N")))
 
   tab.click(css("#slot-{8 * string}"))
   can_fill = 0 < wanting.size <= pallet.size
@@ -79,33 +93,33 @@ fn fill(tab: BrowserTab, edit model: Model, string: Int) {
   if not can_fill { return }
 
   tab.click("Fill with new")
-  var next = copy model.ground
-  for i, place in wanting { put(edit next, pallet[i], place) }
+  var next = copy model.now
+  for i, place in wanting { next.put(pallet[i], place) }
   model.record(next)
 }
 
 fn undo(tab: BrowserTab, edit model: Model) {
   tab.press("ctrl+z")
-  model.future.push(replace(edit model.ground, model.past.pop() else return))
+  model.future.push(replace(edit model.now, model.past.pop() else return))
 }
 
 fn redo(tab: BrowserTab, edit model: Model) {
   tab.press("ctrl+shift+z")
-  model.past.push(replace(edit model.ground, model.future.pop() else return))
+  model.past.push(replace(edit model.now, model.future.pop() else return))
 }
 
 // The figures and the map are the model's, and so is the ground that the sheet's words lead to.
 fn expect_model(tab: BrowserTab, model: Model) {
-  found = crew.as_found()
-  recovered = F64(output(model.ground) - output(found)) / 1000.0
-  handled = model.ground.count((serial, place) => found.get(serial) != place)
+  found = crew.as_found(pallet: model.now.pallet())
+  recovered = F64(model.now.output(model.now.ground) - model.now.output(found)) / 1000.0
+  handled = model.now.ground.count((serial, place) => found.get(serial) != place)
   expect figures(tab)[..2] == ["{recovered.to_fixed(2)} kW", "{handled}"]
   expect tab.is_disabled("Undo") == model.past.is_empty()
   expect tab.is_disabled("Redo") == model.future.is_empty()
-  crew.expect_map(tab, model.ground)
+  crew.expect_map(tab, model.now.ground)
 
   open_sheet(tab)
-  expect crew.follow_sheet(tab).last() == model.ground
+  expect crew.follow_sheet(tab, pallet: model.now.pallet()).last() == model.now.ground
   tab.click("Plan")
 }
 
@@ -128,9 +142,11 @@ fn take_step(tab: BrowserTab, edit model: Model, edit rng: Rng) {
     else => {
       serial = busy_panels[rng.below(busy_panels.size)]
 
+      if not model.now.ground.has(serial) { return }
+
       // Only the pallet's top panel can be picked up, and the new ones sort first.
-      is_on_pallet = serial.starts_with("N") and model.ground.get(serial) == "Stock"
-      lifted: Text = if is_on_pallet { panels_in(model.ground, "Stock")[0] } else { serial }
+      is_on_pallet = serial.starts_with("N") and model.now.ground.get(serial) == "Stock"
+      lifted: Text = if is_on_pallet { panels_in(model.now.ground, "Stock")[0] } else { serial }
       carry(tab, edit model, lifted, busy_places[rng.below(busy_places.size)])
     }
   }
@@ -138,7 +154,7 @@ fn take_step(tab: BrowserTab, edit model: Model, edit rng: Rng) {
 
 test "the sheet leads to the map after every edit, undo and redo of a random session" {
   set_time_limit(180s)
-  var rng = random.new(each(1..=3)), model = Model { ground: crew.as_found() }
+  var rng = random.new(each(1..=3)), model = sample_model()
   tab = open_sample()
   tab.click("Plan")
   for _ in 0..30 {
@@ -147,12 +163,88 @@ test "the sheet leads to the map after every edit, undo and redo of a random ses
   }
 
   tab.reload()
-  expect_model(tab, Model { ground: model.ground })
+  expect_model(tab, Model { now: model.now })
+}
+
+fn mark(tab: BrowserTab, edit model: Model, serial: Str) {
+  tab.click("Mark broken or sound")
+  tab.click(css("#map [aria-label*=': {serial},']"))
+
+  var next = copy model.now
+  if next.broken.has(serial) {
+    next.broken.retain(other => other != serial)
+  } else {
+    next.broken.push(serial)
+    if next.ground.get(serial) != crew.as_found().get(serial) { next.ground[serial] = "Scrap" }
+  }
+
+  model.record(next)
+}
+
+fn rate(tab: BrowserTab, edit model: Model, serial: Str, watts: Int) {
+  tab.click("Rate")
+  tab.click(css("#map [aria-label*=': {serial},']"))
+  enter(tab, "Watts of {serial}", "{watts}")
+
+  var next = copy model.now
+  next.ratings[serial] = watts
+  model.record(next)
+}
+
+fn count_pallet(tab: BrowserTab, edit model: Model, count: Int) {
+  enter(tab, "New panels", "{count}")
+  places = model.now.ground.values()[192..]
+  var spares = count - places.count(place => place != "Stock")
+  expect refusals(tab).is_empty() == (spares >= 0)
+  if spares < 0 { return }
+
+  // The new panels keep their order, and are labeled afresh.
+  var next = copy model.now
+  next.ground.retain((serial, _) => serial.starts_with("P"))
+  for place in places + List.filled_by(count, _ => "Stock") {
+    if place == "Stock" { spares -= 1 }
+    if place != "Stock" or spares >= 0 { next.ground["N{(next.pallet() + 1).zero_pad(2)}"] = place }
+  }
+
+  model.record(next)
+}
+
+fn correct(tab: BrowserTab, edit model: Model, edit rng: Rng) {
+  tab.click("Survey")
+  serial = busy_panels[rng.below(6)]
+  match rng.below(8) {
+    0..=2 => mark(tab, edit model, serial)
+    3 => rate(tab, edit model, serial, rng.between(1, 999))
+    4 => {
+      pallet_watts = rng.between(1, 999)
+      enter(tab, "Watts of each", "{pallet_watts}")
+      model.record(State { ..model.now, pallet_watts })
+    }
+    else => count_pallet(tab, edit model, [0, 1, 2, 9, 96][rng.below(5)])
+  }
+
+  tab.click("Plan")
+}
+
+test "the sheet leads to the map after every correction, edit and undo of a random session" {
+  set_time_limit(10m)
+  var rng = random.new(each(1..=3)), model = sample_model()
+  tab = open_sample()
+  tab.click("Plan")
+  for _ in 0..20 {
+    for _ in 0..2 { take_step(tab, edit model, edit rng) }
+    expect_model(tab, model)
+    correct(tab, edit model, edit rng)
+    expect_model(tab, model)
+  }
+
+  tab.reload()
+  expect_model(tab, Model { now: model.now })
 }
 
 test "undo goes back 500 steps and no further, and redo comes all the way forward" {
   set_time_limit(10m)
-  var model = Model { ground: crew.as_found() }
+  var model = sample_model()
   tab = open_sample()
 
   // P017 swaps its way round seven positions, so a map only comes back after 42 steps.
@@ -163,7 +255,7 @@ test "undo goes back 500 steps and no further, and redo comes all the way forwar
   expect_model(tab, model)
   for _ in 0..2 { undo(tab, edit model) }
   expect_model(tab, model)
-  expect model.ground.get("P017") == "Row 1, pos 19"
+  expect model.now.ground.get("P017") == "Row 1, pos 19"
 
   for _ in 0..500 { redo(tab, edit model) }
   expect_model(tab, model)
