@@ -56,12 +56,19 @@ pub fn patched(plan: Plan) -> Plan {
 // Either way runs as many strings as the sound panels allow. Stripping usually recovers more, but
 // not if the new panels are no stronger than the old.
 pub fn suggested(plan: Plan) -> Plan {
+  claim result.has_survey_of(plan)
+
+  // Each string that it ticks has its eight new panels, so the pallet isn't left short.
+  claim result.has_only_new_in(result.stripped)
+
   (stripping, patching) = (by_stripping(plan), by_patching(plan))
   if stripping.block_watts() > patching.block_watts() { stripping } else { patching }
 }
 
 // Strips the strings that are worst hit and weakest, since they have the least to lose.
 fn by_stripping(plan: Plan) -> Plan {
+  claim result.has_survey_of(plan) and result.has_only_new_in(result.stripped)
+
   var suggestion = plan.untouched()
   given_up = beyond_mending(suggestion)
   kept = block.strings.filter(string => not given_up.has(string))
@@ -71,7 +78,12 @@ fn by_stripping(plan: Plan) -> Plan {
   for_donors = kept.sum(string => holes_in(suggestion, string)).ceil_div(string_length)
   for_output = kept.count(string => ceiling(suggestion, string) < plan.pallet_watts)
   count = min(max(for_donors, for_output), plan.pallet_count() / string_length)
-  for string in ranked[..count] { suggestion.set_stripped(string, true) }
+  for string in ranked[..count] {
+    invariant suggestion.has_survey_of(plan)
+    invariant every dead in given_up { not suggestion.stripped.has(dead) }
+
+    suggestion.set_stripped(string, true)
+  }
 
   if not suggestion.fill_stripped() { panic("the pallet has enough for these strings") }
   set_weakened_aside(edit suggestion, kept.size * string_length)
@@ -100,8 +112,15 @@ fn beyond_mending(plan: Plan) -> List<StringId> {
 // The strings that are given up lend their survivors. They aren't ticked, since a tick asks for new
 // panels, and the crew is spared lifting whatever isn't wanted from them.
 fn mend_at_the_cost_of(edit plan: Plan, given_up: [StringId]) {
+  proved require every string in given_up { not plan.stripped.has(string) }
+  proved require plan.has_only_new_in(plan.stripped)
+  claim plan.differs_only_in_layout(old plan) and plan.has_only_new_in(plan.stripped)
+
   slots = given_up.flat_map(block.slots_of)
+  prove every slot in slots { not plan.stripped.has(block.string_of(slot)) }
   for slot in slots {
+    invariant plan.differs_only_in_layout(old plan) and plan.has_only_new_in(plan.stripped)
+
     if not plan.is_hole(slot) and plan.layout.panel_at(slot) is some(panel) {
       plan.put(panel, :stock)
     }
@@ -109,6 +128,8 @@ fn mend_at_the_cost_of(edit plan: Plan, given_up: [StringId]) {
 
   mend(edit plan, holes(plan).filter(hole => not slots.has(hole)))
   for slot in slots {
+    invariant plan.differs_only_in_layout(old plan) and plan.has_only_new_in(plan.stripped)
+
     if plan.layout.places[slot] is not :rack(_) { plan.put(slot, :rack(slot)) }
   }
 }

@@ -20,6 +20,15 @@ pub type Correction =
 
 // What becomes of the survey's record of one original.
 pub fn Correction.applied_to(self, slot: Slot, found: Panel) -> Panel {
+  // Marking a panel never costs it its rating, and rating one never hides its damage.
+  claim if self is :mark(_, _) { result.watts == found.watts }
+  claim if self is :rate(_, _) | :rate_string(_, _) { result.is_broken == found.is_broken }
+
+  // A file gives a panel just what it lists, and leaves the others alone.
+  claim if self is :load(listed) {
+    if listed.has(slot) { listed.get(slot) == result } else { result == found }
+  }
+
   match self {
     :mark(marked, is_broken) if marked == slot => Panel { ..found, is_broken }
     :rate(rated, watts) if rated == slot => Panel { ..found, watts }

@@ -84,6 +84,7 @@ pub fn Layout.resize(edit self, count: PanelCount) {
 
   while @places.size < count { @places.push(:stock) }
   while @places.size > count {
+    prove @places[slot_count..].count(place => place != :stock) < @places[slot_count..].size
     spare = @places[slot_count..].find_last_where(place => place == :stock)
       else panic("the rest of the pallet is in stock")
     @places.remove(slot_count + spare)
@@ -91,5 +92,5 @@ pub fn Layout.resize(edit self, count: PanelCount) {
 }
 
 pub spec fn Layout.has_new_at(self, slot: Slot) -> Bool {
-  any panel in slot_count..@places.size { @places[panel] == :rack(slot) }
+  @panel_at(slot) is some(panel) and panel >= slot_count
 }

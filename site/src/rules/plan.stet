@@ -53,6 +53,8 @@ pub fn Plan.for_new_survey(last_storm: StormNumber) -> Plan {
 }
 
 pub fn Plan.untouched(self) -> Plan {
+  claim result.has_survey_of(self)
+
   Plan { ..self, layout: Layout.as_found(@survey.size), stripped: [] }
 }
 
@@ -69,6 +71,8 @@ pub fn Plan.block_watts(self) -> Int { output.block_watts(@survey, @layout) }
 pub type Outcome = stays | refused | moves | scraps(PanelId) | swaps(PanelId) | sets_aside(PanelId)
 
 pub fn Plan.outcome(self, panel: PanelId, to: Place) -> Outcome {
+  require panel < @survey.size
+
   from = @layout.places[panel]
   if from == to { return :stays }
   if @survey[panel].is_broken and to != :scrap and to != home_of(panel) { return :refused }
@@ -108,7 +112,7 @@ pub fn Plan.has_survey_of(self, other: Plan) -> Bool {
     and @is_own == other.is_own
 }
 
-spec fn Plan.differs_only_in_layout(self, other: Plan) -> Bool {
+pub spec fn Plan.differs_only_in_layout(self, other: Plan) -> Bool {
   @has_survey_of(other) and @stripped == other.stripped
 }
 
@@ -214,20 +218,16 @@ pub fn Plan.pallet(self) -> List<PanelId> {
   @layout.panels_in(:stock).filter(is_new)
 }
 
-spec fn Plan.has_new_at(self, slot: Slot) -> Bool {
-  @layout.panel_at(slot) is some(panel) and panel >= slot_count
-}
-
 // Whether each of these strings has eight new panels.
 pub spec fn Plan.has_only_new_in(self, strings: [StringId]) -> Bool {
   every slot: Slot {
-    if strings.has(block.string_of(slot)) { @has_new_at(slot) }
+    if strings.has(block.string_of(slot)) { @layout.has_new_at(slot) }
   }
 }
 
 pub fn Plan.slots_without_new(self, string: StringId) -> List<Slot> {
   claim every slot: Slot {
-    result.has(slot) == (block.string_of(slot) == string and not @has_new_at(slot))
+    result.has(slot) == (block.string_of(slot) == string and not @layout.has_new_at(slot))
   }
 
   claim result.all_distinct(slot => slot)
@@ -268,7 +268,7 @@ pub fn Plan.fill_with_new(edit self, string: StringId) -> ignorable Bool {
 
   // Success means that the whole string is new, and gives all that new panels can.
   claim every slot: Slot {
-    if result and block.string_of(slot) == string { @has_new_at(slot) }
+    if result and block.string_of(slot) == string { @layout.has_new_at(slot) }
   }
 
   claim if result { @string_watts(string) == string_length * @pallet_watts }
@@ -353,6 +353,7 @@ pub fn Plan.fill_stripped(edit self) -> Bool {
 // Corrects the survey, and carries the plan on. A count that's below the number of new panels on
 // racks and in scrap changes nothing, and returns false.
 pub fn Plan.correct(edit self, correction: Correction) -> ignorable Bool {
+  claim never panics
   claim result == not (correction is :count_pallet(count) and count < old @layout.new_in_use())
   claim if not result { identical(self, old self) }
 
@@ -378,6 +379,7 @@ pub fn Plan.correct(edit self, correction: Correction) -> ignorable Bool {
     == if result and correction is :count_pallet(count) { count } else { (old self).pallet_count() }
   claim @pallet_watts == if correction is :rate_pallet(watts) { watts } else { old @pallet_watts }
   claim @site == if correction is :name(site) { site } else { old @site }
+  claim @storm == old @storm and @is_own == (old @is_own or self != old self)
 
   before = copy self
   match correction {
