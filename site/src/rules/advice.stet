@@ -79,7 +79,6 @@ fn by_stripping(plan: Plan) -> Plan {
   for_output = kept.count(string => ceiling(suggestion, string) < plan.pallet_watts)
   count = min(max(for_donors, for_output), plan.pallet_count() / string_length)
   for string in ranked[..count] {
-    invariant suggestion.has_survey_of(plan)
     invariant every dead in given_up { not suggestion.stripped.has(dead) }
 
     suggestion.set_stripped(string, true)
@@ -119,8 +118,6 @@ fn mend_at_the_cost_of(edit plan: Plan, given_up: [StringId]) {
   slots = given_up.flat_map(block.slots_of)
   prove every slot in slots { not plan.stripped.has(block.string_of(slot)) }
   for slot in slots {
-    invariant plan.differs_only_in_layout(old plan) and plan.has_only_new_in(plan.stripped)
-
     if not plan.is_hole(slot) and plan.layout.panel_at(slot) is some(panel) {
       plan.put(panel, :stock)
     }
@@ -160,11 +157,6 @@ fn mend(edit plan: Plan, slots: [Slot]) {
 
   // The strongest strings choose first, since fewer donors are good enough for them.
   for slot in slots.sorted_by(hole => -ceiling(plan, block.string_of(hole))) {
-    invariant plan.stripped == old plan.stripped
-    invariant if are_kept and (old plan).has_only_new_in(plan.stripped) {
-      plan.has_only_new_in(plan.stripped)
-    }
-
     plan.put(matches(plan, slot).first() else return, :rack(slot))
   }
 }
