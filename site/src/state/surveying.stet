@@ -20,7 +20,10 @@ pub fn press(slot: Slot) {
   match @tool {
     // Only another tab's edit can stop this, and the note tells her of that.
     :mark => _ = desk.correct(:mark(slot, not desk.current.survey[slot].is_broken))
-    :rate => Window.focus("panel-rating")
+    :rate => {
+      Window.focus("panel-rating")
+      Window.scroll_into_view("panel-rating")
+    }
   }
 }
 

@@ -3,4 +3,4 @@ input { width: 100%; min-width: 0 }
 p { margin: 0; font-size: 13px; line-height: 1.3; color: var(--broken) }
 
 /* The note lies over the foot of the window. */
-p { scroll-margin-bottom: 70px }
+input, p { scroll-margin-bottom: 70px }

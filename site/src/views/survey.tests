@@ -226,3 +226,23 @@ test "undoing a larger pallet lets go of a panel that it brought" {
   tab.press("ctrl+z")
   expect note(tab) == "Undone." and tally(tab) == ["192", "0", "0"]
 }
+
+test "on a phone, the note doesn't cover the field of a panel that's tapped to be rated" {
+  set_time_limit(120s)
+  tab = open_survey()
+  tab.resize(390, each(700, 800))
+  for button in ["Rate", at(1, 1)] { tab.tap(button) }
+  field = tab.bounding_box("Watts of P001")
+  expect field.y + field.height <= tab.bounding_box(css(".note")).y
+}
+
+test "her own survey's title block and a full pallet fit a narrow drawing" {
+  set_time_limit(120s)
+  tab = open_survey()
+  enter(tab, "New panels", "96")
+  enter(tab, "Site name", "W".repeat(40))
+  tab.resize(1001, 800)
+  open_sheet(tab)
+  expect not tab.overflows_horizontally(css(".title-block"))
+  expect not tab.overflows_horizontally(css("#stock .pile"))
+}

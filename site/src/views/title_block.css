@@ -42,5 +42,5 @@ dt {
   color: var(--pencil);
 }
 
-dd { margin: 0; font: 700 12px/1.5 var(--lettering); white-space: nowrap }
-#site { white-space: normal; overflow-wrap: anywhere }
+dd { margin: 0; font: 700 12px/1.5 var(--lettering) }
+#site { overflow-wrap: anywhere }

@@ -31,9 +31,13 @@ header {
 .pile p { margin: 0; font-size: 12px; color: var(--pencil) }
 
 /* The new panels stand on edge, behind the one that's next to go. */
-.pallet { display: flex; flex-wrap: wrap; gap: 0 2px; margin-right: 8px }
-.pallet i { width: 3px; height: 34px; margin-block: 1px; background: var(--new); transition: background 0.25s }
+.pallet { display: flex; gap: 2px; height: 36px; margin-right: 8px }
+.pallet i { width: 3px; margin-block: 1px; background: var(--new); transition: background 0.25s }
 .pallet i.taken { background: var(--rule) }
+
+/* A large pallet is packed closer, to leave room for the survivors. */
+.pallet.large { gap: 0.6px }
+.pallet.large i { width: 1px }
 
 .loose { width: auto; min-height: 0; padding: 0; cursor: grab }
 .loose.held { opacity: 0.3 }

@@ -17,7 +17,7 @@ pub view Stock(plan: Plan) {
       </span>
     </header>
     <div class="pile">
-      <div class="pallet">
+      <div class="pallet" class.large={plan.pallet_count() > panels.usual_pallet_count}>
         if @pallet.first() is some(top) { <LoosePanel plan={plan} panel={top}/> }
         for i in 0..plan.pallet_count() { <i class.taken={i >= @pallet.size}></i> }
       </div>
