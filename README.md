@@ -1,6 +1,6 @@
 # Solar Panel Reshuffle Map
 
-Hail has broken about thirty of a solar block's 192 panels, and the 32 replacements are stronger than the originals. A string of eight performs at the level of its weakest panel, so a new panel is wasted among old ones. This page is for planning which survivors move and where the new panels go. It then gives the crew a numbered move sheet.
+Hail has broken about thirty of a solar block's 192 panels, and the 32 replacements are stronger than the originals. A string of eight performs at the level of its weakest panel, so a new panel is wasted among old ones. This page is for planning which survivors move and where the new panels go. It then gives the crew a numbered move sheet. It starts with an invented storm, and the manager can enter her own damage, ratings and pallet instead.
 
 It runs in the browser with no server, and saves the plan there. It's written in Stet, whose pages are experimental, and has only been tried in Chromium.
 
@@ -31,6 +31,8 @@ The arrow keys select, Enter picks up and puts down, Escape lets go, and Ctrl+Z 
 
 The **Survey** tab shows the block as found. There she can mark an original broken or sound, rate a panel or a string (1 to 999 W), set the pallet's count (0 to 96) and rating, and name the site (1 to 40 characters). Each correction is saved, and is one step of Undo. Anything else is refused, with the reason beside the control. **New survey** starts from 192 sound panels of 330 W. It, or a corrected storm, says "Own survey".
 
+A click, a tap, Enter or Space marks a panel. With **Rate** chosen above the map, it goes to that panel's rating instead. What's typed in a field is taken at Enter, or on leaving the field.
+
 - **Her plan carries on.** A correction changes no tick, and every position that had a new panel still has one. The only original to move is a newly broken one that the plan had put in another position or in stock. That goes to scrap, and the note names it and any gap.
 - **The pallet grows and shrinks in stock,** so its count can't go below the new panels on racks and in scrap. Their labels always run from N01 to the count.
 - **Save survey** downloads the 192 originals as `Row,Pos,Watts,State`. **Load survey** applies any of those lines as one step. One bad line refuses the whole file, and the page gives its number.
@@ -45,16 +47,26 @@ These are proved, for every plan.
 The map (`layout.stet`, `plan.stet`):
 
 - **Every panel is in exactly one place:** on a rack, in stock or in scrap. No two share a position.
-- A broken panel is either where it was found or in scrap. Every new panel is sound, and rated 410 W. No string is ticked twice.
+- A broken panel is either where it was found or in scrap. Every new panel is sound, and has the pallet's rating. No string is ticked twice.
 - A sound panel lands where it's put. The only other panel to move is one that was in its way. That's scrapped if it's broken, and otherwise takes the position that the first one left, or goes to stock if it left none.
 - A drop has the outcome that its forecast is worded from. The wording is only tested.
-- Filling a string does all of it or nothing, and is refused just when the pallet is short. A filled string gives 3,280 W. Its broken panels go to scrap and its survivors to stock, and no other string is touched.
+- Filling a string does all of it or nothing, and is refused just when the pallet is short. A filled string gives eight times the pallet's rating. Its broken panels go to scrap and its survivors to stock, and no other string is touched.
 - Putting a panel and filling a string change no rating, damage or tick. Ticking a string changes only that tick.
 
-Finishing (`advice.stet`):
+Corrections (`plan.stet`, `corrections.stet`):
+
+- **A correction changes no tick, and moves no original but a newly broken one** that's away from where it was found. That one goes to scrap.
+- The positions that have a new panel are the same as before, and as many new panels are out of stock.
+- A count is refused just when it's below that number, and then nothing changes. Any other count, pallet rating or name is taken as given, and leaves the other two alone.
+- Marking a panel keeps its rating, and rating one keeps its damage. That these reach the panels she chose, and no others, is only tested.
+- Once a file has been read, every panel that it lists gets just what it says, and the others stay as they were. Reading and writing the file's text are only tested, so that's also true of refusing a bad one, and of getting a saved one back.
+- A storm becomes her own survey just when a correction changes something.
+
+Finishing and suggesting (`advice.stet`):
 
 - **Do steps 2 and 3 for me** never changes a tick.
 - It changes nothing if the pallet is short. Otherwise every ticked string ends with eight new panels. Which positions need a new panel, and which new panels are in stock, are proved. Adding up the ticked strings' needs is only tested.
+- **Suggest a plan** keeps her survey, and every string that it ticks has eight new panels, so the pallet isn't left short. That it runs as many strings as it can, and recovers no less than Patch in place, is only tested, on generated surveys.
 
 The output (`output.stet`, `progress.stet`):
 
@@ -67,7 +79,7 @@ The sheet (`sheet.stet`, `rings.stet`):
 - **Followed in order, the sheet produces exactly the map.** Each move finds its panel where it says, and none goes to an occupied position. There's a sheet for any map, and it's worked out from the map alone, so undoing moves can't spoil it.
 - It lifts just the panels that have to move, and never scraps one that the map doesn't.
 - Each panel goes straight to its last place, unless it's in a ring of panels that wait on each other. At most one panel of a ring goes by way of the stock.
-- No panel is lifted more than twice, so the sheet never has more lines than the table's page size of 448.
+- No panel is lifted more than twice, so the sheet never has more lines than the table's page size of 576.
 - Replaying any first part of the sheet, as the walk-through does, leaves every panel where the crew would have it (`plan.stet`).
 - The crew's lines are those moves, numbered in order, and a line's job is "Scrap" just when its panel goes there (`sheet_lines.stet`).
 
@@ -77,13 +89,13 @@ The page never prints without first ending the walk-through (`rehearsal.stet`). 
 
 A saved plan is checked against the first two rules as it's read. If it breaks one, the page says that it couldn't be read, and starts a fresh one.
 
-Working out the sheet, replaying it, putting a panel, filling a string and adding up the block's output are proved never to panic. The other proofs speak only of calls that return, and an index or a sum that isn't proved safe is checked as it runs.
+Working out the sheet, replaying it, putting a panel, filling a string, making a correction and adding up the block's output are proved never to panic, given panels that the plan has. The other proofs speak only of calls that return, and an index or a sum that isn't proved safe is checked as it runs.
 
 ### Only tested
 
-The other proofs stop at `rules/`. Nothing proves that the page passes those functions the right plan, or draws what they return. So dragging, undo, saving, sharing between tabs, the charts, the walk-through's controls, the table and printing are only tested. So are the invented damage, the suggestions, how finishing mends the unticked strings, the numbers in the note and the Refill step, the output with nothing broken, and the words for a row, a position and a panel. The proofs take from the code where each panel was found, which ones are new and which string a position is in, so those are only tested too.
+The other proofs stop at `rules/`. Nothing proves that the page passes those functions the right plan, or draws what they return. So dragging, undo, saving, sharing between tabs, the charts, the walk-through's controls, the table and printing are only tested. So are the invented damage, the rest of the suggestions, which panels are weakened, the shades, reading what she types, the order of the new panels' labels, how finishing mends the unticked strings, the numbers in the note and the Refill step, the output with nothing broken, and the words for a row, a position and a panel. The proofs take from the code where each panel was found, which ones are new and which string a position is in, so those are only tested too.
 
-In `crew.tests`, a crew follows the sheet's words, and compares the result with the map and the yard on the screen. It does that after each line of a walk-through, and after rounds of random clicks. `session.tests` also sets the page beside a plain model, after each step of three seeded sessions of edits, undo and redo, and at both ends of the 500 steps of undo. A sheet of 320 lines, in which every panel moves, is shown, downloaded and laid out for printing. `test/real_browser.py` needs Python and Chromium. It presses Print part way through a walk-through, and kills the browser after some edits.
+In `crew.tests`, a crew follows the sheet's words, and compares the result with the map and the yard on the screen. It does that after each line of a walk-through, and after rounds of random clicks. `session.tests` also sets the page beside a plain model, after each step of three seeded sessions of edits, undo and redo, and three more with corrections, and at both ends of the 500 steps of undo. All 999 storms are checked to have the suggestions, sheets and shades that they had before surveys could be corrected. A sheet of 384 lines, in which every panel moves, is shown, downloaded and laid out for printing. `test/real_browser.py` needs Python and Chromium. It presses Print part way through a walk-through, and kills the browser after some edits.
 
 ## Where the brief was silent
 
@@ -93,19 +105,26 @@ In `crew.tests`, a crew follows the sheet's words, and compares the result with 
 - Pressing **Do steps 2 and 3 for me** lets go of a panel that's in hand, even if the pallet is short, so that the note can be read.
 - However a panel wanders on the map, the sheet takes it straight to its last place. Where panels wait on each other in a ring, as in a swap, one of them waits in stock.
 - *Recovered* is the output above what the storm left. *Handled* counts each panel once. *Carried* is the walk with a panel in hand, along the rows and aisles, and leaves out the walk back.
-- The pallet came after the storm, so a saved plan with a broken or weaker new panel isn't read.
-- Undo goes back 500 steps. A reload, or an edit in another tab, keeps the plan but clears its history. **Restore** only keeps her own work, so an untouched block or the page's suggestion doesn't take its place.
-- A tab that has missed another's edit makes its own on the newest plan. If that's for a different storm, it only catches up.
+- The pallet came after the storm, so a saved plan with a new panel that's broken, or hasn't the pallet's rating, isn't read.
+- Undo goes back 500 steps. A reload, or an edit in another tab, keeps the plan but clears its history. **Restore** only keeps her own work, so an untouched storm or the page's suggestion for one doesn't take its place. Her own survey does, with one exception: **Start over** and **Suggest a plan** don't push out moves that she made by hand on that same survey, unless they replace newer ones.
+- A tab that has missed another's edit makes its own on the newest plan. If that's for a different storm, or its survey has been corrected, it only catches up.
 - Enter puts a panel where the forecast says, whether the keys or the mouse chose that place.
+- A correction that changes nothing leaves no step to undo, and a storm keeps its number. One that's corrected and then corrected back is still "Own survey". **New storm** goes on from the last storm's number.
+- Rating a string rates the eight panels that were found in it, broken or not, wherever the plan has put them.
+- A smaller pallet loses the highest labels that are in stock, and the rest close up in order. Spaces around a site's name are dropped, and her own survey's downloads are named after the site.
+- A file's header has to be its first line that isn't blank, with the columns in that order. A line of nothing but commas is a bad line.
+- Ratings up to 7 W above a shade's lowest share that shade. There are six grays, so with more groups than that, the closest ones share.
+- With too few sound panels, the suggestion leaves the worst-hit strings dead and takes their survivors. It doesn't tick those, since a tick asks for new panels. Where stripping would recover no more, it patches instead.
 
 ## The code
 
 In site/src, `rules/` has the types and plain functions, `state/` has the vars, and `views/` draws them.
 
-It uses Stet's look, icons, tabs, toasts, shortcuts, extra/data_table, extra/undo and the drag gesture of extra/sortable. These parts were left:
+It uses Stet's look, icons, tabs, toasts, shortcuts, the file button of uploads, extra/data_table, extra/undo and the drag gesture of extra/sortable. These parts were left:
 
 - extra/sortable's lists close up round a row that's moved, but a rack has to keep its gaps.
 - extra/zoomable pans by dragging and by the arrow keys, which here move panels. On a phone the map scrolls instead.
 - extra/panes fills its parent and is cut off on paper, and the drawing has a fixed shape and gets printed.
 - No dialog asks "Are you sure?", since every edit can be undone, and a replaced plan can be restored.
+- The queue and the list of uploads are for files that are sent, and a survey is only read here.
 - A tooltip hides at a press, so it can't show a drag's forecast.
