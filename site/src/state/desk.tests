@@ -1,7 +1,8 @@
 import json
 import test_tabs { BrowserTab, css, open_blank_tab, open_tab }
 import ../helpers {
-  at, carry, held_at, note, open_mended_sample, open_sample, open_survey, tally, title,
+  at, carry, enter, held_at, refusals, note, open_mended_sample, open_sample, open_survey, tally,
+  title,
 }
 import ../rules/plan { Plan }
 import ../rules/samples { sample_survey }
@@ -311,4 +312,15 @@ test "a tab that missed a correction or a new survey only catches up" {
 
   expect tab.stored(:unsent, "plan") == json.encode(plan) and title(tab)[1] == "Own survey"
   expect note(tab) == "The plan was changed in another tab, or recovered after a crash."
+}
+
+test "a field says why, when it's tried in a tab that missed a new storm" {
+  set_time_limit(120s)
+  tab = open_survey()
+  change_storm_unheard(tab)
+  enter(tab, "New panels", "40")
+  expect refusals(tab) == [
+    "The pallet wasn't changed. The survey was changed in another tab, so check it and try again.",
+  ]
+  expect tab.value("New panels") == "32" and title(tab)[1] == "No. 5"
 }

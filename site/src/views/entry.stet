@@ -1,6 +1,7 @@
 // A field for one correction, which is made when she presses Enter or leaves the field.
 import browser
 import ../rules/corrections { Correction }
+import ../rules/plan { Plan }
 import ../state/desk
 
 // `read_typed` gives none for text that breaks the rule. The field then goes back to what it
@@ -15,11 +16,13 @@ pub view Entry(
   ...input,
 ) {
   var refusal: Text? = none
+  var last_tried: Plan? = none
 
+  // Catching up with another tab changes the plan too, and the reason has to outlast that.
   task forget_refusal {
     restart on desk.current
 
-    @refusal = none
+    if @last_tried != desk.current { @refusal = none }
   }
 
   // She may have gone on to another panel by the time that she reads this, so it names its subject.
@@ -30,6 +33,7 @@ pub view Entry(
       rule
     }
 
+    @last_tried = desk.current
     @refusal = reason.map(why => "{subject} wasn't changed. {why}")
     if reason is not none { Window.scroll_into_view("{id}-refusal") }
   }
