@@ -21,7 +21,9 @@ pub type Plan {
   pub readonly site: SiteName = "Larkfield Solar, block 7",
   // Her own survey still has a storm's number, for New storm to go on from.
   pub readonly is_own: Bool = false,
-} where layout.places.size == survey.size
+}
+  // Each panel of the survey has a place, and nothing else has.
+  claim @layout.places.size == @survey.size
   // A broken panel is never fitted somewhere else, or put in stock.
   claim every panel in 0..@survey.size {
     not @survey[panel].is_broken
