@@ -15,6 +15,7 @@ It runs in the browser with no server, and saves the plan there. It's written in
 - **A swap goes by way of the stock,** since there are only three kinds of place. The distance beside a best match is the straight walk from where the panel was found, and leaves that detour out.
 - **One replaced plan is enough.** Restore brings back the one that was replaced last, in whichever tab.
 - **The inspector on a phone stays as it is,** over the lower rows until she scrolls.
+- **The decisions about her own survey stand.** The suggestion stays a rule of thumb, and **Do steps 2 and 3 for me** refuses a short pallet even if it has fewer than eight panels.
 
 ## Using it
 
@@ -26,6 +27,21 @@ It runs in the browser with no server, and saves the plan there. It's written in
 The charts show output recovered against panels handled and distance carried, beside two other plans: a new panel in every hole, and the page's own suggestion. The suggestion is a rule of thumb, so you may do better. **New storm** invents another block. **Restore** brings back the last plan of yours that was replaced, even after a reload.
 
 The arrow keys select, Enter picks up and puts down, Escape lets go, and Ctrl+Z and Ctrl+Shift+Z undo and redo. On a touch screen, rest a finger on a panel to lift it.
+
+## The order of the sheet
+
+The crew finishes one string before it starts the next, with the quick ones first. The screen, the paper, the download, the walk-through and the charts all follow this order, for every plan.
+
+- A line belongs to the string that its panel goes into. If its panel goes to stock or scrap, it belongs to the string that the panel leaves. The **String** column names it.
+- The string with the fewest lines comes first, and ties go in map order.
+- Within a string, the lines go position by position. At each, the line that takes its panel to stock or scrap comes before the line that fills it.
+- A line from stock to scrap has no string. Those come last, in the order of their labels.
+
+**That order gives way where it would send a panel to an occupied position,** which the brief forbids. A panel that goes to another position is lifted by a line of the string that it goes into, and that line may come later. Only then:
+
+- **A string waits** for any string that takes a panel from a position that it has to fill. The next string is the quickest that isn't waiting. So in a swap between 1A and 2A, 1A's two lines come before 2A's one.
+- **Strings that wait on each other are worked as one,** and their lines are counted together. No other string is ever split.
+- **A line waits** until its position is clear, and meanwhile the crew goes on with the lines after it.
 
 ## Her own survey
 
