@@ -19,8 +19,8 @@ pub fn as_found(pallet: Int = 32) -> Ground {
 pub fn follow_sheet(tab: BrowserTab, pallet: Int = 32) -> List<Ground> {
   var ground = as_found(pallet: pallet)
   var grounds: List<Ground> = [ground]
-  for cells in tab.texts(css(".lines td")).chunks(6) {
-    (serial, from, to) = (cells[2].cut(',').0, cells[3], cells[4])
+  for cells in tab.texts(css(".lines td")).chunks(7) {
+    (serial, from, to) = (cells[3].cut(',').0, cells[4], cells[5])
     expect cells[0] == "{grounds.size}" and ground.get(serial) == from
     expect to is "Stock" | "Scrap" or not ground.values().has(to)
     ground[serial] = to

@@ -1,12 +1,13 @@
 import codec
+import csv
 import random
 import sha256
 import ./block { Place }
 import ./corrections { PalletCount }
-import ./panels { Panel, Watts }
+import ./panels { Panel, Survey, Watts }
 import ./progress { kilowatts }
 import ./samples { UsualPanel, sample_survey }
-import ./sheet
+import ./sheet { Move }
 import ./sheet_lines
 import ./storm { StormNumber }
 
@@ -113,12 +114,22 @@ test "every uncorrected storm keeps its suggestion, its patch and their sheets" 
     plan = Plan.for_storm(storm)
     for repair in [suggested(plan), patched(plan)] {
       all.add(repair.stripped.map(block.string_name).join(" "))
-      all.add(sheet_lines.to_csv(sheet_lines.lines_of(plan.survey, sheet.moves_for(repair.layout))))
+      all.add(earlier_csv(plan.survey, sheet.moves_for(repair.layout)))
     }
   }
 
   expect codec.hex(all.digest())
     == "4c9c549136240eaffeda8f7226e8309ad3ee24b7cf4d2115389c03cc9ed43317"
+}
+
+// The download as it was then, with no String column.
+fn earlier_csv(survey: Survey, moves: [Move]) -> Text {
+  var writer = csv.Writer.for_people(',')
+  for row in csv.rows(sheet_lines.to_csv(sheet_lines.lines_of(survey, moves)), ',') {
+    writer.write_row(row[..1] + row[2..])
+  }
+
+  writer.take_text()
 }
 
 fn running(plan: Plan) -> Int { block.strings.count(string => plan.string_watts(string) > 0) }

@@ -1,6 +1,6 @@
 // The crew's move sheet. It's worked out from the map alone, and not from the edits that led to it,
 // so an undone or roundabout edit leaves no trace here.
-import ./block { Place, slot_count }
+import ./block { Place, Slot, StringId, slot_count }
 import ./layout { Layout }
 import ./panels { PanelId, home_of, most_panels }
 import ./rings { waits_on }
@@ -26,6 +26,11 @@ pub fn Move.job(self) -> Job {
     :rack(_) => if panels.is_new(@panel) { :fit_new } else { :relocate }
   }
 }
+
+// A line belongs to the position that it fills, or else to the one that it clears.
+pub fn Move.slot(self) -> Slot? { @to.slot() else @from.slot() }
+
+pub fn Move.string(self) -> StringId? { block.string_of(try @slot()) }
 
 pub fn Move.meters(self) -> Int { walking.meters(@from, @to) }
 

@@ -1,10 +1,20 @@
 // The move sheet in the crew's words, for the screen, paper and a spreadsheet.
 import csv
 import fields
+import ./block { string_name }
 import ./panels { Survey }
 import ./sheet { Move }
 
-pub data Line { number: Int, job: Text, panel: Text, from: Text, to: Text, meters: Int }
+pub data Line {
+  number: Int,
+  string: Text,
+  job: Text,
+  panel: Text,
+  from: Text,
+  to: Text,
+  meters: Int,
+}
+
 pub Line is fields.Fields
 
 pub fn lines_of(survey: Survey, moves: [Move]) -> List<Line> {
@@ -19,6 +29,7 @@ pub fn lines_of(survey: Survey, moves: [Move]) -> List<Line> {
 
   List.filled_by(moves.size, i => Line {
     number: i + 1,
+    string: moves[i].string().map(string_name) else "",
     job: moves[i].job().label,
     panel: panels.describe(survey, moves[i].panel),
     from: moves[i].from.label(),
@@ -29,9 +40,17 @@ pub fn lines_of(survey: Survey, moves: [Move]) -> List<Line> {
 
 pub fn to_csv(lines: [Line]) -> Text {
   var writer = csv.Writer.for_people(',')
-  writer.write_row(["No.", "Job", "Panel", "From", "To", "Meters"])
+  writer.write_row(["No.", "String", "Job", "Panel", "From", "To", "Meters"])
   for line in lines {
-    writer.write_row(["{line.number}", line.job, line.panel, line.from, line.to, "{line.meters}"])
+    writer.write_row([
+      "{line.number}",
+      line.string,
+      line.job,
+      line.panel,
+      line.from,
+      line.to,
+      "{line.meters}",
+    ])
   }
 
   writer.take_text()

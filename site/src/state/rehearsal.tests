@@ -111,8 +111,8 @@ test "the walks that are drawn for a selected panel are those of its lines on th
   set_time_limit(120s)
   tab = open_ring_sheet()
   var walks = Map<Text, List<Text>>()
-  for cells in tab.texts(css(".lines td")).chunks(6) {
-    (number, panel, to) = (cells[0], cells[2], cells[4])
+  for cells in tab.texts(css(".lines td")).chunks(7) {
+    (number, panel, to) = (cells[0], cells[3], cells[5])
     tab.click("Show move {number}")
     edit so_far = walks.get_or_insert(panel, [])
     so_far.push(tab.attribute(css(".route .line"), "points") else panic("a move has a walk"))

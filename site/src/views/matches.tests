@@ -16,8 +16,8 @@ test "a match that's in stock is measured from where it was found, as the sheet 
   tab.click(css(".matches button", showing: "Fit P025"))
   open_sheet(tab)
   cells = tab.texts(css(".lines td"))
-  expect cells.size == 12 and cells[8].starts_with("P025,")
-  expect cells[9..] == ["Row 2, pos 1", "Row 1, pos 23", "29"]
+  expect cells.size == 14 and cells[10].starts_with("P025,")
+  expect cells[11..] == ["Row 2, pos 1", "Row 1, pos 23", "29"]
   expect not tab.has_text(css(".move-sheet"), "new panel")
 }
 

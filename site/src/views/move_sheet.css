@@ -8,7 +8,7 @@ p { margin: 0; font-size: 13px }
 
 .lines { min-height: 0 }
 .lines :global(table) { font-size: 12px }
-.lines :global(:is(td, th)) { height: auto; padding: 5px 6px }
+.lines :global(:is(td, th)) { height: auto; padding: 5px 6px; white-space: normal }
 .row-link { display: inline; width: auto; min-height: 0; padding: 0; font-weight: 700 }
 .lines :global(tr:has([aria-current])) { --row-background: var(--donor-wash) }
 
@@ -23,7 +23,8 @@ p { margin: 0; font-size: 13px }
 
 /* A phone leaves out the job, which is plain from the other columns. */
 @media screen and (max-width: 500px) {
-  .lines :global(tr > :nth-child(2)) { display: none }
+  .lines :global(tr > :nth-child(3)) { display: none }
+  .lines :global(:is(td, th)) { padding-inline: 3px }
 }
 
 @media print {

@@ -13,6 +13,7 @@ import ../rules/block
 // The order is what makes the sheet safe to follow, so it can't be sorted.
 live columns = [
   column("number", "No.", sortable: false),
+  column("string", "String", sortable: false),
   column("job", "Job", sortable: false),
   column("panel", "Panel", sortable: false),
   column("from", "From", sortable: false),

@@ -26,9 +26,9 @@ test "the sheet clears a position before filling it, and leaves out what was und
   tab.click(at(1, 11))
   open_sheet(tab)
   expect lines(tab) == [
-    "1 Scrap P003, broken Row 1, pos 3 Scrap 55",
-    "2 Relocate P011, 300 W Row 1, pos 11 Row 1, pos 3 9",
-    "3 Fit new N01, 410 W Stock Row 1, pos 11 43",
+    "1 1A Scrap P003, broken Row 1, pos 3 Scrap 55",
+    "2 1A Relocate P011, 300 W Row 1, pos 11 Row 1, pos 3 9",
+    "3 1B Fit new N01, 410 W Stock Row 1, pos 11 43",
   ]
   expect tab.has_text(css("#sheet-summary"), "3 panels, carried 107 m in all, to recover 2.40 kW.")
   expect tab.is_visible("These strings will still give nothing: 1B.")
@@ -54,7 +54,9 @@ test "the download has the same lines as the screen" {
   tab.click("CSV")
   [file] = tab.downloads() else panic("there's one download")
   rows = csv.rows(file.text(), ',').map(row => row.join(" "))
-  expect rows.size == 18 and rows[0] == "No. Job Panel From To Meters" and rows[1..] == lines(tab)
+  expect rows.size == 18
+    and rows[0] == "No. String Job Panel From To Meters"
+    and rows[1..] == lines(tab)
 }
 
 test "a printout has the map and every line, and no buttons" {
@@ -64,6 +66,25 @@ test "a printout has the map and every line, and no buttons" {
   tab.set_printing(true)
   expect tab.is_visible(css("#map")) and tab.is_visible(css(".key")) and lines(tab).size == 17
   expect not tab.is_visible("Print") and not tab.is_visible("Undo")
+}
+
+test "the String column follows No. on paper and at every width, and no column is cut off" {
+  set_time_limit(120s)
+  tab = open_tab("/")
+  tab.click("Suggest a plan")
+  open_sheet(tab)
+  for width in [320, 360, 390, 501, 1001, 1280] {
+    tab.resize(width, 800)
+    expect tab.texts(css(".lines th")).join(" ")
+      == if width <= 500 { "No. String Panel From To m" } else { "No. String Job Panel From To m" }
+    expect tab.texts(css(".lines td"))[..2] == ["1", "1C"]
+    expect not tab.overflows_horizontally(css("html, .lines, .lines td, .lines th"))
+  }
+
+  tab.resize(390, 800)
+  tab.set_printing(true)
+  expect tab.texts(css(".lines th")).join(" ") == "No. String Job Panel From To m"
+  expect lines(tab)[0] == "1 1C Scrap P023, broken Row 1, pos 23 Scrap 47"
 }
 
 test "the longest sheet is shown, printed and downloaded in full" {
@@ -79,10 +100,11 @@ test "the longest sheet is shown, printed and downloaded in full" {
   open_sheet(tab)
   on_screen = lines(tab)
   expect on_screen.size == 384
-    and on_screen[383] == "384 Relocate P191, 300 W Stock Row 8, pos 24 22"
+    and on_screen[383] == "384 8C Relocate P191, 300 W Stock Row 8, pos 24 22"
 
   tab.click("CSV")
-  expect csv.rows(tab.downloads()[0].text(), ',')[1..].map(row => row.join(" ")) == on_screen
+  expect csv.rows(tab.downloads()[0].text(), ',')[1..].flat_map(row => row)
+    == tab.texts(css(".lines td"))
 
   // On paper, the table has to be tall enough for its last line, since it can't be scrolled.
   tab.set_printing(true)
