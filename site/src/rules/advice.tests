@@ -4,6 +4,7 @@ import random
 import sha256
 import ./block { Place }
 import ./corrections { PalletCount }
+import ./earlier_sheet { by_panel }
 import ./panels { Panel, Survey, Watts }
 import ./progress { kilowatts }
 import ./samples { UsualPanel, sample_survey }
@@ -107,14 +108,16 @@ fn new_in_ticked(plan: Plan) -> Int {
 }
 
 // The digest is that of the last version in which every survey was invented.
-test "every uncorrected storm keeps its suggestion, its patch and their sheets" {
+test "every uncorrected storm keeps its suggestion, its patch and their moves" {
   set_time_limit(180s)
   var all = sha256.Sha256.new()
   for storm in 1..=999 {
     plan = Plan.for_storm(storm)
     for repair in [suggested(plan), patched(plan)] {
       all.add(repair.stripped.map(block.string_name).join(" "))
-      all.add(earlier_csv(plan.survey, sheet.moves_for(repair.layout)))
+      earlier = earlier_sheet.moves_for(repair.layout)
+      all.add(earlier_csv(plan.survey, earlier))
+      expect by_panel(sheet.moves_for(repair.layout)) == by_panel(earlier)
     }
   }
 

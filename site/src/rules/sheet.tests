@@ -1,3 +1,6 @@
+import ./earlier_sheet { by_panel }
+import ./samples { tangled_layout }
+
 expect moves_for(Layout.as_found(288)).is_empty()
 
 test "a position is cleared before it's filled" {
@@ -47,4 +50,11 @@ test "no panel is lifted more than twice" (
   for move in moves { ground.move(move.panel, move.to) }
   expect ground == drawn
   expect moves.all(move => moves.count(other => other.panel == move.panel) <= 2)
+}
+
+test "any map has the moves that it had when the crew did one job at a time" {
+  for seed in 0..2000 {
+    drawn = tangled_layout(seed)
+    expect by_panel(moves_for(drawn)) == by_panel(earlier_sheet.moves_for(drawn))
+  }
 }

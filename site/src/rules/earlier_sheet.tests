@@ -1,0 +1,26 @@
+// The sheet as it was when the crew did one job at a time. Today's has to have the same moves.
+import ./layout { Layout }
+import ./sheet { Move }
+
+pub fn moves_for(drawn: Layout) -> List<Move> {
+  var ground = Layout.as_found(drawn.places.size), moves = List<Move>()
+  loop {
+    var wanted = List<Move>()
+    for panel, to in drawn.places {
+      from = ground.places[panel]
+      if from != to { wanted.push(Move { panel, from, to }) }
+    }
+
+    wanted.sort_by(move => (Int(move.job()), move.to.slot() else 0))
+
+    // If none has room, the lowest panel that's still on a rack waits in stock.
+    lowest = wanted.filter(move => move.from is :rack(_)).min_by(move => move.panel)
+    next = wanted.first_where(move => ground.has_room(move.to))
+      else Move { ..(lowest else return moves), to: :stock }
+    ground.move(next.panel, next.to)
+    moves.push(next)
+  }
+}
+
+// A panel's own moves stay in their order.
+pub fn by_panel(moves: [Move]) -> List<Move> { moves.sorted_by(move => move.panel) }
