@@ -108,7 +108,7 @@ class RealBrowser(unittest.TestCase):
             tab.click(".toolbar .primary")
             tab.click("[role=tab][aria-selected=false]")
             tab.click("[aria-label='Show move 3']")
-            self.assertEqual(tab.run(broken), 26)
+            self.assertEqual(tab.run(broken), 28)
             tab.run(f"addEventListener('beforeprint', () => window.printed = {broken})")
             tab.click(".move-sheet header button:last-child")
             tab.wait_for("'printed' in window")

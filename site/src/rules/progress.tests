@@ -1,3 +1,4 @@
+import ./advice
 import ./block { Place }
 import ./samples { UsualPanel, sample_survey }
 
@@ -10,6 +11,13 @@ test "a swap handles two panels, and carries one of them by way of the stock" {
     Stage { recovered: -2400, handled: 2, meters: 42 + 9 },
     Stage { recovered: -160, handled: 2, meters: 42 + 9 + 37 },
   ]
+}
+
+test "storm 1's suggestion gains from its second move, and is never below zero" {
+  all = stages_of(advice.suggested(Plan.for_storm(1)))
+  expect all[2].summary() == "2.38 kW, 2 panels, 77 m"
+  expect all[41].handled == 41 and kilowatts(all[41].recovered) == "19.99 kW"
+  expect all.all(stage => stage.recovered >= 0)
 }
 
 test "the last stage agrees with the map" (edits: List<(UsualPanel, Place)>) {

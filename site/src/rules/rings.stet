@@ -1,6 +1,17 @@
-// What it means for panels to wait on each other in a ring. Only the sheet's claims use this.
+// Panels that wait on each other in a ring, as in a swap.
 import ./layout { Layout }
 import ./panels { PanelId }
+
+// Whether a panel that has to move is the lowest of a ring, which is the one that waits in stock.
+pub fn starts_ring(drawn: Layout, panel: PanelId) -> Bool {
+  var ahead = panel
+  for _ in 0..drawn.places.size {
+    ahead = drawn.places[ahead].slot() else return false
+    if ahead <= panel { return ahead == panel }
+  }
+
+  false
+}
 
 // The panel that was found in the position where this one is drawn.
 spec fn in_the_way_of(drawn: Layout, panel: PanelId) -> PanelId? {

@@ -1,9 +1,10 @@
 // The crew's move sheet. It's worked out from the map alone, and not from the edits that led to it,
 // so an undone or roundabout edit leaves no trace here.
-import ./block { Place, Slot, StringId, slot_count }
+import ./block { Place, Slot, StringId }
 import ./layout { Layout }
 import ./panels { PanelId, home_of, most_panels }
 import ./rings { waits_on }
+import ./sheet_order
 import ./walking
 
 // No panel is lifted more than twice, so no sheet is longer than this.
@@ -11,7 +12,6 @@ pub const most_moves = 2 * most_panels
 
 pub data Move { panel: PanelId, from: Place, to: Place }
 
-// The crew does these in order, as far as there's room to.
 pub table Job | label: Str {
   scrap       | "Scrap"
   set_aside   | "Set aside"
@@ -117,113 +117,36 @@ pub fn moves_for(drawn: Layout) -> List<Move> {
   claim has_one_detour_a_ring(result, drawn)
 
   var ground = Layout.as_found(drawn.places.size), moves = List<Move>()
-  loop {
-    // The moves so far can be followed, and `ground` is where they leave the panels.
-    invariant can_be_followed(moves)
-    invariant ground.places.size == drawn.places.size
-    invariant every made in moves { made.panel < drawn.places.size }
-    invariant leads_to(moves, ground)
-    invariant every panel in 0..drawn.places.size {
-      if drawn.places[panel] == home_of(panel) { ground.places[panel] == home_of(panel) }
-    }
-
-    // Each panel has yet to move, is waiting in stock or has arrived.
-    invariant every panel in 0..drawn.places.size {
-      now = ground.places[panel]
-      now == home_of(panel) or now == :stock or now == drawn.places[panel]
-    }
-
-    invariant every panel in 0..drawn.places.size {
-      lifts(moves, panel) or ground.places[panel] == home_of(panel)
-    }
-
-    invariant every made in moves { drawn.places[made.panel] != home_of(made.panel) }
-
-    // A ring that's been broken can't jam again, since a lifted panel never goes back.
-    invariant has_one_detour_a_ring(moves, drawn)
-    invariant every made in moves { not rings.is_yet_to_leave(ground, drawn, made.panel) }
-
-    // Each move uses up a lift.
-    invariant every panel in 0..drawn.places.size {
-      times_lifted(moves, panel) + lifts_left(ground, drawn, panel) <= 2
-    }
-
-    invariant moves.size
-        + range_list(0, drawn.places.size).sum(panel => lifts_left(ground, drawn, panel))
-      <= most_moves
-    decreases range_list(0, drawn.places.size).sum(panel => lifts_left(ground, drawn, panel))
-
-    move = next_move(ground, drawn) else return moves
-    prove if move.is_detour(drawn) { rings.is_jammed(ground, drawn) }
-    prove if move.is_detour(drawn) {
-      waits_on(drawn, move.panel, move.panel)
-        and every made in moves { not waits_on(drawn, move.panel, made.panel) }
-    } by {
-      rings.jam_is_made_of_rings(ground, drawn, move.panel)
-    }
-
+  var waiting = sheet_order.by_string(needed_moves(drawn))
+  while not waiting.is_empty() {
+    // The order gives way to safety, so a line waits until its position is clear.
+    next = waiting.find_where(move => move.is_ready(ground)) else panic("every ring is broken")
+    move = waiting.remove(next)
     ground.move(move.panel, move.to)
     moves.push(move)
   }
+
+  moves
 }
 
-// The most times that a panel may yet be lifted.
-spec fn lifts_left(ground: Layout, drawn: Layout, panel: Int) -> Int {
-  now = ground.places.get(panel)
-  if now == drawn.places.get(panel) { 0 } else if now is some(:rack(_)) { 2 } else { 1 }
+fn Move.is_ready(self, ground: Layout) -> Bool {
+  ground.places[@panel] == @from and ground.has_room(@to)
 }
 
-// The first move that has room, or none once the ground matches the map.
-fn next_move(ground: Layout, drawn: Layout) -> Move? {
-  require ground.places.size == drawn.places.size
-  claim if result is some(move) {
-    move.panel < drawn.places.size
-      and move.from == ground.places[move.panel]
-      and ground.has_room(move.to)
-      and move.from != drawn.places[move.panel]
-      and (move.to == drawn.places[move.panel] or (move.from is :rack(_) and move.to == :stock))
-  } else {
-    every panel in 0..drawn.places.size { ground.places[panel] == drawn.places[panel] }
-  }
+// The sheet's moves, in the order of their panels.
+fn needed_moves(drawn: Layout) -> List<Move> {
+  var moves = List<Move>()
+  for panel, to in drawn.places {
+    from = home_of(panel)
+    if from == to { continue }
 
-  // A detour is the last resort.
-  claim if result is some(move) and move.is_detour(drawn) {
-    every panel in 0..drawn.places.size {
-      ground.places[panel] == drawn.places[panel] or not ground.has_room(drawn.places[panel])
+    if rings.starts_ring(drawn, panel) {
+      moves.push(Move { panel, from, to: :stock })
+      moves.push(Move { panel, from: :stock, to })
+    } else {
+      moves.push(Move { panel, from, to })
     }
   }
 
-  var best: Move? = none, blocked: Move? = none
-  for panel in 0..drawn.places.size {
-    // Until there's a move to make, the only panels out of place are waiting off the racks.
-    invariant every seen in 0..panel {
-      if best is none and blocked is none and ground.places[seen] != drawn.places[seen] {
-        ground.places[seen] is not :rack(_)
-          and drawn.places[seen] is :rack(_)
-          and ground.places.has(drawn.places[seen])
-      }
-    }
-
-    invariant every seen in 0..panel {
-      if best is none and ground.places[seen] != drawn.places[seen] {
-        not ground.has_room(drawn.places[seen])
-      }
-    }
-
-    move = Move { panel, from: ground.places[panel], to: drawn.places[panel] }
-    if move.from == move.to { continue }
-    if best is some(other) and other.rank() <= move.rank() { continue }
-
-    if ground.has_room(move.to) {
-      best = move
-    } else if blocked is none and move.from is :rack(_) {
-      blocked = move
-    }
-  }
-
-  // If none can go, they're waiting on each other in a ring, so one of them waits in stock.
-  best else Move { ..try blocked, to: :stock }
+  moves
 }
-
-// Each job is done in order of the position that it fills, or else of the panel that it clears.
-fn Move.rank(self) -> Int { Int(@job()) * slot_count + (@to.slot() else 0) }

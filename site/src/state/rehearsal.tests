@@ -4,7 +4,7 @@ import ../helpers { at, carry, held_at, note, open_mended_sample, open_sample, o
 
 with test_tabs
 
-// This sheet scraps three panels, sets five aside, relocates one and then fits eight.
+// This sheet mends string 1A in two moves, and then fills 1B with new panels in fifteen.
 fn open_mended_sheet() -> BrowserTab {
   tab = open_mended_sample()
   open_sheet(tab)
@@ -25,13 +25,15 @@ fn open_ring_sheet() -> BrowserTab {
 
 test "a line of the sheet shows the block after that move, and the walk that it takes" {
   tab = open_mended_sheet()
-  tab.click("Show move 9")
-  expect note(tab) == "After move 9 of 17: P011, Row 1, pos 11 → Row 1, pos 3."
+  tab.click("Show move 2")
+  expect note(tab) == "After move 2 of 17: P011, Row 1, pos 11 → Row 1, pos 3."
   expect held_at(tab, 1, 3) == "P011, 300 W" and held_at(tab, 1, 11) == "gap"
-  expect tally(tab) == ["184", "37", "3"]
+  expect tally(tab) == ["191", "32", "1"]
   expect tab.attribute(css(".route .line"), "points") == "432,77 432,92 144,92 144,77"
   tab.click("Previous move")
-  expect held_at(tab, 1, 3) == "gap" and tab.texts(css(".lines [aria-current]")) == ["8"]
+  expect held_at(tab, 1, 3) == "gap" and tab.texts(css(".lines [aria-current]")) == ["1"]
+  tab.click("Show move 8")
+  expect held_at(tab, 1, 12) == "gap" and tally(tab) == ["191", "31", "2"]
 }
 
 test "the walk-through shows the crew's ground after every line, even part way round a ring" {

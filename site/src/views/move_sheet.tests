@@ -100,7 +100,8 @@ test "the longest sheet is shown, printed and downloaded in full" {
   open_sheet(tab)
   on_screen = lines(tab)
   expect on_screen.size == 384
-    and on_screen[383] == "384 8C Relocate P191, 300 W Stock Row 8, pos 24 22"
+  expect on_screen[287] == "288 8C Relocate P191, 300 W Stock Row 8, pos 24 22"
+  expect on_screen[383] == "384 Scrap N96, 410 W Stock Scrap 9"
 
   tab.click("CSV")
   expect csv.rows(tab.downloads()[0].text(), ',')[1..].flat_map(row => row)

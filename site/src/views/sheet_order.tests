@@ -1,0 +1,157 @@
+// The sheet goes one string at a time. Each of these starts from storm 1, untouched.
+import test_tabs { BrowserTab, css, open_tab }
+import ../helpers { at, carry, figures, open_sheet }
+
+with test_tabs
+
+// Each line's cells, but for its distance.
+fn lines(tab: BrowserTab) -> List<Text> {
+  open_sheet(tab)
+  shown = tab.texts(css(".lines td")).chunks(7).map(cells => cells[..6].join("|"))
+  tab.click("Plan")
+  shown
+}
+
+fn scrap(tab: BrowserTab, position: Str) {
+  tab.click(position)
+  tab.click("To scrap")
+}
+
+fn fit(tab: BrowserTab, serial: Str, to: Str) {
+  tab.click("Stock: {serial}, 410 W")
+  tab.click(to)
+}
+
+fn open_suggestion() -> BrowserTab {
+  tab = open_tab("/")
+  tab.click("Suggest a plan")
+  tab
+}
+
+test "the suggestion takes the quick strings first, and its figures are the same" {
+  set_time_limit(120s)
+  tab = open_suggestion()
+  sheet = lines(tab)
+  var strings = List<Text>()
+  for line in sheet {
+    string = line.split('|').list()[1]
+    if strings.last() != string { strings.push(string) }
+  }
+
+  expect sheet.size == 82 and strings.join(" ") == "1C 4A 6B 6C 7B 7C 7A 4C 6A 5C 8C 4B 3C 5B"
+  expect sheet[..2] == [
+    "1|1C|Scrap|P023, broken|Row 1, pos 23|Scrap",
+    "2|1C|Relocate|P081, 300 W|Row 4, pos 9|Row 1, pos 23",
+  ]
+  expect figures(tab) == ["33.11 kW", "82", "2,135 m"]
+}
+
+test "the walk-through brings back one string at a time" {
+  set_time_limit(120s)
+  tab = open_suggestion()
+  open_sheet(tab)
+  for (made, tag) in [(1, "1C 0 W"), (2, "1C 2,376 W"), (35, "5C 0 W"), (36, "5C 2,544 W")] {
+    tab.click("Show move {made}")
+    expect tab.texts(css(".tag")).has(tag)
+  }
+}
+
+fn curve(tab: BrowserTab, chart: Str, plan: Str) -> List<Text> {
+  points = tab.attribute(css("#chart-{chart} .{plan} polyline"), "points") else panic("it's drawn")
+  points.words().list().map(point => "{point}")
+}
+
+// The plot is 136 wide from x = 20, for 100 panels or 2,500 m, and 86 high from y = 106.
+fn point(cost: F64, most_cost: F64, kilowatts: F64) -> Text {
+  "{(20.0 + 136.0 * cost / most_cost).to_fixed(1)},{(106.0 - 86.0 * kilowatts / 33.112).to_fixed(1)}"
+}
+
+test "the charts follow the sheet, for all three plans" {
+  set_time_limit(120s)
+  tab = open_suggestion()
+  (handled, meters) = (curve(tab, "handled", "yours"), curve(tab, "meters", "yours"))
+  expect handled[0] == "20.0,106.0"
+  expect handled[2] == point(2.0, 100.0, 2.38) and meters[2] == point(77.0, 2500.0, 2.38)
+  expect handled[41] == point(41.0, 100.0, 19.99)
+  expect curve(tab, "handled", "suggested") == handled
+    and curve(tab, "meters", "suggested") == meters
+
+  // Patching starts with 1C too.
+  expect curve(tab, "handled", "patched")[2] == point(2.0, 100.0, 2.38)
+}
+
+test "the download names each line's string" {
+  set_time_limit(120s)
+  tab = open_suggestion()
+  open_sheet(tab)
+  tab.click("CSV")
+  rows = tab.downloads()[0].text().lines()
+  expect rows.size == 83 and rows[0] == "No.,String,Job,Panel,From,To,Meters"
+  expect rows[1] == `1,1C,Scrap,"P023, broken","Row 1, pos 23",Scrap,47`
+  expect rows[82] == `82,5B,Fit new,"N16, 410 W",Stock,"Row 5, pos 16",28`
+}
+
+test "a short string goes before a long one, whose positions are cleared and filled in turn" {
+  set_time_limit(120s)
+  tab = open_tab("/")
+  tab.click(at(3, 17))
+  tab.click("Fill with new")
+  fit(tab, "N09", at(7, 24))
+  sheet = lines(tab)
+  expect sheet.size == 18
+    and sheet[..2] == [
+      "1|7C|Scrap|P168, broken|Row 7, pos 24|Scrap",
+      "2|7C|Fit new|N09, 410 W|Stock|Row 7, pos 24",
+    ]
+  for i, pair in sheet[2..].chunks(2) {
+    expect pair[0].starts_with("{3 + 2 * i}|3C|") and pair[0].contains("|Row 3, pos {17 + i}|S")
+    expect pair[1] == "{4 + 2 * i}|3C|Fit new|N0{i + 1}, 410 W|Stock|Row 3, pos {17 + i}"
+  }
+
+  expect sheet[6] == "7|3C|Set aside|P067, 317 W|Row 3, pos 19|Stock"
+
+  tab.click("Undo")
+  undone = lines(tab)
+  expect undone.size == 16 and undone[0] == "1|3C|Scrap|P065, broken|Row 3, pos 17|Scrap"
+}
+
+fn serials(tab: BrowserTab) -> List<Text> {
+  lines(tab).map(line => "{line.split('|').list()[3].cut(',').0}")
+}
+
+test "a tie goes in map order, until one of the strings has more to do" {
+  set_time_limit(120s)
+  tab = open_tab("/")
+  scrap(tab, at(7, 24))
+  scrap(tab, at(1, 23))
+  expect serials(tab) == ["P023", "P168"]
+  fit(tab, "N01", at(1, 23))
+  expect serials(tab) == ["P168", "P023", "N01"]
+}
+
+test "a relocated panel's line belongs to the string that it goes into" {
+  set_time_limit(120s)
+  tab = open_tab("/")
+  carry(tab, at(1, 1), at(1, 23))
+  expect lines(tab) == [
+    "1|1C|Scrap|P023, broken|Row 1, pos 23|Scrap",
+    "2|1C|Relocate|P001, 330 W|Row 1, pos 1|Row 1, pos 23",
+  ]
+  open_sheet(tab)
+  expect tab.has_text(css(".unfinished"), "These strings will still give nothing: 1A, ")
+}
+
+test "a line from stock to scrap comes last, and has no string" {
+  set_time_limit(120s)
+  tab = open_tab("/")
+  fit(tab, "N01", "Put in scrap")
+  fit(tab, "N02", at(1, 23))
+  expect lines(tab) == [
+    "1|1C|Scrap|P023, broken|Row 1, pos 23|Scrap",
+    "2|1C|Fit new|N02, 410 W|Stock|Row 1, pos 23",
+    "3||Scrap|N01, 410 W|Stock|Scrap",
+  ]
+  open_sheet(tab)
+  tab.click("CSV")
+  expect tab.downloads()[0].text().lines()[3] == `3,,Scrap,"N01, 410 W",Stock,Scrap,9`
+}
