@@ -24,6 +24,14 @@ pub fn lines_of(survey: Survey, moves: [Move]) -> List<Line> {
     line.number == i + 1 and line.from == moves[i].from.label() and line.to == moves[i].to.label()
   }
 
+  // A line names the string that its panel goes into, or else the one that it leaves, if any.
+  claim every i, line in result {
+    line.string == match (moves[i].from, moves[i].to) {
+      (_, :rack(slot)) | (:rack(slot), _) => string_name(block.string_of(slot))
+      else => ""
+    }
+  }
+
   // The crew is never told to scrap a panel that's going anywhere else.
   claim every i, line in result { (line.job == "Scrap") == (moves[i].to == :scrap) }
 

@@ -3,34 +3,70 @@ import ./block { StringId, string_count }
 import ./sheet { Move }
 
 pub fn by_string(moves: [Move]) -> List<Move> {
+  claim terminates
+  claim never panics
+  claim is_permutation(result, moves)
+
+  // Each string's lines come together.
+  claim every last in 0..result.size {
+    every first in 0..last {
+      every between in first..last {
+        if result[first].string() == result[last].string() {
+          result[between].string() == result[last].string()
+        }
+      }
+    }
+  }
+
+  claim every later in 0..result.size {
+    every earlier in 0..later { may_precede(result[earlier], result[later]) }
+  }
+
   turns = turns_for(moves)
   moves.sorted_by(move => {
-    turn = if move.string() is some(string) { turns[string] } else { string_count }
-    (turn, move.slot() else 0, move.to is :rack(_), move.panel)
+    turn = if move.string() is some(string) { turns[string] } else { Turn { group: string_count } }
+    (turn.group, turn.lines, move.slot() else 0, move.to is :rack(_), move.panel)
   })
 }
 
-// Each string's turn, from 0. The quickest goes next, of those that aren't waiting for another.
-// Strings that wait on each other can't be finished separately, so they go as one group.
-fn turns_for(moves: [Move]) -> List<Int> {
-  lines = block.strings.map(string => moves.count(move => move.string() == string))
-  waits = Waits(moves)
-  groups = block.strings.map(string => waits.group_of(string).sorted_by(member => lines[member]))
-
-  var turns = List.filled(string_count, 0), left = copy block.strings
-  loop {
-    next = left.min_by(string => {
-      (
-        left.any(other => waits.is_behind(string, other)),
-        groups[string].sum(member => lines[member]),
-      )
-    }) else return turns
-
-    for member in groups[next] {
-      turns[member] = string_count - left.size
-      left.retain(string => string != member)
-    }
+// A string goes position by position, and clears each before filling it. Lines with no string come
+// last, in the order of their labels.
+spec fn may_precede(earlier: Move, later: Move) -> Bool {
+  match (earlier.slot(), later.slot()) {
+    (some(a), some(b)) => earlier.string() != later.string()
+      or a < b
+      or (a == b and (earlier.to is not :rack(_) or later.to is :rack(_)))
+    (some(_), none) => true
+    (none, some(_)) => false
+    (none, none) => earlier.panel <= later.panel
   }
+}
+
+// Strings that wait on each other can't be finished separately, so they go as a group. Most are in
+// a group of one. Groups count from 0, and within one the string with the fewest lines is first.
+data Turn { group: Int = 0, lines: Int = 0 }
+
+// The quickest group goes next, of those that aren't waiting for another.
+fn turns_for(moves: [Move]) -> List<Turn> {
+  claim result.size == string_count and every turn in result { turn.group < string_count }
+
+  waits = Waits(moves)
+  groups = block.strings.map(string => waits.group_of(string))
+  strings = moves.filter_map(move => move.string())
+  sizes = groups.map(group => strings.count(string => group.has(string)))
+
+  var turns = List.filled(string_count, Turn {}), left = copy block.strings
+  for group in 0..string_count {
+    next = left.min_by(string => (left.any(other => waits.is_behind(string, other)), sizes[string]))
+      else break
+    for member in groups[next] {
+      turns[member] = Turn { group, lines: strings.count(string => string == member) }
+    }
+
+    left.retain(string => not groups[next].has(string))
+  }
+
+  turns
 }
 
 // For each string, those that have to take a panel away before it can be finished, and those that
