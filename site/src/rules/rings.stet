@@ -112,7 +112,7 @@ proof fn first_repeat_is_the_start(drawn: Layout, panel: PanelId, near: Int, far
   if near > 0 { first_repeat_is_the_start(drawn, panel, near - 1, far - 1) }
 }
 
-// So there's no jam unless the lowest panel of some ring is yet to leave.
+// There's no jam unless the lowest panel of some ring is yet to leave.
 pub proof fn jam_needs_a_lowest(ground: Layout, drawn: Layout, count: Int) {
   require ground.places.size == drawn.places.size, 0 <= count <= drawn.places.size
   require is_jammed(ground, drawn)
@@ -128,6 +128,7 @@ pub proof fn jam_needs_a_lowest(ground: Layout, drawn: Layout, count: Int) {
   }
 }
 
+// A queue goes on as the queue of any panel that's in it.
 proof fn queues_join(drawn: Layout, panel: PanelId, near: Int, further: Int) {
   require near >= 0, further >= 0
   claim if ahead_of(drawn, panel, near) is some(other) {
@@ -150,6 +151,7 @@ proof fn queue_repeats(drawn: Layout, panel: PanelId, length: Int, far: Int) {
   }
 }
 
+// Each panel of a ring waits on all the others, so only one of them goes by way of the stock.
 pub proof fn ring_has_one_lowest(drawn: Layout, panel: PanelId, other: PanelId) {
   claim if is_lowest_of_ring(drawn, panel)
       and is_lowest_of_ring(drawn, other)

@@ -130,13 +130,12 @@ pub fn moves_for(drawn: Layout) -> List<Move> {
   }
 
   moves = in_safe_order(sheet_order.by_string(needed_moves(drawn)), drawn)
-  prove every move: Move { moves.has(move) == move.is_needed(drawn) }
-  prove every move in moves { move.is_needed(drawn) }
   prove every panel in 0..drawn.places.size {
     if drawn.places[panel] != home_of(panel) { lifts(moves, panel) }
   } by {
+    spec to = if rings.is_lowest_of_ring(drawn, panel) { Place.stock } else { drawn.places[panel] }
     prove if drawn.places[panel] != home_of(panel) {
-      moves.has(next_of(Layout.as_found(drawn.places.size), drawn, panel))
+      moves.has(Move { panel, from: home_of(panel), to })
     }
   }
 
@@ -167,6 +166,8 @@ fn in_safe_order(wanted: [Move], drawn: Layout) -> List<Move> {
     // The moves so far can be followed, and `ground` is where they leave the panels.
     invariant can_be_followed(moves) and leads_to(moves, ground)
     invariant every made in moves { made.panel < drawn.places.size }
+
+    // No panel has strayed, which is why some move is always ready.
     invariant is_on_course(ground, drawn)
 
     // The rest are waiting, in the wanted order.
@@ -183,7 +184,6 @@ fn in_safe_order(wanted: [Move], drawn: Layout) -> List<Move> {
     }
 
     next = first_ready(waiting, ground, drawn)
-    proof ready_means_followable(moves, ground, waiting[next])
     spec was = ground
     move = waiting.remove(next)
     ground.move(move.panel, move.to)
@@ -203,7 +203,6 @@ fn first_ready(waiting: [Move], ground: Layout, drawn: Layout) -> Int {
   claim if waiting[0].is_ready(ground) { result == 0 }
 
   proof some_move_is_ready(ground, drawn)
-  prove waiting[0].is_left(ground, drawn)
   waiting.find_where(move => move.is_ready(ground)) else panic("every ring is broken")
 }
 
@@ -224,8 +223,6 @@ fn needed_moves(drawn: Layout) -> List<Move> {
       moves.has(move) == (move.panel < panel and move.is_needed(drawn))
     }
 
-    invariant moves.all_distinct(move => move)
-    invariant moves.size <= 2 * panel
     invariant every other in 0..drawn.places.size {
       times_lifted(moves, other) <= if other < panel { 2 } else { 0 }
     }
@@ -274,20 +271,10 @@ spec fn is_on_course(ground: Layout, drawn: Layout) -> Bool {
   }
 }
 
-spec fn next_of(ground: Layout, drawn: Layout, panel: PanelId) -> Move {
-  require panel < ground.places.size, panel < drawn.places.size
-
-  from = ground.places[panel]
-  is_detour = from == home_of(panel) and rings.is_lowest_of_ring(drawn, panel)
-  Move { panel, from, to: if is_detour { :stock } else { drawn.places[panel] } }
-}
-
 proof fn ready_means_followable(moves: [Move], ground: Layout, move: Move) {
   require can_be_followed(moves), leads_to(moves, ground), move.panel < ground.places.size
   require every made in moves { made.panel < ground.places.size }
   claim move.is_ready(ground) == can_be_followed(moves + [move])
-
-  prove every panel in ground.places.size..most_panels { place_after(moves, panel) == :stock }
 }
 
 proof fn a_move_is_made_once(before: Layout, after: Layout, drawn: Layout, made: Move) {
@@ -323,7 +310,6 @@ proof fn some_move_is_ready(ground: Layout, drawn: Layout) {
       }
     }
 
-    prove rings.is_jammed(ground, drawn)
     rings.jam_needs_a_lowest(ground, drawn, drawn.places.size)
   }
 }
