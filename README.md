@@ -43,6 +43,8 @@ The crew finishes one string before it starts the next, with the quick ones firs
 - **Strings that wait on each other are worked as one,** and their lines are counted together. No other string is ever split.
 - **A line waits** until its position is clear, and meanwhile the crew goes on with the lines after it.
 
+A string has to wait in the suggestions for 14 of the 999 storms, such as no. 131. None of them splits a string.
+
 ## Her own survey
 
 The **Survey** tab shows the block as found. There she can mark an original broken or sound, rate a panel or a string (1 to 999 W), set the pallet's count (0 to 96) and rating, and name the site (1 to 40 characters). Each correction is saved, and is one step of Undo. Anything else is refused, with the reason beside the control. **New survey** starts from 192 sound panels of 330 W. It, or a corrected storm, says "Own survey".
@@ -90,14 +92,16 @@ The output (`output.stet`, `progress.stet`):
 - After each move, *recovered* is the block's output then, less what the storm left. *Handled* is how many different panels have been lifted. At the end of the sheet, both are those of the map.
 - *Carried* is the sum of the moves' distances. Each distance is only tested.
 
-The sheet (`sheet.stet`, `rings.stet`):
+The sheet (`sheet.stet`, `sheet_order.stet`, `rings.stet`):
 
 - **Followed in order, the sheet produces exactly the map.** Each move finds its panel where it says, and none goes to an occupied position. There's a sheet for any map, and it's worked out from the map alone, so undoing moves can't spoil it.
 - It lifts just the panels that have to move, and never scraps one that the map doesn't.
-- Each panel goes straight to its last place, unless it's in a ring of panels that wait on each other. At most one panel of a ring goes by way of the stock.
+- Each panel goes straight to its last place, unless it's in a ring of panels that wait on each other. Just one panel of a ring, the lowest-numbered, goes by way of the stock.
+- **Putting the moves in order adds none and loses none.**
+- The order that's wanted keeps each string's lines together, goes position by position, clears each before filling it, and ends with the lines that have no string. The sheet is in just that order whenever a crew can follow it. Which string goes first, and the order when a line has to wait, are only tested.
 - No panel is lifted more than twice, so the sheet never has more lines than the table's page size of 576.
 - Replaying any first part of the sheet, as the walk-through does, leaves every panel where the crew would have it (`plan.stet`).
-- The crew's lines are those moves, numbered in order, and a line's job is "Scrap" just when its panel goes there (`sheet_lines.stet`).
+- The crew's lines are those moves, numbered in order. Each names the string that it belongs to, and its job is "Scrap" just when its panel goes there (`sheet_lines.stet`).
 
 The page never prints without first ending the walk-through (`rehearsal.stet`). That the map has been redrawn by then is only tested.
 
@@ -109,13 +113,14 @@ Working out the sheet, replaying it, putting a panel, filling a string, making a
 
 ### Only tested
 
-The other proofs stop at `rules/`. Nothing proves that the page passes those functions the right plan, or draws what they return. So dragging, undo, saving, sharing between tabs, the charts, the walk-through's controls, the table and printing are only tested. So are the invented damage, the rest of the suggestions, which panels are weakened, the shades, reading what she types, the order of the new panels' labels, how finishing mends the unticked strings, the numbers in the note and the Refill step, the output with nothing broken, and the words for a row, a position and a panel. The proofs take from the code where each panel was found, which ones are new and which string a position is in, so those are only tested too.
+The other proofs stop at `rules/`. Nothing proves that the page passes those functions the right plan, or draws what they return. So dragging, undo, saving, sharing between tabs, the charts, the walk-through's controls, the table and printing are only tested. So are the invented damage, the rest of the suggestions, which panels are weakened, the shades, reading what she types, the order of the new panels' labels, how finishing mends the unticked strings, the numbers in the note and the Refill step, the output with nothing broken, and the words for a row, a position, a string and a panel. The proofs take from the code where each panel was found, which ones are new and which string a position is in, so those are only tested too.
 
-In `crew.tests`, a crew follows the sheet's words, and compares the result with the map and the yard on the screen. It does that after each line of a walk-through, and after rounds of random clicks. `session.tests` also sets the page beside a plain model, after each step of three seeded sessions of edits, undo and redo, and three more with corrections, and at both ends of the 500 steps of undo. All 999 storms are checked to have the suggestions, sheets and shades that they had before surveys could be corrected. A sheet of 384 lines, in which every panel moves, is shown, downloaded and laid out for printing. `test/real_browser.py` needs Python and Chromium. It presses Print part way through a walk-through, and kills the browser after some edits.
+In `crew.tests`, a crew follows the sheet's words, and compares the result with the map and the yard on the screen. It does that after each line of a walk-through, and after rounds of random clicks. `session.tests` also sets the page beside a plain model, after each step of three seeded sessions of edits, undo and redo, and three more with corrections, and at both ends of the 500 steps of undo. All 999 storms are checked to have the suggestions, moves and shades that they had before surveys could be corrected. `earlier_sheet.tests` keeps the sheet as it was before it went by strings, and 2,000 random maps are checked to have its moves. `sheet_order.tests` sets the order of 1,000 of them beside plain models of the rules above. A sheet of 384 lines, in which every panel moves, is shown, downloaded and laid out for printing. `test/real_browser.py` needs Python and Chromium. It presses Print part way through a walk-through, and kills the browser after some edits.
 
 ## Where the brief was silent
 
 - A panel that's put on a sound one swaps with it. If it came from stock or scrap, the other goes to stock.
+- A window up to 500 wide leaves out the sheet's Job column, and keeps String.
 - Stripping a string only marks it. Filling it sends any survivors that are left to stock, and is refused if the pallet hasn't enough for the whole string.
 - If there are panels to spare, **Do steps 2 and 3 for me** treats the most weakened ones as donors, and only fits one again where it's the best match.
 - Pressing **Do steps 2 and 3 for me** lets go of a panel that's in hand, even if the pallet is short, so that the note can be read.

@@ -211,3 +211,12 @@ test "when a small pallet runs out, she isn't sent to a scrap heap that has noth
   expect note(tab)
     == "The stock ran out with 21 still to mend. There aren't enough sound panels for every string."
 }
+
+test "a pallet of fewer than eight is refused when it's short, like any other" {
+  var plan = Plan.for_storm(1)
+  plan.correct(:count_pallet(7))
+  plan.set_stripped(8, true)
+  tab = open_plan(plan)
+  tab.click("Do steps 2 and 3 for me")
+  expect note(tab) == refusal(8, 7) and tab.is_visible("Move sheet (0)")
+}

@@ -1,6 +1,9 @@
 // The sheet goes one string at a time. Each of these starts from storm 1, untouched.
+import csv
 import test_tabs { BrowserTab, css, open_tab }
-import ../helpers { at, carry, figures, open_sheet }
+import ../crew
+import ../helpers { at, carry, figures, note, open_plan, open_sheet }
+import ../rules/plan { Plan }
 
 with test_tabs
 
@@ -154,4 +157,29 @@ test "a line from stock to scrap comes last, and has no string" {
   open_sheet(tab)
   tab.click("CSV")
   expect tab.downloads()[0].text().lines()[3] == `3,,Scrap,"N01, 410 W",Stock,Scrap,9`
+}
+
+test "where the order gives way, the screen, paper, download and walk-through still agree" {
+  set_time_limit(120s)
+
+  // This saved plan has a swap between 1A and 2A, and one between 2A and 2B.
+  var plan = Plan.for_storm(1)
+  plan.put(0, :rack(24))
+  plan.put(25, :rack(32))
+  plan.put(192, :rack(22))
+  tab = open_plan(plan)
+  expect serials(tab) == ["P001", "P025", "P023", "N01", "P001", "P026", "P033", "P026"]
+
+  open_sheet(tab)
+  (cells, grounds) = (tab.texts(css(".lines td")), crew.follow_sheet(tab))
+  for i, line in cells.chunks(7) {
+    tab.click("Show move {i + 1}")
+    expect note(tab) == "After move {i + 1} of 8: {line[3].cut(',').0}, {line[4]} → {line[5]}."
+    crew.expect_map(tab, grounds[i + 1])
+  }
+
+  tab.click("CSV")
+  expect csv.rows(tab.downloads()[0].text(), ',')[1..].flat_map(row => row) == cells
+  tab.set_printing(true)
+  expect tab.texts(css(".lines td")) == cells
 }
