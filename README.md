@@ -67,18 +67,18 @@ The map (`layout.stet`, `plan.stet`):
 - **Every panel is in exactly one place:** on a rack, in stock or in scrap. No two share a position.
 - A broken panel is either where it was found or in scrap. Every new panel is sound, and has the pallet's rating. No string is ticked twice.
 - A sound panel lands where it's put. The only other panel to move is one that was in its way. That's scrapped if it's broken, and otherwise takes the position that the first one left, or goes to stock if it left none.
-- A drop has the outcome that its forecast is worded from. The wording is only tested.
-- Filling a string does all of it or nothing, and is refused just when the pallet is short. A filled string gives eight times the pallet's rating. Its broken panels go to scrap and its survivors to stock, and no other string is touched.
+- Dropping a panel does what was forecast while it was in hand. Putting the forecast into words is only tested.
+- Filling a string does all of it or nothing, and is refused just when the stock has too few new panels for that one string. A filled string gives eight times the pallet's rating. Its broken panels go to scrap and its survivors to stock, and no other string is touched.
 - Putting a panel and filling a string change no rating, damage or tick. Ticking a string changes only that tick.
 
 Corrections (`plan.stet`, `corrections.stet`):
 
 - **A correction changes no tick, and moves no original but a newly broken one** that's away from where it was found. That one goes to scrap.
-- The positions that have a new panel are the same as before, and as many new panels are out of stock.
-- A count is refused just when it's below that number, and then nothing changes. Any other count, pallet rating or name is taken as given, and leaves the other two alone.
+- The same positions have a new panel as before, and the number of new panels on racks and in scrap doesn't change.
+- A pallet count below that number is refused, and changes nothing. Any other count, pallet rating or site name that's within its limits is taken as given, and leaves the other two alone.
 - Marking a panel keeps its rating, and rating one keeps its damage. That these reach the panels she chose, and no others, is only tested.
 - Once a file has been read, every panel that it lists gets just what it says, and the others stay as they were. Reading and writing the file's text are only tested, so that's also true of refusing a bad one, and of getting a saved one back.
-- A storm becomes her own survey just when a correction changes something.
+- A correction that changes something makes a storm her own survey. It's only tested that a storm keeps its number if nothing changed.
 
 Finishing and suggesting (`advice.stet`):
 
@@ -98,12 +98,13 @@ The sheet (`sheet.stet`, `sheet_order.stet`, `rings.stet`):
 - It lifts just the panels that have to move, and never scraps one that the map doesn't.
 - Each panel goes straight to its last place, unless it's in a ring of panels that wait on each other. Just one panel of a ring, the lowest-numbered, goes by way of the stock.
 - **Putting the moves in order adds none and loses none.**
-- The order that's wanted keeps each string's lines together, goes position by position, clears each before filling it, and ends with the lines that have no string. The sheet is in just that order whenever a crew can follow it. Which string goes first, and the order when a line has to wait, are only tested.
+- The page first sorts the lines one string at a time. Each string goes position by position, and clears each before filling it. Lines with no string come last. If a crew can follow that order, the sheet has it.
+- The rest of [the order](#the-order-of-the-sheet) is only tested: that quick strings go first, that a string or a line waits only when it must, and that no string is split needlessly.
 - No panel is lifted more than twice, so the sheet never has more lines than the table's page size of 576.
 - Replaying any first part of the sheet, as the walk-through does, leaves every panel where the crew would have it (`plan.stet`).
-- The crew's lines are those moves, numbered in order. Each names the string that it belongs to, and its job is "Scrap" just when its panel goes there (`sheet_lines.stet`).
+- Each move has one line, numbered in order, with the right From, To and String. Its job is "Scrap" just when its panel goes there (`sheet_lines.stet`). That it names the right panel, with its rating and distance, is only tested.
 
-The page never prints without first ending the walk-through (`rehearsal.stet`). That the map has been redrawn by then is only tested.
+The **Print** button always tells the walk-through to stop first (`rehearsal.stet`). That the finished map is what gets printed, by that button or by the browser's own Print, is only tested.
 
 ### Checked as the page runs
 
@@ -113,7 +114,7 @@ Working out the sheet, replaying it, putting a panel, filling a string, making a
 
 ### Only tested
 
-The other proofs stop at `rules/`. Nothing proves that the page passes those functions the right plan, or draws what they return. So dragging, undo, saving, sharing between tabs, the charts, the walk-through's controls, the table and printing are only tested. So are the invented damage, the rest of the suggestions, which panels are weakened, the shades, reading what she types, the order of the new panels' labels, how finishing mends the unticked strings, the numbers in the note and the Refill step, the output with nothing broken, and the words for a row, a position, a string and a panel. The proofs take from the code where each panel was found, which ones are new and which string a position is in, so those are only tested too.
+Apart from the one about Print, the proofs stop at `rules/`. Nothing proves that the page passes those functions the right plan, or draws what they return. So dragging, undo, saving, sharing between tabs, the charts, the walk-through's controls, the table, the download and printing are only tested. So are the invented damage, the rest of the suggestions, which panels are weakened, the shades, reading what she types, the order of the new panels' labels, how finishing mends the unticked strings, the numbers in the note and the Refill step, the output with nothing broken, and the words for a row, a position, a string and a panel. The proofs take from the code where each panel was found, which ones are new and which string a position is in, so those are only tested too.
 
 In `crew.tests`, a crew follows the sheet's words, and compares the result with the map and the yard on the screen. It does that after each line of a walk-through, and after rounds of random clicks. `session.tests` also sets the page beside a plain model, after each step of three seeded sessions of edits, undo and redo, and three more with corrections, and at both ends of the 500 steps of undo. All 999 storms are checked to have the suggestions, moves and shades that they had before surveys could be corrected. `earlier_sheet.tests` keeps the sheet as it was before it went by strings, and 2,000 random maps are checked to have its moves. `sheet_order.tests` sets the order of 1,000 of them beside plain models of the rules above. A sheet of 384 lines, in which every panel moves, is shown, downloaded and laid out for printing. `test/real_browser.py` needs Python and Chromium. It presses Print part way through a walk-through, and kills the browser after some edits.
 
