@@ -25,3 +25,28 @@ README.md allows each of these, and I saw each one.
 2. **A blank survey pushes her plan out of Restore.** Move a panel by hand, press **New survey** and then **New storm**, and reload. **Restore** brings back the blank "My block", in which she entered nothing, and her plan is gone.
 3. **So does renaming the site.** On her own survey, move a panel by hand, press **Suggest a plan**, rename the site, press **Start over** and reload. **Restore** brings back the suggestion, and her moves are gone. Without the new name it brings back her moves.
 4. **The sheet leaves the ticket's order where that would use an occupied position.** Swap row 1, pos 1 with row 2, pos 1, and 1A's two lines come before 2A's one. SPEC.md needs some such exception, but the rules for it are the builder's, and aren't among the owner's answers.
+
+## 2027-01-08, second review, at aaeb95b
+
+I drove the built page in Chromium 156 again, and looked where the review above didn't. Its bug and its questions are still open.
+
+- **The order, the distances and the charts,** for 120 random saved plans, many of them full of swaps, and again after finishing and after the suggestion. A separate script worked out README.md's order with its waits, each line's shortest walk, and every point of her curve on both charts. All agreed. Each suggestion ran as many strings as it could, and recovered no less than patching.
+- **Plans saved by three earlier builds** opened with the same map and figures, and came back by Restore.
+- **2,800 random clicks, taps, drags and keys** in four window sizes gave no panic, and the map and the fields always settled on what was saved.
+- **Also tried, with no fault:** undoing the pallet while one of its panels is in hand, interrupted drags, double taps on a best match, undo during a walk-through, leaving a field half typed, the same file twice, a file of 25 MB, full storage, Restore after a killed browser, the print layout in dark mode, and the sheet in windows 280 to 1,100 wide.
+
+### Bugs
+
+**1. Ctrl+Z on the Survey tab can take back her pallet or her site's name, instead of the last correction.** It's akin to the bug above, but she has typed no panel's rating, and the field that changes isn't the one that she's in.
+
+- Input: from storm 1, untouched, open **Survey**, set **New panels** to 40 and press Enter. Click row 1, pos 4 and then pos 5, which marks P004 and P005 broken. Choose **Rate**, click row 1, pos 1, press Ctrl+Z and click **Plan**.
+- Right answer: P005 is sound again, and the pallet still has 40. README.md says that Ctrl+Z undoes, and that each correction is one step of Undo. At the least, the count mustn't change, since it's three corrections back.
+- What it did: P005 stayed broken, and **the pallet went back to 32**. The note said "The pallet has 32 new panels", and it was still 32 after a reload.
+- The other two fields do the same. With **Watts of each** set to 450 in the first step, the new panels went back to 410 W. With **Site name** set to "East field", it went back to "Larkfield Solar, block 7".
+
+### For the owner to decide
+
+README.md allows both of these, and I saw both.
+
+1. **Undoing a Restore loses the plan that it brought back.** Press **New survey**, name it "East field" and mark a panel. On **Plan**, press **New storm** and tick 1A. Press **Restore** to look at East field, and then **Undo**, as the message "Undo brings it back" invites. Restore is now disabled, since it holds the plan that's already on screen. Only Redo has East field, so one more edit or a reload loses that survey for good, with no warning. Pressing Restore a second time, instead of Undo, keeps both plans. Should Undo keep both too?
+2. **A file of just her broken panels is mixed with the invented damage.** On a first visit, load a file that lists row 1, pos 6 and row 2, pos 2 as broken, and press **Suggest a plan**. The sheet is headed "Own survey", and scraps 31 panels as broken, of which storm 1 invented 29. The note after loading says only "The file lists 2 panels, and corrected 2". The Survey tab does give the total, and says that a file leaves the rest as they are. Should a partial file on an invented storm point her to **New survey**?
