@@ -58,6 +58,10 @@ class Tab:
             self.call("Input.dispatchMouseEvent", type=kind, x=x, y=y, button="left", clickCount=1)
         time.sleep(1.5)
 
+    def press(self, key, **details):
+        self.call("Input.dispatchKeyEvent", type="keyDown", key=key, **details)
+        self.call("Input.dispatchKeyEvent", type="keyUp", key=key)
+
 
 @contextlib.contextmanager
 def open_tab(profile):
@@ -113,6 +117,26 @@ class RealBrowser(unittest.TestCase):
             tab.click(".move-sheet header button:last-child")
             tab.wait_for("'printed' in window")
             self.assertEqual(tab.run("printed"), 0)
+
+    # A page test can't reach the Edit menu, whose Undo puts old text in whichever field had it.
+    def test_the_browsers_own_undo_corrects_nothing(self):
+        count = "document.querySelector('#pallet-count').value"
+        with open_tab(temporary_folder()) as tab:
+            tab.click("[role=tab]:last-of-type")
+            for field, typed in [("#pallet-count", "40"), ("#pallet-rating", "450")]:
+                tab.click(field)
+                tab.run("document.activeElement.select()")
+                tab.call("Input.insertText", text=typed)
+                tab.press("Enter", text="\r", windowsVirtualKeyCode=13)
+
+            for command in ["undo", "undo", "redo"]:
+                tab.press("Undo", commands=[command])
+                self.assertEqual(tab.run(count), "40")
+
+            tab.click("[role=tab]")
+            tab.click("[role=tab]:last-of-type")
+            self.assertEqual(tab.run(count), "40")
+            self.assertEqual(tab.run("document.querySelector('#pallet-rating').value"), "450")
 
     def test_the_latest_edits_outlast_a_browser_that_is_killed(self):
         names = ["1A", "1B", "1C", "2A", "2B", "2C"]
