@@ -26,7 +26,9 @@ It runs in the browser with no server, and saves the plan there. It's written in
 
 The charts show output recovered against panels handled and distance carried, beside two other plans: a new panel in every hole, and the page's own suggestion. The suggestion is a rule of thumb, so you may do better. **New storm** invents another block. **Restore** brings back the last plan of yours that was replaced, even after a reload.
 
-The arrow keys select, Enter picks up and puts down, Escape lets go, and Ctrl+Z and Ctrl+Shift+Z undo and redo. On a touch screen, rest a finger on a panel to lift it.
+The arrow keys select, Enter picks up and puts down, and Escape lets go. On a touch screen, rest a finger on a panel to lift it.
+
+Ctrl+Z does what **Undo** does, and Ctrl+Shift+Z and Ctrl+Y what **Redo** does, even in a field. But if the field that she's in has typing that hasn't been taken yet, those keys only put it back to its saved value. Apart from such typing, every field shows what's saved. Undoing and redoing only step through what she did, and never make a correction of their own.
 
 ## The order of the sheet
 
@@ -130,6 +132,7 @@ In `crew.tests`, a crew follows the sheet's words, and compares the result with 
 - The pallet came after the storm, so a saved plan with a new panel that's broken, or hasn't the pallet's rating, isn't read.
 - Undo goes back 500 steps. A reload, or an edit in another tab, keeps the plan but clears its history. **Restore** only keeps her own work, so an untouched storm or the page's suggestion for one doesn't take its place. Her own survey does, with one exception: **Start over** and **Suggest a plan** don't push out moves that she made by hand on that same survey, unless they replace newer ones.
 - A tab that has missed another's edit makes its own on the newest plan. If that's for a different storm, or its survey has been corrected, it only catches up.
+- Typing that leaves a field just as it's saved doesn't count, so Ctrl+Z then undoes. Undo and Redo in the browser's own menus change nothing that's saved, and at most drop her typing.
 - Enter puts a panel where the forecast says, whether the keys or the mouse chose that place.
 - A correction that changes nothing leaves no step to undo, and a storm keeps its number. One that's corrected and then corrected back is still "Own survey". **New storm** goes on from the last storm's number.
 - Rating a string rates the eight panels that were found in it, broken or not, wherever the plan has put them.

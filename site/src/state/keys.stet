@@ -4,7 +4,7 @@ import ./desk
 import ./hand
 import ./selection
 
-type Action = undo | redo | cancel
+pub type Action = undo | redo | cancel
 
 const commands: List<Command<Action>> = [
   Command { id: :undo, label: "Undo", keys: "mod+z" },
@@ -15,8 +15,14 @@ const commands: List<Command<Action>> = [
 
 var listener = shortcuts.Listener()
 
+// The listener would leave Ctrl+Z to the browser in a field. But the browser has one history for
+// all the fields, and would put old text in any of them.
+pub fn action_of(event: KeyEvent) -> Action? {
+  @listener.press(KeyEvent { ..event, in_text_field: false }, commands)
+}
+
 pub fn press(event: KeyEvent) {
-  match @listener.press(event, commands) else return {
+  match action_of(event) else return {
     :undo => desk.undo_edit()
     :redo => desk.redo_edit()
     :cancel => if hand.held is none { selection.clear() } else { hand.let_go() }

@@ -79,6 +79,16 @@ test "Ctrl+Z first drops typing that hasn't been taken, and then undoes" {
   expect string_outputs(tab)[0] == "1A 2,000 W"
 }
 
+test "typing that leaves a field as it's saved doesn't hold up Ctrl+Z" {
+  set_time_limit(120s)
+  tab = open_survey_in_chromium()
+  enter(tab, "New panels", "40")
+  for key in ["9", "backspace", "ctrl+z"] { tab.press(key) }
+  expect tab.value("New panels") == "32"
+  tab.click("Plan")
+  expect tally(tab)[1] == "32" and tab.is_enabled("Redo")
+}
+
 table Field | id: Str {
   panel     | "panel-rating"
   string    | "string-rating"

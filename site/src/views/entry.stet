@@ -3,6 +3,7 @@ import browser
 import ../rules/corrections { Correction }
 import ../rules/plan { Plan }
 import ../state/desk
+import ../state/keys
 
 // `read_typed` gives none for text that breaks the rule. The field then goes back to what it
 // showed.
@@ -15,6 +16,8 @@ pub view Entry(
   read_typed: fn(Str) -> Correction?,
   ...input,
 ) {
+  // What she has typed that hasn't been taken yet. Nothing else can become a correction.
+  var typing: Text? = none
   var refusal: Text? = none
   var last_tried: Plan? = none
 
@@ -25,8 +28,24 @@ pub view Entry(
     if @last_tried != desk.current { @refusal = none }
   }
 
+  // The browser's own Undo, as in its Edit menu, isn't her typing.
+  fn edit_text(text: Str, kind: Str) {
+    @typing = if text == shown or kind is "historyUndo" | "historyRedo" { none } else { text }
+  }
+
+  fn press_key(event: KeyEvent) {
+    if @typing is none { return }
+    if event.key == "Enter" {
+      enter()
+    } else if keys.action_of(event) is some(:undo | :redo) {
+      @typing = none
+      event.stop_propagation()
+    }
+  }
+
   // She may have gone on to another panel by the time that she reads this, so it names its subject.
-  fn enter(typed: Str) {
+  fn enter() {
+    typed = @typing.take() else return
     reason: Text? = if read_typed(typed) is some(correction) {
       desk.correct(correction)
     } else {
@@ -43,11 +62,13 @@ pub view Entry(
       {label}
       <input
         id={id}
-        value={shown}
+        value={@typing else shown}
         autocomplete="off"
         aria-invalid={@refusal is not none}
         aria-describedby="{id}-refusal"
-        on.change={enter(value)}
+        on.input={edit_text(value, event.input_type)}
+        on.keydown={press_key(event)}
+        on.blur={enter()}
         on.focus={select_all()}
         ...
       />
