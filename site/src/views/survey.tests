@@ -1,4 +1,4 @@
-import test_tabs { css, open_tab }
+import test_tabs { css, open_tab, wait }
 import ../crew
 import ../helpers {
   at, enter, refusals, output, figures, held_at, note, open_mended_sample, open_sheet, open_survey,
@@ -214,6 +214,21 @@ test "on a phone, each refusal shows just below its field" {
   expect not tab.overflows_horizontally(css("html"))
   tab.click("Undo")
   expect tab.is_disabled("Undo")
+}
+
+test "a click that leaves a refused entry still lands, and the reason then comes into view" {
+  set_time_limit(120s)
+  tab = open_survey()
+  for button in ["Rate", at(1, 1)] { tab.click(button) }
+  tab.type("Watts of P001", "x")
+  tab.point_at("Mark broken or sound", 10.0, 10.0)
+  tab.pointer_down()
+  wait(200ms)
+  tab.pointer_up()
+  wait(200ms)
+  expect tab.attribute("Mark broken or sound", "aria-pressed") == "true"
+  reason = tab.bounding_box(css("p.danger"))
+  expect reason.y + reason.height <= tab.bounding_box(css(".note")).y
 }
 
 test "undoing a larger pallet lets go of a panel that it brought" {
