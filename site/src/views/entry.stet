@@ -54,7 +54,15 @@ pub view Entry(
 
     @last_tried = desk.current
     @refusal = reason.map(why => "{subject} wasn't changed. {why}")
-    if reason is not none { Window.scroll_into_view("{id}-refusal") }
+    if reason is not none { show_refusal() }
+  }
+
+  // If she's leaving the field by a click, scrolling before its end would make it miss.
+  action show_refusal() {
+    restart if running
+
+    while document.query_selector(":active") is not none { _ = await Window.next_frame() }
+    Window.scroll_into_view("{id}-refusal")
   }
 
   <div class="entry">
