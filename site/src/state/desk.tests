@@ -245,6 +245,34 @@ test "Restore keeps the work that it replaces, and can be undone" {
   expect tab.texts(css("#storm")) == ["No. 2"] and tab.is_checked("Strip 3A")
 }
 
+// East field has been brought back in place of storm no. 2, and that has been undone.
+fn open_with_restore_undone() -> BrowserTab {
+  tab = open_survey()
+  tab.click("New survey")
+  enter(tab, "Site name", "East field")
+  for button in [at(1, 6), "Plan", "New storm", "Strip 1A", "Restore", "Undo"] { tab.click(button) }
+  expect title(tab)[1] == "No. 2" and tab.is_checked("Strip 1A")
+  tab
+}
+
+test "undoing a Restore leaves its plan in Restore, even after an edit and a reload" {
+  set_time_limit(120s)
+  tab = open_with_restore_undone()
+  tab.click("Strip 1B")
+  tab.reload()
+  tab.click("Restore")
+  expect title(tab)[0] == "East field" and held_at(tab, 1, 6) == "P006, broken"
+}
+
+test "redoing a Restore is like pressing it again" {
+  set_time_limit(120s)
+  tab = open_with_restore_undone()
+  tab.click("Redo")
+  expect title(tab)[0] == "East field"
+  tab.click("Restore")
+  expect title(tab)[1] == "No. 2" and tab.is_checked("Strip 1A")
+}
+
 test "Restore brings back the plan that was replaced last, even if this tab didn't hear of it" {
   first = open_tab("/")
   for button in ["Strip 1A", "Start over"] { first.click(button) }
