@@ -24,7 +24,7 @@ It runs in the browser with no server, and saves the plan there. It's written in
 3. Select each stripped string, and press **Fill with new**.
 4. Open **Move sheet** to walk through the moves on the map, print them, or download them.
 
-The charts show output recovered against panels handled and distance carried, beside two other plans: a new panel in every hole, and the page's own suggestion. The suggestion is a rule of thumb, so you may do better. **New storm** invents another block. **Restore** brings back the last plan of yours that was replaced, even after a reload.
+The charts show output recovered against panels handled and distance carried, beside two other plans: a new panel in every hole, and the page's own suggestion. The suggestion is a rule of thumb, so you may do better. **New storm** invents another block. **Restore** brings back the last plan of yours that was replaced, even after a reload. Undoing a Restore leaves the plan that it had brought back in Restore, even after more edits or a reload, and redoing it is like pressing Restore again. So pressing Restore, and undoing or redoing that, never loses either of your two plans.
 
 The arrow keys select, Enter picks up and puts down, and Escape lets go. On a touch screen, rest a finger on a panel to lift it.
 
@@ -131,6 +131,7 @@ In `crew.tests`, a crew follows the sheet's words, and compares the result with 
 - *Recovered* is the output above what the storm left. *Handled* counts each panel once. *Carried* is the walk with a panel in hand, along the rows and aisles, and leaves out the walk back.
 - The pallet came after the storm, so a saved plan with a new panel that's broken, or hasn't the pallet's rating, isn't read.
 - Undo goes back 500 steps. A reload, or an edit in another tab, keeps the plan but clears its history. **Restore** only keeps her own work, so an untouched storm or the page's suggestion for one doesn't take its place. Her own survey does, with one exception: **Start over** and **Suggest a plan** don't push out moves that she made by hand on that same survey, unless they replace newer ones.
+- Undoing **New storm**, **New survey**, **Start over** or **Suggest a plan** leaves Restore alone, and redoing one gives Restore what it held at that undo. Restore still holds just one plan. So if she undoes one of those and goes on back through a Restore, the plan that was brought back takes the later one's place.
 - A tab that has missed another's edit makes its own on the newest plan. If that's for a different storm, or its survey has been corrected, it only catches up.
 - Typing that leaves a field just as it's saved doesn't count, so Ctrl+Z then undoes. Undo and Redo in the browser's own menus change nothing that's saved, and at most drop her typing.
 - Enter puts a panel where the forecast says, whether the keys or the mouse chose that place.

@@ -14,7 +14,14 @@ import ../rules/sheet
 import ../rules/sheet_lines
 import ../rules/storm { storm_count }
 
-var history = History<Plan>.new(max_steps: 500)
+// What put a plan on the desk, which decides what Undo and Redo do to the one in Restore.
+type Cause = editing | replacing | restoring
+
+// The desk as she left it, by an edit, an undo or a redo.
+data Version { plan: Plan, cause: Cause, in_restore: Plan? }
+
+var history = History<Version>.new(max_steps: 500)
+var latest_cause = Cause.editing
 
 // What the latest edit did.
 pub var news =
@@ -27,7 +34,8 @@ live saved =
   storage.slot("plan", @saved_earlier.value, area: :unsent, on.outside_change: follow_other_tab())
 
 // The last plan of hers that was replaced. Unlike the history, it outlasts a reload.
-live replaced = storage.slot<Plan?>("replaced", none, area: :unsent)
+live replaced =
+  storage.slot<Plan?>("replaced", none, area: :unsent, on.outside_change: follow_other_tab())
 
 pub live current = @saved.value
 pub live as_found = @current.untouched()
@@ -49,11 +57,20 @@ fn follow_other_tab() {
   @news = "The plan was changed in another tab, or recovered after a crash."
 }
 
+fn catch_up() {
+  @saved.read_again()
+  @replaced.read_again()
+}
+
+fn version_of(plan: Plan) -> Version {
+  Version { plan, cause: @latest_cause, in_restore: @replaced.value }
+}
+
 // Returns the plan as it was. If another tab has gone on to a different storm or survey, the edit
 // was meant for other panels, so this leaves it out and returns none.
-fn change(make_change: pure fn(edit Plan)) -> Plan? {
+fn change(make_change: pure fn(edit Plan), cause: Cause = :editing) -> Plan? {
   shown = copy @current
-  @saved.read_again()
+  catch_up()
   if not @current.has_survey_of(shown) { return none }
 
   before = @saved.change(edited => {
@@ -63,24 +80,46 @@ fn change(make_change: pure fn(edit Plan)) -> Plan? {
   })
 
   // An edit that changes nothing leaves no step to undo.
-  if before != @current { @history.record(before) }
+  if before != @current {
+    @history.record(version_of(before))
+    @latest_cause = cause
+  }
+
   before
 }
 
 pub fn undo_edit() {
-  @saved.read_again()
-  var restored = copy @current
-  if not @history.undo(edit restored) { return }
-  @saved.set(restored)
+  catch_up()
+  var version = version_of(@current)
+  if not @history.undo(edit version) { return }
+  if @latest_cause == :restoring { @replaced.set(copy @current) }
+  go_to(version)
   @news = "Undone."
 }
 
 pub fn redo_edit() {
-  @saved.read_again()
-  var restored = copy @current
-  if not @history.redo(edit restored) { return }
-  @saved.set(restored)
+  catch_up()
+  var version = version_of(@current)
+  if not @history.redo(edit version) { return }
+  match version.cause {
+    :editing => {}
+    // Undoing an earlier Restore may have changed what it holds.
+    :replacing => @replaced.set(version.in_restore)
+    // Restore now holds another plan than it brought back, and that one mustn't be lost.
+    :restoring if @can_restore and @replaced.value != version.plan => {
+      @history.undo(edit version)
+      return restore()
+    }
+    :restoring => keep_if_hers(copy @current, version.plan)
+  }
+
+  go_to(version)
   @news = "Redone."
+}
+
+fn go_to(version: Version) {
+  @saved.set(version.plan)
+  @latest_cause = version.cause
 }
 
 pub fn put(panel: PanelId, to: Place) {
@@ -172,22 +211,34 @@ pub fn new_survey() {
 
 pub fn restore() {
   @replaced.read_again()
-  replace_plan(@replaced.value else return, "This is the last plan of yours that was replaced.")
+  replace_plan(
+    @replaced.value else return,
+    "This is the last plan of yours that was replaced.",
+    cause: :restoring,
+  )
 }
 
-fn replace_plan(next: Plan, what_it_is: Str) {
-  before = change(edited => edited = copy next) else return
+fn replace_plan(next: Plan, what_it_is: Str, cause: Cause = :replacing) {
+  before = change(edited => edited = copy next, cause: cause) else return
   @news = what_it_is
   if before == next { return }
 
-  loses_survey = before.is_own and not next.has_survey_of(before)
-  if loses_survey or has_own_moves(before) or (before.is_own and not has_kept_moves_for(before)) {
-    @replaced.set(copy before)
-  }
-
-  if loses_survey or before != before.untouched() {
+  keep_if_hers(before, next)
+  if loses_survey(before, next) or before != before.untouched() {
     toasts.show("Your plan was replaced. Undo brings it back.")
   }
+}
+
+fn keep_if_hers(before: Plan, next: Plan) {
+  if loses_survey(before, next)
+      or has_own_moves(before)
+      or (before.is_own and not has_kept_moves_for(before)) {
+    @replaced.set(copy before)
+  }
+}
+
+fn loses_survey(before: Plan, next: Plan) -> Bool {
+  before.is_own and not next.has_survey_of(before)
 }
 
 // The suggestion is only ever a press away, so it doesn't take the place of her own work.
@@ -196,6 +247,5 @@ fn has_own_moves(plan: Plan) -> Bool { plan != plan.untouched() and plan != advi
 // Her survey is her own work too, but one that's still on the desk mustn't push out the moves that
 // she made on it.
 fn has_kept_moves_for(plan: Plan) -> Bool {
-  @replaced.read_again()
   @replaced.value is some(kept) and kept.has_survey_of(plan) and has_own_moves(kept)
 }

@@ -273,6 +273,42 @@ test "redoing a Restore is like pressing it again" {
   expect title(tab)[1] == "No. 2" and tab.is_checked("Strip 1A")
 }
 
+test "redoing a Restore and what came after it keeps the plan that was replaced last" {
+  set_time_limit(120s)
+  tab = open_with_restore_undone()
+  for button in ["Redo", "Strip 2A", "New storm"] { tab.click(button) }
+  for button in ["Undo", "Redo"] {
+    for _ in 0..3 { tab.click(button) }
+  }
+
+  tab.reload()
+  tab.click("Restore")
+  expect title(tab)[0] == "East field" and tab.is_checked("Strip 2A")
+}
+
+test "redoing a Restore swaps her two plans, even if it first brought back a third" {
+  set_time_limit(120s)
+  tab = open_with_restore_undone()
+  for button in ["Redo", "Strip 2A", "New storm", "Undo", "Undo", "Restore"] { tab.click(button) }
+  expect title(tab)[0] == "East field" and tab.is_checked("Strip 2A")
+  for button in ["Undo", "Undo", "Redo", "Redo"] { tab.click(button) }
+  expect title(tab)[1] == "No. 2" and tab.is_checked("Strip 1A")
+  tab.click("Restore")
+  expect title(tab)[0] == "East field" and not tab.is_checked("Strip 2A")
+}
+
+test "a tab that missed another's replaced plan doesn't undo or redo over it" {
+  set_time_limit(120s)
+  tab = open_with_restore_undone()
+  button = each("Undo", "Redo")
+  if button == "Undo" { tab.click("Redo") }
+  work = json.encode(Plan(1, sample_survey()))
+  tab.store(:unsent, "replaced", work, is_heard: false)
+  tab.click(button)
+  expect tab.stored(:unsent, "replaced") == work
+  expect tab.is_disabled("Undo") and tab.is_disabled("Redo")
+}
+
 test "Restore brings back the plan that was replaced last, even if this tab didn't hear of it" {
   first = open_tab("/")
   for button in ["Strip 1A", "Start over"] { first.click(button) }
