@@ -1,4 +1,4 @@
-import test_tabs { css, open_tab }
+import test_tabs { BrowserTab, css, open_tab }
 import ../crew
 import ../helpers {
   held_at, load_survey, note, open_plan, open_sheet, open_survey, output, refusals, tally, title,
@@ -77,4 +77,41 @@ test "a file that breaks every panel leaves the pallet and the name, and each lo
   expect moved.all(serial => said.contains("{serial} went"))
   expect title(tab) == ["East field", "Own survey"] and tally(tab) == ["192", "96", "0"]
   expect output(tab) == "12 of 24 strings run, and give 39.36 kW"
+}
+
+fn scrap_warnings(tab: BrowserTab) -> List<Text> {
+  tab.texts(css(".move-sheet p", showing: "sound panel"))
+}
+
+test "the note and the sheet say how many sound panels a loaded file has left in scrap" {
+  set_time_limit(180s)
+  tab = open_tab("/")
+  tab.click("Suggest a plan")
+  open_sheet(tab)
+  expect scrap_warnings(tab).is_empty()
+
+  tab.click("Survey")
+  lines = List.filled_by(192, slot => {
+    "{slot / 24 + 1},{slot % 24 + 1},330,{if slot == 5 { "broken" } else { "sound" }}"
+  })
+
+  load_survey(tab, "Row,Pos,Watts,State\n{lines.join("\n")}")
+  expect note(tab)
+    == "The file lists 192 panels, and corrected 185. "
+      + "29 panels that it turned from broken to sound are still in scrap."
+
+  open_sheet(tab)
+  for is_on_paper in [true, false] {
+    tab.set_printing(is_on_paper)
+    expect tab.texts(css(".lines tbody tr")).size == 82
+    expect scrap_warnings(tab) == ["This sheet scraps 29 sound panels."]
+    warning = tab.bounding_box(css(".move-sheet p", showing: "sound panel"))
+    expect warning.y + warning.height <= tab.bounding_box(css(".lines")).y
+  }
+
+  tab.click("Undo")
+  expect scrap_warnings(tab).is_empty()
+  for button in ["Start over", "Plan", "Stock: N01, 410 W", "Put in scrap"] { tab.click(button) }
+  open_sheet(tab)
+  expect scrap_warnings(tab) == ["This sheet scraps 1 sound panel."]
 }
