@@ -54,6 +54,11 @@ pub fn open_mended_sample() -> BrowserTab { open_plan(mended_sample()) }
 
 pub fn open_sheet(tab: BrowserTab) { tab.click(css("[role=tab]", showing: "Move sheet")) }
 
+// What the open sheet says about sound panels.
+pub fn scrap_warnings(tab: BrowserTab) -> List<Text> {
+  tab.texts(css(".move-sheet p", showing: "sound panel"))
+}
+
 pub fn open_survey() -> BrowserTab {
   tab = open_tab("/")
   tab.click("Survey")

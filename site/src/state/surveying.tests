@@ -1,7 +1,7 @@
-import test_tabs { BrowserTab, css, open_tab }
+import test_tabs { css, open_tab }
 import ../crew
 import ../helpers {
-  held_at, load_survey, note, open_plan, open_sheet, open_survey, output, refusals, tally, title,
+  held_at, load_survey, note, open_plan, open_sheet, open_survey, output, refusals, scrap_warnings, tally, title,
 }
 import ../rules/advice
 import ../rules/plan { Plan }
@@ -77,10 +77,6 @@ test "a file that breaks every panel leaves the pallet and the name, and each lo
   expect moved.all(serial => said.contains("{serial} went"))
   expect title(tab) == ["East field", "Own survey"] and tally(tab) == ["192", "96", "0"]
   expect output(tab) == "12 of 24 strings run, and give 39.36 kW"
-}
-
-fn scrap_warnings(tab: BrowserTab) -> List<Text> {
-  tab.texts(css(".move-sheet p", showing: "sound panel"))
 }
 
 test "the note and the sheet say how many sound panels a loaded file has left in scrap" {

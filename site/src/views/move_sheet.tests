@@ -1,8 +1,11 @@
 import csv
+import random
 import test_tabs { BrowserTab, css, open_tab }
 import ../crew
-import ../helpers { at, carry, held_at, open_mended_sample, open_plan, open_sample, open_sheet }
-import ../rules/panels { Panel }
+import ../helpers {
+  at, carry, held_at, open_mended_sample, open_plan, open_sample, open_sheet, scrap_warnings,
+}
+import ../rules/panels { Panel, PanelId }
 import ../rules/plan { Plan }
 import ../rules/samples { sample_survey }
 
@@ -139,6 +142,34 @@ test "only a sheet that fits a new panel says that any will do" {
   tab = open_plan(plan)
   open_sheet(tab)
   expect tab.is_visible(any_will_do) == (plan.layout.places[192] == :rack(10))
+}
+
+test "any sheet says how many of its lines scrap a panel that isn't broken, if any" {
+  set_time_limit(180s)
+  var rng = random.new(each(1..=12)), plan = Plan(1, sample_survey())
+
+  // Three of these are broken, and two are new. P010 is weakened.
+  plan.correct(:rate(9, 200))
+  busy: List<PanelId> = [0, 2, 8, 9, 15, 192, 193]
+  for _ in 0..rng.between(1, 12) {
+    panel = busy[rng.below(busy.size)]
+    match rng.below(4) {
+      0 if panel < 192 => plan.correct(:mark(panel, not plan.survey[panel].is_broken))
+      1 => plan.put(panel, :rack(busy[rng.below(5)]))
+      else => plan.put(panel, :scrap)
+    }
+  }
+
+  tab = open_plan(plan)
+  open_sheet(tab)
+  rows = tab.texts(css(".lines td")).chunks(7).map(cells => (cells[3], cells[5]))
+  sound = rows.count(((panel, to)) => to == "Scrap" and not panel.ends_with("broken"))
+  said = scrap_warnings(tab)
+  expect if sound == 0 {
+    said.is_empty()
+  } else {
+    said == ["This sheet scraps {sound.with_noun("sound panel", "sound panels")}."]
+  }
 }
 
 test "the title block and the sheet name the site, and say whose survey it is" {

@@ -1,0 +1,39 @@
+import random
+import ./advice
+import ./block { Slot }
+import ./panels { Panel }
+
+// A storm with some of its panels scrapped, and a file that lists anything from none to all.
+fn plan_and_file(seed: Int) -> (Plan, Map<Slot, Panel>) {
+  var rng = random.new(seed), listed = Map<Slot, Panel>()
+  var plan = Plan.for_storm(rng.between(1, 999))
+  if rng.below(2) == 0 { plan = advice.patched(plan) }
+  for _ in 0..rng.below(40) { plan.put(rng.below(224), :scrap) }
+
+  percent_listed = [0, 3, 50, 97, 100][rng.below(5)]
+  for slot in 0..192 {
+    if rng.below(100) < percent_listed {
+      listed[slot] = Panel { watts: rng.between(1, 999), is_broken: rng.below(4) == 0 }
+    }
+  }
+
+  (plan, listed)
+}
+
+// The number that begins each of the note's sentences that has these words.
+fn counts_said(plan: Plan, listed: Map<Slot, Panel>, words: Str) -> List<Int?> {
+  var after = copy plan
+  after.correct(:load(listed))
+  said = sentences(plan, :load(listed), after).filter(sentence => sentence.contains(words))
+  said.map(sentence => sentence.cut(' ').0.to_int())
+}
+
+test "after any file, the note counts the scrapped panels that it turned sound, if any" {
+  (plan, listed) = plan_and_file(each(0..200))
+  revived = plan.layout.panels_in(:scrap).count(panel => {
+    plan.survey[panel].is_broken and listed.get(Slot(panel))?.is_broken == false
+  })
+
+  said = counts_said(plan, listed, "still in scrap")
+  expect if revived == 0 { said.is_empty() } else { said == [revived] }
+}
