@@ -22,7 +22,7 @@ It runs in the browser with no server, and saves the plan there. It's written in
 1. Tick **strip** on the strings that will give up their survivors.
 2. Drag those onto the broken panels and gaps elsewhere. While a panel is in hand, the page says what dropping it would do. Or select a gap, and choose one of its best matches.
 3. Select each stripped string, and press **Fill with new**.
-4. Open **Move sheet** to walk through the moves on the map, print them, or download them.
+4. Open **Move sheet** to walk through the moves on the map, print them, or download them. A sheet that scraps any sound panel says how many, above its lines, on screen and on paper. Weakened and new panels count as sound.
 
 The charts show output recovered against panels handled and distance carried, beside two other plans: a new panel in every hole, and the page's own suggestion. The suggestion is a rule of thumb, so you may do better. **New storm** invents another block. **Restore** brings back the last plan of yours that was replaced, even after a reload. Undoing a Restore leaves the plan that it had brought back in Restore, even after more edits or a reload, and redoing it is like pressing Restore again. So pressing Restore, and undoing or redoing that, never loses either of your two plans.
 
@@ -55,7 +55,7 @@ A click, a tap, Enter or Space marks a panel. With **Rate** chosen above the map
 
 - **Her plan carries on.** A correction changes no tick, and every position that had a new panel still has one. The only original to move is a newly broken one that the plan had put in another position or in stock. That goes to scrap, and the note names it and any gap.
 - **The pallet grows and shrinks in stock,** so its count can't go below the new panels on racks and in scrap. Their labels always run from N01 to the count.
-- **Save survey** downloads the 192 originals as `Row,Pos,Watts,State`. **Load survey** applies any of those lines as one step. One bad line refuses the whole file, and the page gives its number.
+- **Save survey** downloads the 192 originals as `Row,Pos,Watts,State`. **Load survey** applies any of those lines as one step. One bad line refuses the whole file, and the page gives its number. The plan carries on through a file too, so the note says how many of the panels that it turned from broken to sound are still in scrap, if any.
 - **A survivor is weakened** when it's under 90% of the fourth-highest rating found in its string, broken panels included. Shades follow her ratings.
 - **Suggest a plan** runs as many strings as the sound panels allow. It never leaves the pallet short, and never recovers less than Patch in place, which goes row by row until the pallet runs out.
 - **Start over** and **Suggest a plan** keep her survey. For **Restore** it's her own work, even with no moves.
@@ -98,6 +98,7 @@ The sheet (`sheet.stet`, `sheet_order.stet`, `rings.stet`):
 
 - **Followed in order, the sheet produces exactly the map.** Each move finds its panel where it says, and none goes to an occupied position. There's a sheet for any map, and it's worked out from the map alone, so undoing moves can't spoil it.
 - It lifts just the panels that have to move, and never scraps one that the map doesn't.
+- **The panels that its warning counts are just the sound ones that it scraps,** each counted once (`plan.stet`). That the warning is shown, on screen and on paper, is only tested.
 - Each panel goes straight to its last place, unless it's in a ring of panels that wait on each other. Just one panel of a ring, the lowest-numbered, goes by way of the stock.
 - **Putting the moves in order adds none and loses none.**
 - The page first sorts the lines one string at a time. Each string goes position by position, and clears each before filling it. Lines with no string come last. If a crew can follow that order, the sheet has it.

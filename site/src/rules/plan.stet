@@ -220,6 +220,23 @@ pub fn Plan.pallet(self) -> List<PanelId> {
   @layout.panels_in(:stock).filter(is_new)
 }
 
+// Weakened and new panels count as sound.
+pub fn Plan.sound_in_scrap(self) -> List<PanelId> {
+  claim every panel: PanelId {
+    result.has(panel) == (@layout.places.get(panel) == :scrap and not @survey[panel].is_broken)
+  }
+
+  claim result.all_distinct(panel => panel)
+
+  @layout.panels_in(:scrap).filter(panel => not @survey[panel].is_broken)
+}
+
+// The sheet's warning counts those, so they have to be just the sound panels that its lines scrap.
+pub proof fn warning_counts_what_the_sheet_scraps(plan: Plan, panel: PanelId) {
+  spec is_scrapped = any move in sheet.moves_for(plan.layout) { move.panel == panel and move.to == :scrap }
+  claim plan.sound_in_scrap().has(panel) == (is_scrapped and not plan.survey[panel].is_broken)
+}
+
 // Whether each of these strings has eight new panels.
 pub spec fn Plan.has_only_new_in(self, strings: [StringId]) -> Bool {
   every slot: Slot {

@@ -4,9 +4,11 @@ import ./corrections { Correction }
 import ./panels { serial }
 import ./plan { Plan }
 
-// The first sentence says what was corrected. There's then one for each panel that went to scrap.
+// The first sentence says what was corrected. A file's warnings come next, where a long note won't
+// hide them, and then a sentence for each panel that went to scrap.
 pub fn sentences(before: Plan, correction: Correction, after: Plan) -> List<Text> {
   var said: List<Text> = [what_changed(before, correction, after)]
+  if correction is :load(_) { said += file_warnings(before, after) }
   for panel in 0..slot_count {
     was = before.layout.places[panel]
     if was == after.layout.places[panel] { continue }
@@ -15,6 +17,19 @@ pub fn sentences(before: Plan, correction: Correction, after: Plan) -> List<Text
     } else {
       said.push("{serial(panel)} went to scrap, and left a gap at {was.label().lower_ascii()}.")
     }
+  }
+
+  said
+}
+
+fn file_warnings(before: Plan, after: Plan) -> List<Text> {
+  var said = List<Text>()
+  revived = after.sound_in_scrap().count(panel => before.survey[panel].is_broken)
+  if revived > 0 {
+    verb = if revived == 1 { "is" } else { "are" }
+    said.push(
+      "{revived.with_noun("panel", "panels")} that it turned from broken to sound {verb} still in scrap."
+    )
   }
 
   said

@@ -156,11 +156,9 @@ pub fn finish() {
   }
 
   holes = advice.holes(@current).size
-  has_sound_scrap =
-    @current.layout.panels_in(:scrap).any(panel => not @current.survey[panel].is_broken)
   @news = if holes == 0 {
     "Every string is whole. Swap or move panels to see if you can do better."
-  } else if has_sound_scrap {
+  } else if not @current.sound_in_scrap().is_empty() {
     "The stock ran out with {holes} still to mend. Take the sound panels back out of scrap."
   } else {
     "The stock ran out with {holes} still to mend. There aren't enough sound panels for every string."

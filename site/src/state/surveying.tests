@@ -1,7 +1,8 @@
 import test_tabs { css, open_tab }
 import ../crew
 import ../helpers {
-  held_at, load_survey, note, open_plan, open_sheet, open_survey, output, refusals, scrap_warnings, tally, title,
+  held_at, load_survey, note, open_plan, open_sheet, open_survey, output, refusals, scrap_warnings,
+  tally, title,
 }
 import ../rules/advice
 import ../rules/plan { Plan }

@@ -4,7 +4,7 @@ header { display: flex; align-items: center; gap: 6px }
 h2 { flex: 1 }
 p { margin: 0; font-size: 13px }
 .site { font: 700 13px var(--lettering); overflow-wrap: anywhere }
-.unfinished { padding: 5px 8px; background: var(--broken-wash); color: var(--broken) }
+.wasteful, .unfinished { padding: 5px 8px; background: var(--broken-wash); color: var(--broken) }
 
 .lines { min-height: 0 }
 .lines :global(table) { font-size: 12px }

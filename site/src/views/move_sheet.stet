@@ -31,6 +31,7 @@ fn download() {
 
 pub view MoveSheet() {
   live dead = block.strings.filter(string => desk.current.string_watts(string) == 0)
+  live wasted = desk.current.sound_in_scrap().size
 
   <section class="move-sheet" aria-label="Sheet for the crew">
     <header>
@@ -57,6 +58,11 @@ pub view MoveSheet() {
       </p>
       if desk.moves.any(move => move.job() == :fit_new) {
         <p><b>"Any new panel will do,"</b> " since the N numbers are only the map's labels."</p>
+      }
+      if @wasted > 0 {
+        <p class="wasteful">
+          <b>"This sheet scraps {@wasted.with_noun("sound panel", "sound panels")}."</b>
+        </p>
       }
       if not @dead.is_empty() {
         <p class="unfinished">
