@@ -112,3 +112,20 @@ test "the note and the sheet say how many sound panels a loaded file has left in
   open_sheet(tab)
   expect scrap_warnings(tab) == ["This sheet scraps 1 sound panel."]
 }
+
+test "the note says how many broken panels a file left out, and how to start without them" {
+  set_time_limit(180s)
+  file = "Row,Pos,Watts,State\n1,6,330,broken\n2,2,330,broken\n"
+  tab = open_survey()
+  load_survey(tab, file)
+  expect tab.texts(css("#as-found"))[0].starts_with("31 panels are broken.")
+  expect note(tab)
+    == "The file lists 2 panels, and corrected 2. 29 broken panels aren't in the file. "
+      + "To start from an undamaged block, press New survey and load the file again."
+
+  tab.click("New survey")
+  load_survey(tab, file)
+  expect tab.texts(css("#as-found"))
+    == ["2 panels are broken. 22 of 24 strings run, and give 58.08 kW."]
+  expect note(tab) == "The file lists 2 panels, and corrected 2."
+}
