@@ -37,3 +37,16 @@ test "after any file, the note counts the scrapped panels that it turned sound, 
   said = counts_said(plan, listed, "still in scrap")
   expect if revived == 0 { said.is_empty() } else { said == [revived] }
 }
+
+test "after any file, on any survey, the note counts the broken panels that it doesn't list" {
+  (drawn, listed) = plan_and_file(each(0..200))
+  var plan = drawn
+  if each(false, true) { plan.correct(:name("East field")) }
+  left_out = List
+    .filled_by(192, slot => Slot(slot))
+    .count(slot => plan.survey[slot].is_broken and not listed.has(slot))
+
+  said = counts_said(plan, listed, "in the file")
+  expect if left_out == 0 { said.is_empty() } else { said == [left_out] }
+  expect counts_said(plan, listed, "New survey").size == said.size
+}
