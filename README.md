@@ -56,6 +56,7 @@ A click, a tap, Enter or Space marks a panel. With **Rate** chosen above the map
 - **Her plan carries on.** A correction changes no tick, and every position that had a new panel still has one. The only original to move is a newly broken one that the plan had put in another position or in stock. That goes to scrap, and the note names it and any gap.
 - **The pallet grows and shrinks in stock,** so its count can't go below the new panels on racks and in scrap. Their labels always run from N01 to the count.
 - **Save survey** downloads the 192 originals as `Row,Pos,Watts,State`. **Load survey** applies any of those lines as one step. One bad line refuses the whole file, and the page gives its number. The plan carries on through a file too, so the note says how many of the panels that it turned from broken to sound are still in scrap, if any.
+- **The page can't know whether a file is all of her damage,** so a panel that it doesn't list stays as it was, even if a storm invented its damage. On any survey, the note says how many broken panels remain that the file doesn't list. It adds that, to start from an undamaged block, she can press **New survey** and load the file again.
 - **A survivor is weakened** when it's under 90% of the fourth-highest rating found in its string, broken panels included. Shades follow her ratings.
 - **Suggest a plan** runs as many strings as the sound panels allow. It never leaves the pallet short, and never recovers less than Patch in place, which goes row by row until the pallet runs out.
 - **Start over** and **Suggest a plan** keep her survey. For **Restore** it's her own work, even with no moves.

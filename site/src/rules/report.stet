@@ -1,14 +1,14 @@
 // Says what a correction did, to the survey and to her plan.
-import ./block { slot_count, string_name }
+import ./block { Slot, slot_count, string_name }
 import ./corrections { Correction }
-import ./panels { serial }
+import ./panels { Panel, serial }
 import ./plan { Plan }
 
 // The first sentence says what was corrected. A file's warnings come next, where a long note won't
 // hide them, and then a sentence for each panel that went to scrap.
 pub fn sentences(before: Plan, correction: Correction, after: Plan) -> List<Text> {
   var said: List<Text> = [what_changed(before, correction, after)]
-  if correction is :load(_) { said += file_warnings(before, after) }
+  if correction is :load(listed) { said += file_warnings(before, listed, after) }
   for panel in 0..slot_count {
     was = before.layout.places[panel]
     if was == after.layout.places[panel] { continue }
@@ -22,14 +22,20 @@ pub fn sentences(before: Plan, correction: Correction, after: Plan) -> List<Text
   said
 }
 
-fn file_warnings(before: Plan, after: Plan) -> List<Text> {
+fn file_warnings(before: Plan, listed: Map<Slot, Panel>, after: Plan) -> List<Text> {
   var said = List<Text>()
   revived = after.sound_in_scrap().count(panel => before.survey[panel].is_broken)
   if revived > 0 {
-    verb = if revived == 1 { "is" } else { "are" }
-    said.push(
-      "{revived.with_noun("panel", "panels")} that it turned from broken to sound {verb} still in scrap."
-    )
+    (noun, verb) = if revived == 1 { ("panel", "is") } else { ("panels", "are") }
+    said.push("{revived} {noun} that it turned from broken to sound {verb} still in scrap.")
+  }
+
+  // The page can't know whether the file is all of her damage, or the rest was invented.
+  unlisted = block.strings.flat_map(block.slots_of)
+    .count(slot => after.survey[slot].is_broken and not listed.has(slot))
+  if unlisted > 0 {
+    said.push("{unlisted.with_noun("broken panel isn't", "broken panels aren't")} in the file.")
+    said.push("To start from an undamaged block, press New survey and load the file again.")
   }
 
   said

@@ -1,7 +1,5 @@
 import random
 import ./advice
-import ./block { Slot }
-import ./panels { Panel }
 
 // A storm with some of its panels scrapped, and a file that lists anything from none to all.
 fn plan_and_file(seed: Int) -> (Plan, Map<Slot, Panel>) {

@@ -20,7 +20,9 @@ test "a file is loaded as one step, and a saved one brings the survey back" {
     tab,
     ["row,pos,watts,state", "1, 9, 318, BROKEN", "", `"1","1","296","sound"`].join("\n"),
   )
-  expect note(tab) == "The file lists 2 panels, and corrected 2."
+  expect note(tab)
+    == "The file lists 2 panels, and corrected 2. 29 broken panels aren't in the file. "
+      + "To start from an undamaged block, press New survey and load the file again."
   expect output(tab).ends_with("26.38 kW") and held_at(tab, 1, 1) == "P001, 296 W"
   tab.click("Undo")
   expect output(tab).ends_with("29.12 kW") and tab.is_disabled("Undo")
