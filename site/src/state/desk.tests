@@ -337,6 +337,42 @@ test "her survey is her own work, even with no moves or only the suggested ones"
   expect tab.stored(:unsent, "plan") == work
 }
 
+// She has moved a panel on storm no. 1, and then pressed New survey.
+fn open_blank_survey() -> BrowserTab {
+  tab = open_tab("/")
+  carry(tab, at(1, 1), at(1, 23))
+  for button in ["Survey", "New survey"] { tab.click(button) }
+  tab
+}
+
+fn restore_after_new_storm(tab: BrowserTab) {
+  tab.click("New storm")
+  tab.reload()
+  tab.click("Restore")
+}
+
+test "neither a blank survey nor the suggestion for it pushes her plan out of Restore" {
+  set_time_limit(120s)
+  tab = open_blank_survey()
+  if each(false, true) { tab.click("Suggest a plan") }
+  restore_after_new_storm(tab)
+  expect title(tab)[1] == "No. 1" and tab.is_visible("Move sheet (2)")
+}
+
+test "a new survey is her work once it has a correction, a tick or a move of her own" {
+  set_time_limit(120s)
+  tab = open_blank_survey()
+  match each(0..3) {
+    0 => tab.click(at(1, 6))
+    1 => for button in ["Plan", "Strip 1A"] { tab.click(button) }
+    else => for button in ["Plan", at(1, 6), "To stock"] { tab.click(button) }
+  }
+
+  work = tab.stored(:unsent, "plan")
+  restore_after_new_storm(tab)
+  expect title(tab)[0] == "My block" and tab.stored(:unsent, "plan") == work
+}
+
 test "Restore brings back the suggested moves on her own survey" {
   tab = open_survey()
   for button in [at(1, 9), "Suggest a plan"] { tab.click(button) }
