@@ -28,7 +28,10 @@ fn is_a_press_from(plan: Plan, survey: Plan) -> Bool {
   plan == survey.untouched() or plan == advice.suggested(survey)
 }
 
-fn is_her_work(plan: Plan) -> Bool { not is_a_press_from(plan, Plan.for_storm(plan.storm)) }
+fn is_her_work(plan: Plan) -> Bool {
+  not is_a_press_from(plan, Plan.for_storm(plan.storm))
+    and not is_a_press_from(plan, Plan.for_new_survey(plan.storm))
+}
 
 // Her work is kept, unless it's still only a press away, and nothing else takes its place.
 fn expect_work_kept(before: Saved, after: Saved) {
@@ -63,7 +66,7 @@ fn Session.press(edit self, tab: BrowserTab, button: Str) {
 }
 
 fn is_replacement(button: Str) -> Bool {
-  button is "Restore" | "New storm" | "Start over" | "Suggest a plan"
+  button is "Restore" | "New storm" | "New survey" | "Start over" | "Suggest a plan"
 }
 
 fn Session.undo(edit self, tab: BrowserTab) {
@@ -97,7 +100,7 @@ fn Session.redo(edit self, tab: BrowserTab) {
 }
 
 fn Session.take_step(edit self, tab: BrowserTab, edit rng: Rng) {
-  match rng.below(20) {
+  match rng.below(23) {
     0..=3 => @press(tab, "Restore")
     4..=7 => @press(tab, ["New storm", "Start over", "Suggest a plan"][rng.below(3)])
     8..=10 => {
@@ -108,7 +111,11 @@ fn Session.take_step(edit self, tab: BrowserTab, edit rng: Rng) {
       tab.click("Survey")
       @press(tab, at(1, 1))
     }
-    13 => {
+    13..=15 => {
+      tab.click("Survey")
+      @press(tab, "New survey")
+    }
+    16 => {
       tab.reload()
       expect saved_in(tab) == @now
       (@past, @future) = ([], [])
