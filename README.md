@@ -59,7 +59,7 @@ A click, a tap, Enter or Space marks a panel. With **Rate** chosen above the map
 - **The page can't know whether a file is all of her damage,** so a panel that it doesn't list stays as it was, even if a storm invented its damage. On any survey, the note says how many broken panels remain that the file doesn't list. It adds that, to start from an undamaged block, she can press **New survey** and load the file again.
 - **A survivor is weakened** when it's under 90% of the fourth-highest rating found in its string, broken panels included. Shades follow her ratings.
 - **Suggest a plan** runs as many strings as the sound panels allow. It never leaves the pallet short, and never recovers less than Patch in place, which goes row by row until the pallet runs out.
-- **Start over** and **Suggest a plan** keep her survey. For **Restore** it's her own work, even with no moves.
+- **Start over** and **Suggest a plan** keep her survey. For **Restore** it's her own work, even with no moves, unless it's just as **New survey** gives it. That counts like an untouched storm, so neither it nor the page's suggestion for it takes the place of her plan. With a correction, a tick or a move of her own, it's her work.
 
 ## The rules
 
@@ -132,12 +132,12 @@ In `crew.tests`, a crew follows the sheet's words, and compares the result with 
 - However a panel wanders on the map, the sheet takes it straight to its last place. Where panels wait on each other in a ring, as in a swap, one of them waits in stock.
 - *Recovered* is the output above what the storm left. *Handled* counts each panel once. *Carried* is the walk with a panel in hand, along the rows and aisles, and leaves out the walk back.
 - The pallet came after the storm, so a saved plan with a new panel that's broken, or hasn't the pallet's rating, isn't read.
-- Undo goes back 500 steps. A reload, or an edit in another tab, keeps the plan but clears its history. **Restore** only keeps her own work, so an untouched storm or the page's suggestion for one doesn't take its place. Her own survey does, with one exception: **Start over** and **Suggest a plan** don't push out moves that she made by hand on that same survey, unless they replace newer ones.
+- Undo goes back 500 steps. A reload, or an edit in another tab, keeps the plan but clears its history. **Restore** only keeps her own work, so an untouched storm, a blank survey or the page's suggestion for either doesn't take its place. Her own survey does, with one exception: **Start over** and **Suggest a plan** don't push out moves that she made by hand on that same survey, unless they replace newer ones.
 - Undoing **New storm**, **New survey**, **Start over** or **Suggest a plan** leaves Restore alone, and redoing one gives Restore what it held at that undo. Restore still holds just one plan. So if she undoes one of those and goes on back through a Restore, the plan that was brought back takes the later one's place.
 - A tab that has missed another's edit makes its own on the newest plan. If that's for a different storm, or its survey has been corrected, it only catches up.
 - Typing that leaves a field just as it's saved doesn't count, so Ctrl+Z then undoes. Undo and Redo in the browser's own menus change nothing that's saved, and at most drop her typing.
 - Enter puts a panel where the forecast says, whether the keys or the mouse chose that place.
-- A correction that changes nothing leaves no step to undo, and a storm keeps its number. One that's corrected and then corrected back is still "Own survey". **New storm** goes on from the last storm's number.
+- A correction that changes nothing leaves no step to undo, and a storm keeps its number. One that's corrected and then corrected back is still "Own survey". A new survey that's corrected back to blank counts as blank. **New storm** goes on from the last storm's number.
 - Rating a string rates the eight panels that were found in it, broken or not, wherever the plan has put them.
 - A smaller pallet loses the highest labels that are in stock, and the rest close up in order. Spaces around a site's name are dropped, and her own survey's downloads are named after the site.
 - A file's header has to be its first line that isn't blank, with the columns in that order. A line of nothing but commas is a bad line.

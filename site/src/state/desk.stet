@@ -230,13 +230,18 @@ fn replace_plan(next: Plan, what_it_is: Str, cause: Cause = :replacing) {
 fn keep_if_hers(before: Plan, next: Plan) {
   if loses_survey(before, next)
       or has_own_moves(before)
-      or (before.is_own and not has_kept_moves_for(before)) {
+      or (has_own_survey(before) and not has_kept_moves_for(before)) {
     @replaced.set(copy before)
   }
 }
 
 fn loses_survey(before: Plan, next: Plan) -> Bool {
-  before.is_own and not next.has_survey_of(before)
+  has_own_survey(before) and not next.has_survey_of(before)
+}
+
+// A survey that's just as New survey gives it has nothing of hers in it, like an untouched storm.
+fn has_own_survey(plan: Plan) -> Bool {
+  plan.is_own and not plan.has_survey_of(Plan.for_new_survey(plan.storm))
 }
 
 // The suggestion is only ever a press away, so it doesn't take the place of her own work.
