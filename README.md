@@ -14,6 +14,9 @@ It runs in the browser with no server, and saves the plan there. It's written in
 - **Any new panel will do,** since the N numbers are only the map's labels. A sheet that fits one says so once, on screen and on paper. Its lines and its download still give the numbers.
 - **A swap goes by way of the stock,** since there are only three kinds of place. The distance beside a best match is the straight walk from where the panel was found, and leaves that detour out.
 - **One replaced plan is enough.** Restore brings back the one that was replaced last, in whichever tab.
+- **Any correction, even of the name, makes it a different survey for Restore,** so the suggestion for it can push out moves that she made before. One replaced plan is still enough.
+- **The order of the sheet gives way** as [below](#the-order-of-the-sheet). Among strings that are worked as one, the quickest string's lines go first.
+- **A phone's sheet leaves out the Job column.** That's any window up to 500 wide, and it keeps String.
 - **The inspector on a phone stays as it is,** over the lower rows until she scrolls.
 - **The decisions about her own survey stand.** The suggestion stays a rule of thumb, and **Do steps 2 and 3 for me** refuses a short pallet even if it has fewer than eight panels.
 
@@ -42,7 +45,7 @@ The crew finishes one string before it starts the next, with the quick ones firs
 **That order gives way where it would send a panel to an occupied position,** which the brief forbids. A panel that goes to another position is lifted by a line of the string that it goes into, and that line may come later. Only then:
 
 - **A string waits** for any string that takes a panel from a position that it has to fill. The next string is the quickest that isn't waiting. So in a swap between 1A and 2A, 1A's two lines come before 2A's one.
-- **Strings that wait on each other are worked as one,** and their lines are counted together. No other string is ever split.
+- **Strings that wait on each other are worked as one,** and their lines are counted together. Among them, the quickest string's lines go first. No other string is ever split.
 - **A line waits** until its position is clear, and meanwhile the crew goes on with the lines after it.
 
 A string has to wait in the suggestions for 14 of the 999 storms, such as no. 131. None of them splits a string.
@@ -118,14 +121,13 @@ Working out the sheet, replaying it, putting a panel, filling a string, making a
 
 ### Only tested
 
-Apart from the one about Print, the proofs stop at `rules/`. Nothing proves that the page passes those functions the right plan, or draws what they return. So dragging, undo, saving, sharing between tabs, the charts, the walk-through's controls, the table, the download and printing are only tested. So are the invented damage, the rest of the suggestions, which panels are weakened, the shades, reading what she types, the order of the new panels' labels, how finishing mends the unticked strings, the numbers in the note and the Refill step, the output with nothing broken, and the words for a row, a position, a string and a panel. The proofs take from the code where each panel was found, which ones are new and which string a position is in, so those are only tested too.
+Apart from the one about Print, the proofs stop at `rules/`. Nothing proves that the page passes those functions the right plan, or draws what they return. So dragging, undo, Restore, saving, sharing between tabs, the charts, the walk-through's controls, the table, the download and printing are only tested. So are the invented damage, the rest of the suggestions, which panels are weakened, the shades, reading what she types, the order of the new panels' labels, how finishing mends the unticked strings, the numbers in the note and the Refill step, the output with nothing broken, and the words for a row, a position, a string and a panel. The proofs take from the code where each panel was found, which ones are new and which string a position is in, so those are only tested too.
 
-In `crew.tests`, a crew follows the sheet's words, and compares the result with the map and the yard on the screen. It does that after each line of a walk-through, and after rounds of random clicks. `session.tests` also sets the page beside a plain model, after each step of three seeded sessions of edits, undo and redo, and three more with corrections, and at both ends of the 500 steps of undo. All 999 storms are checked to have the suggestions, moves and shades that they had before surveys could be corrected. `earlier_sheet.tests` keeps the sheet as it was before it went by strings, and 2,000 random maps are checked to have its moves. `sheet_order.tests` sets the order of 1,000 of them beside plain models of the rules above. A sheet of 384 lines, in which every panel moves, is shown, downloaded and laid out for printing. `test/real_browser.py` needs Python and Chromium. It presses Print part way through a walk-through, and kills the browser after some edits.
+In `crew.tests`, a crew follows the sheet's words, and compares the result with the map and the yard on the screen. It does that after each line of a walk-through, and after rounds of random clicks. `session.tests` also sets the page beside a plain model, after each step of three seeded sessions of edits, undo and redo, and three more with corrections, and at both ends of the 500 steps of undo. All 999 storms are checked to have the suggestions, moves and shades that they had before surveys could be corrected. `earlier_sheet.tests` keeps the sheet as it was before it went by strings, and 2,000 random maps are checked to have its moves. `sheet_order.tests` sets the order of 1,000 of them beside plain models of the rules above. A sheet of 384 lines, in which every panel moves, is shown, downloaded and laid out for printing. `restore.tests` reads back both saved plans after each press of three random sessions of replacing, restoring, undoing and redoing. `keys.tests` sets the Survey tab's fields beside a model in Chromium, with real keys, through three sessions of typing, undo and redo. `report.tests` checks the note's warnings for 200 plans and files. `test/real_browser.py` needs Python and Chromium. It presses Print part way through a walk-through, tries the browser's own Undo in a field, and kills the browser after some edits.
 
 ## Where the brief was silent
 
 - A panel that's put on a sound one swaps with it. If it came from stock or scrap, the other goes to stock.
-- A window up to 500 wide leaves out the sheet's Job column, and keeps String.
 - Stripping a string only marks it. Filling it sends any survivors that are left to stock, and is refused if the pallet hasn't enough for the whole string.
 - If there are panels to spare, **Do steps 2 and 3 for me** treats the most weakened ones as donors, and only fits one again where it's the best match.
 - Pressing **Do steps 2 and 3 for me** lets go of a panel that's in hand, even if the pallet is short, so that the note can be read.
