@@ -89,6 +89,15 @@ test "typing that leaves a field as it's saved doesn't hold up Ctrl+Z" {
   expect tally(tab)[1] == "32" and tab.is_enabled("Redo")
 }
 
+test "Escape still closes a panel's fields, and takes none of their typing" {
+  set_time_limit(120s)
+  tab = open_survey_in_chromium()
+  for button in ["Rate", at(1, 1)] { tab.click(button) }
+  tab.type("Watts of P001", "250")
+  tab.press("escape")
+  expect tab.count(css("#panel-rating")) == 0 and held_at(tab, 1, 1) == "P001, 330 W"
+}
+
 table Field | id: Str {
   panel     | "panel-rating"
   string    | "string-rating"
