@@ -26,15 +26,16 @@ fn file_warnings(before: Plan, listed: Map<Slot, Panel>, after: Plan) -> List<Te
   var said = List<Text>()
   revived = after.sound_in_scrap().count(panel => before.survey[panel].is_broken)
   if revived > 0 {
-    (noun, verb) = if revived == 1 { ("panel", "is") } else { ("panels", "are") }
-    said.push("{revived} {noun} that it turned from broken to sound {verb} still in scrap.")
+    are = revived.with_noun("is", "are")
+    said.push("Of the panels that it turned from broken to sound, {are} still in scrap.")
   }
 
   // The page can't know whether the file is all of her damage, or the rest was invented.
   unlisted = block.strings.flat_map(block.slots_of)
     .count(slot => after.survey[slot].is_broken and not listed.has(slot))
   if unlisted > 0 {
-    said.push("{unlisted.with_noun("broken panel isn't", "broken panels aren't")} in the file.")
+    left_out = unlisted.with_noun("broken panel that isn't", "broken panels that aren't")
+    said.push("The survey still has {left_out} in the file.")
     said.push("To start from an undamaged block, press New survey and load the file again.")
   }
 

@@ -18,12 +18,12 @@ fn plan_and_file(seed: Int) -> (Plan, Map<Slot, Panel>) {
   (plan, listed)
 }
 
-// The number that begins each of the note's sentences that has these words.
+// The number in each of the note's sentences that has these words.
 fn counts_said(plan: Plan, listed: Map<Slot, Panel>, words: Str) -> List<Int?> {
   var after = copy plan
   after.correct(:load(listed))
   said = sentences(plan, :load(listed), after).filter(sentence => sentence.contains(words))
-  said.map(sentence => sentence.cut(' ').0.to_int())
+  said.map(sentence => sentence.split(' ').list().filter_map(word => word.to_int()).first())
 }
 
 test "after any file, the note counts the scrapped panels that it turned sound, if any" {

@@ -21,7 +21,8 @@ test "a file is loaded as one step, and a saved one brings the survey back" {
     ["row,pos,watts,state", "1, 9, 318, BROKEN", "", `"1","1","296","sound"`].join("\n"),
   )
   expect note(tab)
-    == "The file lists 2 panels, and corrected 2. 29 broken panels aren't in the file. "
+    == "The file lists 2 panels, and corrected 2. "
+      + "The survey still has 29 broken panels that aren't in the file. "
       + "To start from an undamaged block, press New survey and load the file again."
   expect output(tab).ends_with("26.38 kW") and held_at(tab, 1, 1) == "P001, 296 W"
   tab.click("Undo")
@@ -97,7 +98,7 @@ test "the note and the sheet say how many sound panels a loaded file has left in
   load_survey(tab, "Row,Pos,Watts,State\n{lines.join("\n")}")
   expect note(tab)
     == "The file lists 192 panels, and corrected 185. "
-      + "29 panels that it turned from broken to sound are still in scrap."
+      + "Of the panels that it turned from broken to sound, 29 are still in scrap."
 
   open_sheet(tab)
   for is_on_paper in [true, false] {
@@ -122,7 +123,8 @@ test "the note says how many broken panels a file left out, and how to start wit
   load_survey(tab, file)
   expect tab.texts(css("#as-found"))[0].starts_with("31 panels are broken.")
   expect note(tab)
-    == "The file lists 2 panels, and corrected 2. 29 broken panels aren't in the file. "
+    == "The file lists 2 panels, and corrected 2. "
+      + "The survey still has 29 broken panels that aren't in the file. "
       + "To start from an undamaged block, press New survey and load the file again."
 
   tab.click("New survey")
