@@ -233,7 +233,10 @@ pub fn Plan.sound_in_scrap(self) -> List<PanelId> {
 
 // The sheet's warning counts those, so they have to be just the sound panels that its lines scrap.
 pub proof fn warning_counts_what_the_sheet_scraps(plan: Plan, panel: PanelId) {
-  spec is_scrapped = any move in sheet.moves_for(plan.layout) { move.panel == panel and move.to == :scrap }
+  spec is_scrapped = any move in sheet.moves_for(plan.layout) {
+    move.panel == panel and move.to == :scrap
+  }
+
   claim plan.sound_in_scrap().has(panel) == (is_scrapped and not plan.survey[panel].is_broken)
 }
 
