@@ -1,6 +1,7 @@
 // A crew that knows only the words on the page. It shares no code with the rules.
 import test_tabs { BrowserTab, css }
 import ./helpers { tally }
+import ./sheet_reader { shown_lines }
 
 // Where each panel is, such as "Row 1, pos 3" for "P003", or "Stock" for "N01".
 pub type Ground = Map<Text, Text>
@@ -19,11 +20,10 @@ pub fn as_found(pallet: Int = 32) -> Ground {
 pub fn follow_sheet(tab: BrowserTab, pallet: Int = 32) -> List<Ground> {
   var ground = as_found(pallet: pallet)
   var grounds: List<Ground> = [ground]
-  for cells in tab.texts(css(".lines td")).chunks(7) {
-    (serial, from, to) = (cells[3].cut(',').0, cells[4], cells[5])
-    expect cells[0] == "{grounds.size}" and ground.get(serial) == from
-    expect to is "Stock" | "Scrap" or not ground.values().has(to)
-    ground[serial] = to
+  for line in shown_lines(tab) {
+    expect line.number == "{grounds.size}" and ground.get(line.serial()) == line.from
+    expect line.to is "Stock" | "Scrap" or not ground.values().has(line.to)
+    ground[line.serial()] = line.to
     grounds.push(ground)
   }
 

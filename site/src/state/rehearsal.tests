@@ -1,6 +1,7 @@
 import test_tabs { BrowserTab, css, wait }
 import ../crew
 import ../helpers { at, carry, held_at, note, open_mended_sample, open_sample, open_sheet, tally }
+import ../sheet_reader { shown_lines }
 
 with test_tabs
 
@@ -113,15 +114,14 @@ test "the walks that are drawn for a selected panel are those of its lines on th
   set_time_limit(120s)
   tab = open_ring_sheet()
   var walks = Map<Text, List<Text>>()
-  for cells in tab.texts(css(".lines td")).chunks(7) {
-    (number, panel, to) = (cells[0], cells[3], cells[5])
-    tab.click("Show move {number}")
-    edit so_far = walks.get_or_insert(panel, [])
+  for line in shown_lines(tab) {
+    tab.click("Show move {line.number}")
+    edit so_far = walks.get_or_insert(line.panel, [])
     so_far.push(tab.attribute(css(".route .line"), "points") else panic("a move has a walk"))
-    if to is "Stock" | "Scrap" { continue }
+    if line.to is "Stock" | "Scrap" { continue }
 
     // The line's own walk stays on the map.
-    tab.click("{to}: {panel}")
+    tab.click("{line.to}: {line.panel}")
     expect tab.count(css(".route")) == so_far.size + 1
     for points in so_far {
       expect tab.count(css(".line[points='{points}']"))

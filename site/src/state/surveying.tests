@@ -6,6 +6,7 @@ import ../helpers {
 }
 import ../rules/advice
 import ../rules/plan { Plan }
+import ../sheet_reader { shown_lines }
 
 with test_tabs
 
@@ -103,7 +104,7 @@ test "the note and the sheet say how many sound panels a loaded file has left in
   open_sheet(tab)
   for is_on_paper in [true, false] {
     tab.set_printing(is_on_paper)
-    expect tab.texts(css(".lines tbody tr")).size == 82
+    expect shown_lines(tab).size == 82
     expect scrap_warnings(tab) == ["This sheet scraps 29 sound panels."]
     warning = tab.bounding_box(css(".move-sheet p", showing: "sound panel"))
     expect warning.y + warning.height <= tab.bounding_box(css(".lines")).y

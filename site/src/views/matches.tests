@@ -2,6 +2,7 @@ import test_tabs { css, open_tab }
 import ../helpers { at, open_plan, open_sheet }
 import ../rules/plan { Plan }
 import ../rules/samples { sample_survey }
+import ../sheet_reader { shown_lines }
 
 with test_tabs
 
@@ -15,9 +16,9 @@ test "a match that's in stock is measured from where it was found, as the sheet 
 
   tab.click(css(".matches button", showing: "Fit P025"))
   open_sheet(tab)
-  cells = tab.texts(css(".lines td"))
-  expect cells.size == 14 and cells[10].starts_with("P025,")
-  expect cells[11..] == ["Row 2, pos 1", "Row 1, pos 23", "29"]
+  [_, fitting] = shown_lines(tab) else panic("there are two lines")
+  expect fitting.serial() == "P025" and fitting.meters == "29"
+  expect fitting.from == "Row 2, pos 1" and fitting.to == "Row 1, pos 23"
   expect not tab.has_text(css(".move-sheet"), "new panel")
 }
 

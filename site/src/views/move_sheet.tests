@@ -1,6 +1,5 @@
-import csv
 import random
-import test_tabs { BrowserTab, css, open_tab }
+import test_tabs { css, open_tab }
 import ../crew
 import ../helpers {
   at, carry, held_at, open_mended_sample, open_plan, open_sample, open_sheet, scrap_warnings,
@@ -8,10 +7,9 @@ import ../helpers {
 import ../rules/panels { Panel, PanelId }
 import ../rules/plan { Plan }
 import ../rules/samples { sample_survey }
+import ../sheet_reader { lines_in_csv, shown_lines }
 
 with test_tabs
-
-fn lines(tab: BrowserTab) -> List<Text> { tab.texts(css(".lines tbody tr")) }
 
 test "an empty sheet says what to do, and can't be printed" {
   tab = open_sample()
@@ -28,10 +26,10 @@ test "the sheet clears a position before filling it, and leaves out what was und
   tab.click("Stock: N01, 410 W")
   tab.click(at(1, 11))
   open_sheet(tab)
-  expect lines(tab) == [
-    "1 1A Scrap P003, broken Row 1, pos 3 Scrap 55",
-    "2 1A Relocate P011, 300 W Row 1, pos 11 Row 1, pos 3 9",
-    "3 1B Fit new N01, 410 W Stock Row 1, pos 11 43",
+  expect shown_lines(tab).map(line => line.text()) == [
+    "1|1A|Scrap|P003, broken|Row 1, pos 3|Scrap|55",
+    "2|1A|Relocate|P011, 300 W|Row 1, pos 11|Row 1, pos 3|9",
+    "3|1B|Fit new|N01, 410 W|Stock|Row 1, pos 11|43",
   ]
   expect tab.has_text(css("#sheet-summary"), "3 panels, carried 107 m in all, to recover 2.40 kW.")
   expect tab.is_visible("These strings will still give nothing: 1B.")
@@ -56,10 +54,8 @@ test "the download has the same lines as the screen" {
   open_sheet(tab)
   tab.click("CSV")
   [file] = tab.downloads() else panic("there's one download")
-  rows = csv.rows(file.text(), ',').map(row => row.join(" "))
-  expect rows.size == 18
-    and rows[0] == "No. String Job Panel From To Meters"
-    and rows[1..] == lines(tab)
+  downloaded = lines_in_csv(file.text())
+  expect downloaded.size == 17 and downloaded == shown_lines(tab)
 }
 
 test "a printout has the map and every line, and no buttons" {
@@ -67,7 +63,7 @@ test "a printout has the map and every line, and no buttons" {
   open_sheet(tab)
   expect tab.is_visible("Print") and tab.is_visible("Undo")
   tab.set_printing(true)
-  expect tab.is_visible(css("#map")) and tab.is_visible(css(".key")) and lines(tab).size == 17
+  expect tab.is_visible(css("#map")) and tab.is_visible(css(".key")) and shown_lines(tab).size == 17
   expect not tab.is_visible("Print") and not tab.is_visible("Undo")
 }
 
@@ -87,7 +83,7 @@ test "the String column follows No. on paper and at every width, and no column i
   tab.resize(390, 800)
   tab.set_printing(true)
   expect tab.texts(css(".lines th")).join(" ") == "No. String Job Panel From To m"
-  expect lines(tab)[0] == "1 1C Scrap P023, broken Row 1, pos 23 Scrap 47"
+  expect shown_lines(tab)[0].text() == "1|1C|Scrap|P023, broken|Row 1, pos 23|Scrap|47"
 }
 
 test "the longest sheet is shown, printed and downloaded in full" {
@@ -101,18 +97,17 @@ test "the longest sheet is shown, printed and downloaded in full" {
 
   tab = open_plan(plan)
   open_sheet(tab)
-  on_screen = lines(tab)
+  on_screen = shown_lines(tab)
   expect on_screen.size == 384
-  expect on_screen[287] == "288 8C Relocate P191, 300 W Stock Row 8, pos 24 22"
-  expect on_screen[383] == "384 Scrap N96, 410 W Stock Scrap 9"
+  expect on_screen[287].text() == "288|8C|Relocate|P191, 300 W|Stock|Row 8, pos 24|22"
+  expect on_screen[383].text() == "384||Scrap|N96, 410 W|Stock|Scrap|9"
 
   tab.click("CSV")
-  expect csv.rows(tab.downloads()[0].text(), ',')[1..].flat_map(row => row)
-    == tab.texts(css(".lines td"))
+  expect lines_in_csv(tab.downloads()[0].text()) == on_screen
 
   // On paper, the table has to be tall enough for its last line, since it can't be scrolled.
   tab.set_printing(true)
-  expect lines(tab) == on_screen
+  expect shown_lines(tab) == on_screen
   expect tab.bounding_box(css(".lines"))
     .overlaps(tab.bounding_box(css(".lines tbody tr:last-child")))
 }
@@ -131,7 +126,7 @@ test "the suggested sheet says once that any new panel will do, but not in its l
   for is_on_paper in [false, true] {
     tab.set_printing(is_on_paper)
     expect tab.is_visible(any_will_do) and tab.count(css("p", text: any_will_do)) == 1
-    expect lines(tab) == csv.rows(suggested_sheet, ',')[1..].map(row => row.join(" "))
+    expect shown_lines(tab) == lines_in_csv(suggested_sheet)
   }
 }
 
@@ -162,8 +157,7 @@ test "any sheet says how many of its lines scrap a panel that isn't broken, if a
 
   tab = open_plan(plan)
   open_sheet(tab)
-  rows = tab.texts(css(".lines td")).chunks(7).map(cells => (cells[3], cells[5]))
-  sound = rows.count(((panel, to)) => to == "Scrap" and not panel.ends_with("broken"))
+  sound = shown_lines(tab).count(line => line.to == "Scrap" and not line.panel.ends_with("broken"))
   said = scrap_warnings(tab)
   expect if sound == 0 {
     said.is_empty()

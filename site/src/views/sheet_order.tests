@@ -1,16 +1,16 @@
 // The sheet goes one string at a time. Each of these starts from storm 1, untouched.
-import csv
 import test_tabs { BrowserTab, css, open_tab }
 import ../crew
 import ../helpers { at, carry, figures, note, open_plan, open_sheet }
 import ../rules/plan { Plan }
+import ../sheet_reader { Line, lines_in_csv, shown_lines }
 
 with test_tabs
 
-// Each line's cells, but for its distance.
-fn lines(tab: BrowserTab) -> List<Text> {
+// This comes back to the Plan tab, for the next edit.
+fn look_at_sheet(tab: BrowserTab) -> List<Line> {
   open_sheet(tab)
-  shown = tab.texts(css(".lines td")).chunks(7).map(cells => cells[..6].join("|"))
+  shown = shown_lines(tab)
   tab.click("Plan")
   shown
 }
@@ -34,17 +34,16 @@ fn open_suggestion() -> BrowserTab {
 test "the suggestion takes the quick strings first, and its figures are the same" {
   set_time_limit(120s)
   tab = open_suggestion()
-  sheet = lines(tab)
+  sheet = look_at_sheet(tab)
   var strings = List<Text>()
   for line in sheet {
-    string = line.split('|').list()[1]
-    if strings.last() != string { strings.push(string) }
+    if strings.last() != line.string { strings.push(line.string) }
   }
 
   expect sheet.size == 82 and strings.join(" ") == "1C 4A 6B 6C 7B 7C 7A 4C 6A 5C 8C 4B 3C 5B"
-  expect sheet[..2] == [
-    "1|1C|Scrap|P023, broken|Row 1, pos 23|Scrap",
-    "2|1C|Relocate|P081, 300 W|Row 4, pos 9|Row 1, pos 23",
+  expect sheet[..2].map(line => line.text()) == [
+    "1|1C|Scrap|P023, broken|Row 1, pos 23|Scrap|47",
+    "2|1C|Relocate|P081, 300 W|Row 4, pos 9|Row 1, pos 23|30",
   ]
   expect figures(tab) == ["33.11 kW", "82", "2,135 m"]
 }
@@ -100,27 +99,27 @@ test "a short string goes before a long one, whose positions are cleared and fil
   tab.click(at(3, 17))
   tab.click("Fill with new")
   fit(tab, "N09", at(7, 24))
-  sheet = lines(tab)
+  sheet = look_at_sheet(tab)
   expect sheet.size == 18
-    and sheet[..2] == [
-      "1|7C|Scrap|P168, broken|Row 7, pos 24|Scrap",
-      "2|7C|Fit new|N09, 410 W|Stock|Row 7, pos 24",
+    and sheet[..2].map(line => line.text()) == [
+      "1|7C|Scrap|P168, broken|Row 7, pos 24|Scrap|18",
+      "2|7C|Fit new|N09, 410 W|Stock|Row 7, pos 24|27",
     ]
   for i, pair in sheet[2..].chunks(2) {
-    expect pair[0].starts_with("{3 + 2 * i}|3C|") and pair[0].contains("|Row 3, pos {17 + i}|S")
-    expect pair[1] == "{4 + 2 * i}|3C|Fit new|N0{i + 1}, 410 W|Stock|Row 3, pos {17 + i}"
+    (clearing, filling, place) = (pair[0], pair[1], "Row 3, pos {17 + i}")
+    expect clearing.number == "{3 + 2 * i}" and clearing.string == "3C"
+    expect clearing.from == place and clearing.to is "Stock" | "Scrap"
+    expect filling.text() == "{4 + 2 * i}|3C|Fit new|N0{i + 1}, 410 W|Stock|{place}|{40 + i}"
   }
 
-  expect sheet[6] == "7|3C|Set aside|P067, 317 W|Row 3, pos 19|Stock"
+  expect sheet[6].text() == "7|3C|Set aside|P067, 317 W|Row 3, pos 19|Stock|42"
 
   tab.click("Undo")
-  undone = lines(tab)
-  expect undone.size == 16 and undone[0] == "1|3C|Scrap|P065, broken|Row 3, pos 17|Scrap"
+  undone = look_at_sheet(tab)
+  expect undone.size == 16 and undone[0].text() == "1|3C|Scrap|P065, broken|Row 3, pos 17|Scrap|31"
 }
 
-fn serials(tab: BrowserTab) -> List<Text> {
-  lines(tab).map(line => "{line.split('|').list()[3].cut(',').0}")
-}
+fn serials(tab: BrowserTab) -> List<Text> { look_at_sheet(tab).map(line => line.serial()) }
 
 test "a tie goes in map order, until one of the strings has more to do" {
   set_time_limit(120s)
@@ -136,9 +135,9 @@ test "a relocated panel's line belongs to the string that it goes into" {
   set_time_limit(120s)
   tab = open_tab("/")
   carry(tab, at(1, 1), at(1, 23))
-  expect lines(tab) == [
-    "1|1C|Scrap|P023, broken|Row 1, pos 23|Scrap",
-    "2|1C|Relocate|P001, 330 W|Row 1, pos 1|Row 1, pos 23",
+  expect look_at_sheet(tab).map(line => line.text()) == [
+    "1|1C|Scrap|P023, broken|Row 1, pos 23|Scrap|47",
+    "2|1C|Relocate|P001, 330 W|Row 1, pos 1|Row 1, pos 23|24",
   ]
   open_sheet(tab)
   expect tab.has_text(css(".unfinished"), "These strings will still give nothing: 1A, ")
@@ -149,10 +148,10 @@ test "a line from stock to scrap comes last, and has no string" {
   tab = open_tab("/")
   fit(tab, "N01", "Put in scrap")
   fit(tab, "N02", at(1, 23))
-  expect lines(tab) == [
-    "1|1C|Scrap|P023, broken|Row 1, pos 23|Scrap",
-    "2|1C|Fit new|N02, 410 W|Stock|Row 1, pos 23",
-    "3||Scrap|N01, 410 W|Stock|Scrap",
+  expect look_at_sheet(tab).map(line => line.text()) == [
+    "1|1C|Scrap|P023, broken|Row 1, pos 23|Scrap|47",
+    "2|1C|Fit new|N02, 410 W|Stock|Row 1, pos 23|56",
+    "3||Scrap|N01, 410 W|Stock|Scrap|9",
   ]
   open_sheet(tab)
   tab.click("CSV")
@@ -171,15 +170,15 @@ test "where the order gives way, the screen, paper, download and walk-through st
   expect serials(tab) == ["P001", "P025", "P023", "N01", "P001", "P026", "P033", "P026"]
 
   open_sheet(tab)
-  (cells, grounds) = (tab.texts(css(".lines td")), crew.follow_sheet(tab))
-  for i, line in cells.chunks(7) {
+  (on_screen, grounds) = (shown_lines(tab), crew.follow_sheet(tab))
+  for i, line in on_screen {
     tab.click("Show move {i + 1}")
-    expect note(tab) == "After move {i + 1} of 8: {line[3].cut(',').0}, {line[4]} → {line[5]}."
+    expect note(tab) == "After move {i + 1} of 8: {line.serial()}, {line.from} → {line.to}."
     crew.expect_map(tab, grounds[i + 1])
   }
 
   tab.click("CSV")
-  expect csv.rows(tab.downloads()[0].text(), ',')[1..].flat_map(row => row) == cells
+  expect lines_in_csv(tab.downloads()[0].text()) == on_screen
   tab.set_printing(true)
-  expect tab.texts(css(".lines td")) == cells
+  expect shown_lines(tab) == on_screen
 }

@@ -4,6 +4,7 @@ import ../helpers {
   at, enter, refusals, output, figures, held_at, note, open_mended_sample, open_sheet, open_survey,
   tally, title,
 }
+import ../sheet_reader { shown_lines }
 
 with test_tabs
 
@@ -56,8 +57,8 @@ test "a donor that turns out to be broken goes to scrap, and the rest of the pla
   expect tab.texts(css(".guide small"))[0] == "3C, 4B, 5B, 8C"
   expect tab.texts(css(".tag"))[2] == "1C 0 W" and figures(tab) == ["30.74 kW", "82", "2,138 m"]
   open_sheet(tab)
-  expect tab.texts(css(".lines tr"))
-    .any(line => line.contains("Scrap P081, broken Row 4, pos 9 Scrap"))
+  expect shown_lines(tab)
+    .any(line => line.text().contains("|Scrap|P081, broken|Row 4, pos 9|Scrap|"))
   crew.expect_map(tab, crew.follow_sheet(tab).last() else panic("there's always a start"))
 
   tab.click("Survey")
