@@ -1,4 +1,4 @@
-import test_tabs { BrowserTab, becomes_true, css, open_tab, wait }
+import test_tabs { becomes_true, css, open_tab, wait }
 import ./crew
 import ./helpers { at, held_at, open_sample, open_sheet }
 
@@ -20,22 +20,16 @@ test "the map shows each panel's rating and each string's output" {
 test "the page survives a random session, and its sheet still leads to its map" {
   set_time_limit(180s)
   tab = open_tab("/")
-  tab.run_random_steps(60)
-  expect_sheet_leads_to_map(tab)
+  for round, steps in [60, 15, 15, 15] {
+    // Random clicks may leave the sheet empty, so the later rounds start with a long one.
+    if round > 0 { tab.click("Suggest a plan") }
+    tab.run_random_steps(steps)
 
-  // Random clicks may leave the sheet empty, so these rounds start with a long one.
-  for _ in 0..3 {
-    tab.click("Suggest a plan")
-    tab.run_random_steps(15)
-    expect_sheet_leads_to_map(tab)
+    // Leaving the sheet ends any walk-through.
+    tab.click("Plan")
+    open_sheet(tab)
+    crew.expect_sheet_leads_to_map(tab)
   }
-}
-
-fn expect_sheet_leads_to_map(tab: BrowserTab) {
-  // Leaving the sheet ends any walk-through.
-  tab.click("Plan")
-  open_sheet(tab)
-  crew.expect_map(tab, crew.follow_sheet(tab).last() else panic("there's always a start"))
 }
 
 test "both tabs fit a phone, where a string is mended by taps" {

@@ -6,11 +6,11 @@ import ./sheet_reader { shown_lines }
 // Where each panel is, such as "Row 1, pos 3" for "P003", or "Stock" for "N01".
 pub type Ground = Map<Text, Text>
 
-pub fn position(slot: Int) -> Text { "Row {slot / 24 + 1}, pos {slot % 24 + 1}" }
+pub fn place_name(slot: Int) -> Text { "Row {slot / 24 + 1}, pos {slot % 24 + 1}" }
 
 pub fn as_found(pallet: Int = 32) -> Ground {
   var ground = Map<Text, Text>()
-  for slot in 0..192 { ground["P{(slot + 1).zero_pad(3)}"] = position(slot) }
+  for slot in 0..192 { ground["P{(slot + 1).zero_pad(3)}"] = place_name(slot) }
   for number in 1..=pallet { ground["N{number.zero_pad(2)}"] = "Stock" }
   ground
 }
@@ -30,13 +30,18 @@ pub fn follow_sheet(tab: BrowserTab, pallet: Int = 32) -> List<Ground> {
   grounds
 }
 
+// The sheet has to be open.
+pub fn expect_sheet_leads_to_map(tab: BrowserTab) {
+  expect_map(tab, follow_sheet(tab).last() else panic("there's always a start"))
+}
+
 // Reads back every position, the stock and the scrap.
 pub fn expect_map(tab: BrowserTab, ground: Ground) {
   var serial_at = Map<Text, Text>()
   for serial, place in ground { serial_at[place] = serial }
   labels = List.filled_by(192, slot => {
-    held = serial_at.get(position(slot)) else "gap"
-    "#slot-{slot}[aria-label^='{position(slot)}: {held}']"
+    held = serial_at.get(place_name(slot)) else "gap"
+    "#slot-{slot}[aria-label^='{place_name(slot)}: {held}']"
   })
 
   // Asking the browser about a row at a time keeps a long session quick.

@@ -8,10 +8,25 @@ pub fn open_sample() -> BrowserTab { open_plan(Plan(1, sample_survey())) }
 
 pub fn open_plan(saved: Plan) -> BrowserTab {
   tab = open_tab("/")
-  tab.store(:unsent, "plan", json.encode(saved), is_heard: false)
+  save_unheard(tab, saved)
   tab.reload()
   tab
 }
+
+// The suggestion for storm no. 1.
+pub fn open_suggestion() -> BrowserTab {
+  tab = open_tab("/")
+  tab.click("Suggest a plan")
+  tab
+}
+
+// Saves a plan as another tab would, while this one is frozen and doesn't hear of it.
+pub fn save_unheard(tab: BrowserTab, saved: Plan) {
+  tab.store(:unsent, "plan", json.encode(saved), is_heard: false)
+}
+
+// The JSON of the plan that a reload would open.
+pub fn saved_plan(tab: BrowserTab) -> Text? { tab.stored(:unsent, "plan") }
 
 pub fn at(row: Int, position: Int) -> Text { css("#slot-{(row - 1) * 24 + position - 1}") }
 
@@ -31,6 +46,9 @@ pub fn output(tab: BrowserTab) -> Text {
 pub fn tally(tab: BrowserTab) -> List<Text> { tab.texts(css(".tally")) }
 
 pub fn note(tab: BrowserTab) -> Text { tab.texts(css("#news")).join("") }
+
+// The ticked strings, as the guide on the Plan tab lists them.
+pub fn ticked(tab: BrowserTab) -> Text { tab.texts(css(".guide small"))[0] }
 
 // Moves a panel by clicks, which needs no layout.
 pub fn carry(tab: BrowserTab, from: Str, to: Str) {

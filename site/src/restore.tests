@@ -2,7 +2,7 @@
 import json
 import random { Rng }
 import test_tabs { BrowserTab }
-import ./helpers { at, open_survey }
+import ./helpers { at, open_survey, saved_plan }
 import ./rules/advice
 import ./rules/plan { Plan }
 
@@ -13,7 +13,7 @@ data Saved { on_desk: Plan, in_restore: Plan? }
 
 fn saved_in(tab: BrowserTab) -> Saved {
   Saved {
-    on_desk: tab.stored(:unsent, "plan").map(json.decode<Plan>) else Plan.for_storm(1),
+    on_desk: saved_plan(tab).map(json.decode<Plan>) else Plan.for_storm(1),
     in_restore: json.decode<Plan?>(tab.stored(:unsent, "replaced") else "null"),
   }
 }

@@ -1,7 +1,7 @@
 // Long sessions on the sample block, beside a plain model of the rules in README.md.
 import random { Rng }
 import test_tabs { BrowserTab, css }
-import ./crew { Ground, panels_in, position }
+import ./crew { Ground, panels_in, place_name }
 import ./helpers { enter, figures, refusals, open_sample, open_sheet }
 
 with test_tabs
@@ -41,7 +41,7 @@ fn State.output(self, ground: Ground) -> Int {
   for serial, place in ground { levels[place] = @watts(serial) }
   strings = List.filled_by(
     24,
-    string => List.filled_by(8, i => levels.get(position(8 * string + i)) else 0),
+    string => List.filled_by(8, i => levels.get(place_name(8 * string + i)) else 0),
   )
   strings.sum(string => 8 * string.sorted()[0])
 }
@@ -64,8 +64,8 @@ fn State.put(edit self, serial: Str, to: Str) {
   @ground[serial] = to
 }
 
-// Moves a panel by the keys, on the page and in the model.
-fn carry(tab: BrowserTab, edit model: Model, serial: Str, to: Str) {
+// Moves a panel on the page and in the model.
+fn put_by_keys(tab: BrowserTab, edit model: Model, serial: Str, to: Str) {
   tab.press_in(css(".record [aria-label*=': {serial},']"), "enter")
   tab.press_in(
     if to.starts_with("Row") {
@@ -84,7 +84,7 @@ fn carry(tab: BrowserTab, edit model: Model, serial: Str, to: Str) {
 fn fill(tab: BrowserTab, edit model: Model, string: Int) {
   pallet = panels_in(model.now.ground, "Stock").filter(serial => serial.starts_with("N"))
   wanting = List
-    .filled_by(8, i => position(8 * string + i))
+    .filled_by(8, i => place_name(8 * string + i))
     .filter(place => not panels_in(model.now.ground, place).any(serial => serial.starts_with("N")))
 
   tab.click(css("#slot-{8 * string}"))
@@ -127,7 +127,8 @@ fn expect_model(tab: BrowserTab, model: Model) {
 const busy_panels: List<Text> = ["P002", "P003", "P009", "P010", "P017", "P025", "N01", "N02"]
 
 const busy_places: List<Text> = [
-  position(1), position(2), position(8), position(9), position(16), position(24), "Stock", "Scrap",
+  place_name(1), place_name(2), place_name(8), place_name(9), place_name(16), place_name(24),
+  "Stock", "Scrap",
 ]
 
 fn take_step(tab: BrowserTab, edit model: Model, edit rng: Rng) {
@@ -147,7 +148,7 @@ fn take_step(tab: BrowserTab, edit model: Model, edit rng: Rng) {
       // Only the pallet's top panel can be picked up, and the new ones sort first.
       is_on_pallet = serial.starts_with("N") and model.now.ground.get(serial) == "Stock"
       lifted: Text = if is_on_pallet { panels_in(model.now.ground, "Stock")[0] } else { serial }
-      carry(tab, edit model, lifted, busy_places[rng.below(busy_places.size)])
+      put_by_keys(tab, edit model, lifted, busy_places[rng.below(busy_places.size)])
     }
   }
 }
@@ -248,7 +249,10 @@ test "undo goes back 500 steps and no further, and redo comes all the way forwar
   tab = open_sample()
 
   // P017 swaps its way round seven positions, so a map only comes back after 42 steps.
-  for step in 1..=502 { carry(tab, edit model, "P017", position(16 + step % 7)) }
+  for step in 1..=502 {
+    put_by_keys(tab, edit model, "P017", place_name(16 + step % 7))
+  }
+
   model.past.remove_range(0, 2)
 
   for _ in 0..499 { undo(tab, edit model) }

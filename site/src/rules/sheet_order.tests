@@ -64,24 +64,24 @@ test "lines from stock to scrap come last, by their labels" {
   expect outline(drawn) == "8C P191, 8C P192, - N01, - N10, - N96"
 }
 
-// The position that a line is at. One past the block stands for no position, and so no string.
-fn position(move: Move) -> Int {
+// The slot that a line is at. One past the block stands for no slot, and so no string.
+fn slot_number(move: Move) -> Int {
   match (move.from, move.to) {
     (_, :rack(slot)) | (:rack(slot), _) => slot
     else => 192
   }
 }
 
-fn string_number(move: Move) -> Int { position(move) / 8 }
+fn string_number(move: Move) -> Int { slot_number(move) / 8 }
 
 // The ticket's order, whether or not it can be followed.
 fn as_asked(drawn: Layout) -> List<Move> {
   moves = earlier_sheet.moves_for(drawn)
   moves.sorted_by(
     move => (
-      position(move) == 192,
+      slot_number(move) == 192,
       moves.count(other => string_number(other) == string_number(move)),
-      position(move),
+      slot_number(move),
       move.to is :rack(_),
       serial(move.panel),
     )
@@ -105,7 +105,7 @@ fn work_through(done: [Move], wanted: [Move]) -> List<Move> {
 // next.
 fn as_in_readme(drawn: Layout) -> List<Move> {
   asked = as_asked(drawn)
-  var done = List<Move>(), left = asked.filter(move => position(move) < 192)
+  var done = List<Move>(), left = asked.filter(move => slot_number(move) < 192)
   while not left.is_empty() {
     var sets: List<List<Int>> = [[]]
     for string in 0..24 {
@@ -121,7 +121,7 @@ fn as_in_readme(drawn: Layout) -> List<Move> {
     left.retain(move => not set.has(string_number(move)))
   }
 
-  done + asked.filter(move => position(move) == 192)
+  done + asked.filter(move => slot_number(move) == 192)
 }
 
 test "the sheet is in the ticket's order wherever that can be followed, and otherwise README's" {

@@ -1,8 +1,8 @@
 import json
 import test_tabs { BrowserTab, css, open_blank_tab, open_tab }
 import ../helpers {
-  at, carry, enter, held_at, refusals, note, open_mended_sample, open_sample, open_survey, tally,
-  title,
+  at, carry, enter, held_at, note, open_mended_sample, open_sample, open_survey, refusals,
+  save_unheard, saved_plan, tally, ticked, title,
 }
 import ../rules/plan { Plan }
 import ../rules/samples { sample_survey }
@@ -66,7 +66,7 @@ test "a saved plan that can't be read is reported" {
 
 test "a saved plan with a broken new panel gives way to a fresh one, whose strings can be filled" {
   tab = open_sample()
-  stored = tab.stored(:unsent, "plan") else panic("the plan is saved")
+  stored = saved_plan(tab) else panic("the plan is saved")
   tab.store(:unsent, "plan", stored.replace(`410,"is_broken":false`, `410,"is_broken":true`))
   tab.reload()
   expect tab.is_visible("The saved plan couldn't be read, so this is a fresh one.")
@@ -78,7 +78,7 @@ test "a saved plan with a broken new panel gives way to a fresh one, whose strin
 test "a tab that missed another's edit doesn't undo over it" {
   tab = open_sample()
   tab.click("Strip 1A")
-  stored = tab.stored(:unsent, "plan") else panic("the plan is saved")
+  stored = saved_plan(tab) else panic("the plan is saved")
   tab.store(:unsent, "plan", stored.replace(`"stripped":[0]`, `"stripped":[0,5]`), is_heard: false)
   tab.click("Undo")
   expect tab.is_checked("Strip 1A") and tab.is_checked("Strip 2C")
@@ -89,7 +89,7 @@ fn edit_unheard(tab: BrowserTab) {
   var plan = Plan(1, sample_survey())
   plan.put(192, :rack(2))
   for panel in plan.pallet() { plan.put(panel, :scrap) }
-  tab.store(:unsent, "plan", json.encode(plan), is_heard: false)
+  save_unheard(tab, plan)
 }
 
 test "a tab that missed another's edit doesn't redo over it" {
@@ -125,10 +125,10 @@ test "a tab that missed another's edit counts the newest plan's pallet before it
   plan.set_stripped(1, true)
   plan.fill_with_new(1)
   for panel in plan.pallet() + [192] { plan.put(panel, :scrap) }
-  tab.store(:unsent, "plan", json.encode(plan), is_heard: false)
+  save_unheard(tab, plan)
 
   tab.click("Do steps 2 and 3 for me")
-  expect tab.stored(:unsent, "plan") == json.encode(plan)
+  expect saved_plan(tab) == json.encode(plan)
   expect note(tab).starts_with("The ticked strings need 1 new panel, and the stock has 0. ")
 }
 
@@ -153,14 +153,14 @@ test "planning goes on when the browser can't save" {
   tab.set_storage_full(true)
   for name in ["1A", "1B", "1C"] { tab.click("Strip {name}") }
   tab.click("Undo")
-  expect tab.texts(css(".guide small"))[0] == "1A, 1B"
+  expect ticked(tab) == "1A, 1B"
 }
 
 // Another tab has gone on to storm no. 5, in which P003 is sound, and has begun to plan.
 fn change_storm_unheard(tab: BrowserTab) {
   var plan = Plan.for_storm(5)
   plan.put(0, :stock)
-  tab.store(:unsent, "plan", json.encode(plan), is_heard: false)
+  save_unheard(tab, plan)
 }
 
 test "a tab that missed a new storm doesn't scrap a panel that's sound there" {
@@ -177,7 +177,7 @@ test "whatever is pressed in a tab that missed a new storm, it only catches up" 
   tab.click("Strip 3A")
   tab.click(at(2, 1))
   change_storm_unheard(tab)
-  stored = tab.stored(:unsent, "plan")
+  stored = saved_plan(tab)
   tab.click(
     each(
       "To stock",
@@ -190,7 +190,7 @@ test "whatever is pressed in a tab that missed a new storm, it only catches up" 
       "Undo",
     )
   )
-  expect tab.stored(:unsent, "plan") == stored and tab.texts(css("#storm")) == ["No. 5"]
+  expect saved_plan(tab) == stored and tab.texts(css("#storm")) == ["No. 5"]
   expect note(tab) == "The plan was changed in another tab, or recovered after a crash."
 }
 
@@ -202,7 +202,7 @@ test "a plan that an earlier version saved is carried on with" {
   tab.visit("/")
   tab.click("Strip 1B")
   tab.reload()
-  expect tab.texts(css(".guide small"))[0] == "1A, 1B"
+  expect ticked(tab) == "1A, 1B"
 }
 
 test "an earlier version's plan that can't be read is reported, until there's a new one" {
@@ -216,7 +216,7 @@ test "an earlier version's plan that can't be read is reported, until there's a 
 
 test "a plan that New storm replaced is still saved after a reload" {
   tab = open_mended_sample()
-  work = tab.stored(:unsent, "plan")
+  work = saved_plan(tab)
   tab.click("New storm")
   tab.reload()
   expect tab.stored_keys(:unsent).any(key => tab.stored(:unsent, key) == work)
@@ -225,7 +225,7 @@ test "a plan that New storm replaced is still saved after a reload" {
 test "whatever replaces her plan, and whatever clears the history, she can get it back" {
   set_time_limit(180s)
   tab = open_mended_sample()
-  work = tab.stored(:unsent, "plan")
+  work = saved_plan(tab)
   tab.click(each("New storm", "Start over", "Suggest a plan"))
 
   // The page's own plans don't take the place of hers.
@@ -233,7 +233,7 @@ test "whatever replaces her plan, and whatever clears the history, she can get i
   if each(true, false) { tab.reload() } else { open_tab("/").click("Strip 1A") }
   expect tab.is_disabled("Undo")
   tab.click("Restore")
-  expect tab.stored(:unsent, "plan") == work
+  expect saved_plan(tab) == work
 }
 
 test "Restore keeps the work that it replaces, and can be undone" {
@@ -329,12 +329,12 @@ test "her survey is her own work, even with no moves or only the suggested ones"
   tab = open_survey()
   tab.click(at(1, 9))
   if each(true, false) { tab.click("Suggest a plan") }
-  work = tab.stored(:unsent, "plan")
+  work = saved_plan(tab)
   tab.click(each("New storm", "New survey"))
   expect tab.is_visible("Your plan was replaced. Undo brings it back.")
   tab.reload()
   tab.click("Restore")
-  expect tab.stored(:unsent, "plan") == work
+  expect saved_plan(tab) == work
 }
 
 // She has moved a panel on storm no. 1, and then pressed New survey.
@@ -368,25 +368,25 @@ test "a new survey is her work once it has a correction, a tick or a move of her
     else => for button in ["Plan", at(1, 6), "To stock"] { tab.click(button) }
   }
 
-  work = tab.stored(:unsent, "plan")
+  work = saved_plan(tab)
   restore_after_new_storm(tab)
-  expect title(tab)[0] == "My block" and tab.stored(:unsent, "plan") == work
+  expect title(tab)[0] == "My block" and saved_plan(tab) == work
 }
 
 test "Restore brings back the suggested moves on her own survey" {
   tab = open_survey()
   for button in [at(1, 9), "Suggest a plan"] { tab.click(button) }
-  work = tab.stored(:unsent, "plan")
+  work = saved_plan(tab)
   for button in ["Start over", "Restore"] { tab.click(button) }
-  expect tab.stored(:unsent, "plan") == work
+  expect saved_plan(tab) == work
 }
 
 test "the page's own plans for her survey don't push out the moves that she made on it" {
   tab = open_survey()
   for button in [at(1, 9), "Plan", "Strip 1B"] { tab.click(button) }
-  work = tab.stored(:unsent, "plan")
+  work = saved_plan(tab)
   for button in ["Suggest a plan", "Start over", "Suggest a plan", "Restore"] { tab.click(button) }
-  expect tab.stored(:unsent, "plan") == work
+  expect saved_plan(tab) == work
 }
 
 test "two tabs share her corrections" {
@@ -403,14 +403,14 @@ test "a tab that missed a correction or a new survey only catches up" {
   tab.click(at(1, 3))
   var plan = Plan(1, sample_survey())
   if each(true, false) { plan.correct(:mark(2, false)) } else { plan = Plan.for_new_survey(1) }
-  tab.store(:unsent, "plan", json.encode(plan), is_heard: false)
+  save_unheard(tab, plan)
   match each(0..3) {
     0 => tab.click("To scrap")
     1 => tab.click("Suggest a plan")
     else => for button in ["Survey", at(1, 1)] { tab.click(button) }
   }
 
-  expect tab.stored(:unsent, "plan") == json.encode(plan) and title(tab)[1] == "Own survey"
+  expect saved_plan(tab) == json.encode(plan) and title(tab)[1] == "Own survey"
   expect note(tab) == "The plan was changed in another tab, or recovered after a crash."
 }
 

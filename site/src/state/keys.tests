@@ -1,7 +1,7 @@
 import json
 import random { Rng }
 import test_tabs { BrowserTab, css }
-import ../helpers { at, enter, held_at, open_survey, tally, title }
+import ../helpers { at, enter, held_at, open_survey, saved_plan, tally, title }
 import ../rules/block { Slot }
 import ../rules/corrections { Correction }
 import ../rules/plan { Plan }
@@ -214,7 +214,7 @@ test "in a random session of typing, undo and redo only step through her own cor
   for button in ["Survey", "Rate", at(1, 1)] { tab.click(button) }
   for _ in 0..50 {
     take_step(tab, edit model, edit rng)
-    expect tab.stored(:unsent, "plan") == json.encode(model.now)
+    expect saved_plan(tab) == json.encode(model.now)
     expect tab.is_disabled("Undo") == model.past.is_empty()
     expect tab.is_disabled("Redo") == model.future.is_empty()
     for field in Field.all {

@@ -1,8 +1,8 @@
 import test_tabs { css, open_tab }
 import ../crew
 import ../helpers {
-  held_at, load_survey, note, open_plan, open_sheet, open_survey, output, refusals, scrap_warnings,
-  tally, title,
+  held_at, load_survey, note, open_plan, open_sheet, open_suggestion, open_survey, output, refusals,
+  scrap_warnings, tally, title,
 }
 import ../rules/advice
 import ../rules/plan { Plan }
@@ -86,8 +86,7 @@ test "a file that breaks every panel leaves the pallet and the name, and each lo
 
 test "the note and the sheet say how many sound panels a loaded file has left in scrap" {
   set_time_limit(180s)
-  tab = open_tab("/")
-  tab.click("Suggest a plan")
+  tab = open_suggestion()
   open_sheet(tab)
   expect scrap_warnings(tab).is_empty()
 

@@ -1,5 +1,5 @@
 import test_tabs { BrowserTab, css, open_tab }
-import ../helpers { at, figures, held_at, note, open_plan, open_sample, tally }
+import ../helpers { at, figures, held_at, note, open_plan, open_sample, tally, ticked }
 import ../rules/plan { Plan }
 import ../rules/samples { sample_survey }
 
@@ -49,8 +49,6 @@ fn put_first_new(tab: BrowserTab, to: Str) {
 fn tick_four(tab: BrowserTab) {
   for name in ["3C", "4B", "5B", "5C"] { tab.click("Strip {name}") }
 }
-
-fn ticked(tab: BrowserTab) -> Text { tab.texts(css(".guide small"))[0] }
 
 fn refill_warnings(tab: BrowserTab) -> List<Text> { tab.texts(css(".guide li:last-child strong")) }
 

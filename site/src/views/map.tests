@@ -6,11 +6,11 @@ with test_tabs
 
 test "the numbers along the edges line up with their positions" {
   tab = open_sample()
-  position = tab.bounding_box(at(6, 17))
+  panel = tab.bounding_box(at(6, 17))
   column = tab.bounding_box(css(".grid text", text: "17"))
   row = tab.bounding_box(css(".row-number", text: "6"))
-  expect position.x < column.x < position.x + position.width
-  expect position.y < row.y < position.y + position.height
+  expect panel.x < column.x < panel.x + panel.width
+  expect panel.y < row.y < panel.y + panel.height
 }
 
 test "each panel is drawn as the key says" {

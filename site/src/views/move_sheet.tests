@@ -2,7 +2,8 @@ import random
 import test_tabs { css, open_tab }
 import ../crew
 import ../helpers {
-  at, carry, held_at, open_mended_sample, open_plan, open_sample, open_sheet, scrap_warnings,
+  at, carry, held_at, open_mended_sample, open_plan, open_sample, open_sheet, open_suggestion,
+  scrap_warnings,
 }
 import ../rules/panels { Panel, PanelId }
 import ../rules/plan { Plan }
@@ -37,8 +38,7 @@ test "the sheet clears a position before filling it, and leaves out what was und
 
 test "a crew that follows the words on the sheet ends up with the map" {
   set_time_limit(120s)
-  tab = open_tab("/")
-  tab.click("Suggest a plan")
+  tab = open_suggestion()
   carry(tab, at(1, 1), at(2, 9))
   carry(tab, at(2, 9), at(3, 17))
   carry(tab, at(8, 1), at(8, 9))
@@ -46,7 +46,7 @@ test "a crew that follows the words on the sheet ends up with the map" {
   tab.click("Undo")
   open_sheet(tab)
 
-  crew.expect_map(tab, crew.follow_sheet(tab).last() else panic("there's always a start"))
+  crew.expect_sheet_leads_to_map(tab)
 }
 
 test "the download has the same lines as the screen" {
@@ -69,8 +69,7 @@ test "a printout has the map and every line, and no buttons" {
 
 test "the String column follows No. on paper and at every width, and no column is cut off" {
   set_time_limit(120s)
-  tab = open_tab("/")
-  tab.click("Suggest a plan")
+  tab = open_suggestion()
   open_sheet(tab)
   for width in [320, 360, 390, 501, 1001, 1280] {
     tab.resize(width, 800)
@@ -117,8 +116,7 @@ const suggested_sheet: Str = embed "suggested_sheet.csv"
 
 test "the suggested sheet says once that any new panel will do, but not in its lines or download" {
   set_time_limit(120s)
-  tab = open_tab("/")
-  tab.click("Suggest a plan")
+  tab = open_suggestion()
   open_sheet(tab)
   tab.click("CSV")
   expect tab.downloads()[0].text() == suggested_sheet

@@ -1,7 +1,7 @@
 // The sheet goes one string at a time. Each of these starts from storm 1, untouched.
 import test_tabs { BrowserTab, css, open_tab }
 import ../crew
-import ../helpers { at, carry, figures, note, open_plan, open_sheet }
+import ../helpers { at, carry, figures, note, open_plan, open_sheet, open_suggestion }
 import ../rules/plan { Plan }
 import ../sheet_reader { Line, lines_in_csv, shown_lines }
 
@@ -15,20 +15,14 @@ fn look_at_sheet(tab: BrowserTab) -> List<Line> {
   shown
 }
 
-fn scrap(tab: BrowserTab, position: Str) {
-  tab.click(position)
+fn scrap(tab: BrowserTab, target: Str) {
+  tab.click(target)
   tab.click("To scrap")
 }
 
 fn fit(tab: BrowserTab, serial: Str, to: Str) {
   tab.click("Stock: {serial}, 410 W")
   tab.click(to)
-}
-
-fn open_suggestion() -> BrowserTab {
-  tab = open_tab("/")
-  tab.click("Suggest a plan")
-  tab
 }
 
 test "the suggestion takes the quick strings first, and its figures are the same" {

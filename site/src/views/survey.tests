@@ -1,8 +1,8 @@
 import test_tabs { css, open_tab, wait }
 import ../crew
 import ../helpers {
-  at, enter, refusals, output, figures, held_at, note, open_mended_sample, open_sheet, open_survey,
-  tally, title,
+  at, enter, figures, held_at, note, open_mended_sample, open_sheet, open_suggestion, open_survey,
+  output, refusals, tally, ticked, title,
 }
 import ../sheet_reader { shown_lines }
 
@@ -46,20 +46,19 @@ test "the arrow keys mark nothing, and a key that's held down marks once" {
 
 test "a donor that turns out to be broken goes to scrap, and the rest of the plan carries on" {
   set_time_limit(120s)
-  tab = open_tab("/")
-  tab.click("Suggest a plan")
+  tab = open_suggestion()
   expect held_at(tab, 1, 23) == "P081, 300 W"
   tab.click("Survey")
   tab.click(at(4, 9))
   expect note(tab) == "P081 is marked broken. P081 went to scrap, and left a gap at row 1, pos 23."
 
   tab.click("Plan")
-  expect tab.texts(css(".guide small"))[0] == "3C, 4B, 5B, 8C"
+  expect ticked(tab) == "3C, 4B, 5B, 8C"
   expect tab.texts(css(".tag"))[2] == "1C 0 W" and figures(tab) == ["30.74 kW", "82", "2,138 m"]
   open_sheet(tab)
   expect shown_lines(tab)
     .any(line => line.text().contains("|Scrap|P081, broken|Row 4, pos 9|Scrap|"))
-  crew.expect_map(tab, crew.follow_sheet(tab).last() else panic("there's always a start"))
+  crew.expect_sheet_leads_to_map(tab)
 
   tab.click("Survey")
   tab.click(at(4, 9))
