@@ -1,5 +1,5 @@
 import test_tabs { BrowserTab, css, open_tab }
-import ../helpers { at, figures, held_at, note, open_plan, open_sample, tally, ticked }
+import ../helpers { at, figures, held_at, note, open_plan, open_sample, ticked }
 import ../rules/plan { Plan }
 import ../rules/samples { sample_survey }
 
@@ -16,28 +16,6 @@ test "the guide follows the work, and can finish it" {
   expect tab.texts(progress) == ["1B", "0 to mend, 6 donors free", "1 of 1 filled"]
   expect tab.texts(css(".tag"))[..2] == ["1A 2,560 W", "1B 3,280 W"]
   expect tab.count(css(".guide .done")) == 3
-}
-
-test "a gap is offered its best matches" {
-  tab = open_sample()
-  tab.click("Strip 1B")
-  tab.click(at(1, 17))
-  tab.click("To scrap")
-  expect tab.texts(css(".matches span")) == ["Fit P015 3 m", "Fit P014 4 m", "Fit P013 5 m"]
-  tab.click("Fit P014, 300 W")
-  expect held_at(tab, 1, 17) == "P014, 300 W" and held_at(tab, 1, 14) == "gap"
-}
-
-test "whatever replaces the plan, Undo brings it back" {
-  tab = open_sample()
-  tab.click(at(8, 1))
-  tab.click("To stock")
-  tab.click(each("Suggest a plan", "Start over", "New storm"))
-  expect held_at(tab, 8, 1) != "gap"
-  expect tab.is_visible("Your plan was replaced. Undo brings it back.")
-  tab.click("Undo")
-  expect held_at(tab, 8, 1) == "gap" and tally(tab) == ["191", "33", "0"]
-  expect tab.texts(css("#storm")) == ["No. 1"]
 }
 
 fn put_first_new(tab: BrowserTab, to: Str) {

@@ -1,10 +1,20 @@
 import test_tabs { css, open_tab }
-import ../helpers { at, open_plan, open_sheet }
+import ../helpers { at, held_at, open_plan, open_sample, open_sheet }
 import ../rules/plan { Plan }
 import ../rules/samples { sample_survey }
 import ../sheet_reader { shown_lines }
 
 with test_tabs
+
+test "a gap is offered its best matches" {
+  tab = open_sample()
+  tab.click("Strip 1B")
+  tab.click(at(1, 17))
+  tab.click("To scrap")
+  expect tab.texts(css(".matches span")) == ["Fit P015 3 m", "Fit P014 4 m", "Fit P013 5 m"]
+  tab.click("Fit P014, 300 W")
+  expect held_at(tab, 1, 17) == "P014, 300 W" and held_at(tab, 1, 14) == "gap"
+}
 
 test "a match that's in stock is measured from where it was found, as the sheet carries it" {
   set_time_limit(120s)
