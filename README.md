@@ -123,7 +123,7 @@ Working out the sheet, replaying it, putting a panel, filling a string, making a
 
 Apart from the one about Print, the proofs stop at `rules/`. Nothing proves that the page passes those functions the right plan, or draws what they return. So dragging, undo, Restore, saving, sharing between tabs, the charts, the walk-through's controls, the table, the download and printing are only tested. So are the invented damage, the rest of the suggestions, which panels are weakened, the shades, reading what she types, the order of the new panels' labels, how finishing mends the unticked strings, the numbers in the note and the Refill step, the output with nothing broken, and the words for a row, a position, a string and a panel. The proofs take from the code where each panel was found, which ones are new and which string a position is in, so those are only tested too.
 
-In `crew.tests`, a crew follows the sheet's words, and compares the result with the map and the yard on the screen. It does that after each line of a walk-through, and after rounds of random clicks. `session.tests` also sets the page beside a plain model, after each step of three seeded sessions of edits, undo and redo, and three more with corrections, and at both ends of the 500 steps of undo. All 999 storms are checked to have the suggestions, moves and shades that they had before surveys could be corrected. `earlier_sheet.tests` keeps the sheet as it was before it went by strings, and 2,000 random maps are checked to have its moves. `sheet_order.tests` sets the order of 1,000 of them beside plain models of the rules above. A sheet of 384 lines, in which every panel moves, is shown, downloaded and laid out for printing. `restore.tests` reads back both saved plans after each press of three random sessions of replacing, restoring, undoing and redoing. `keys.tests` sets the Survey tab's fields beside a model in Chromium, with real keys, through three sessions of typing, undo and redo. `report.tests` checks the note's warnings for 200 plans and files. `test/real_browser.py` needs Python and Chromium. It presses Print part way through a walk-through, tries the browser's own Undo in a field, and kills the browser after some edits.
+In `crew.tests`, a crew follows the sheet's words, and compares the result with the map and the yard on the screen. It does that after each line of a walk-through, and after rounds of random clicks. `session.tests` also sets the page beside a plain model, after each step of three seeded sessions of edits, undo and redo, and three more with corrections, and at both ends of the 500 steps of undo. All 999 storms are checked to have the suggestions, moves and shades that they had before surveys could be corrected. `moves_model.tests` is a plain model of which moves a sheet has, and 2,000 random maps are checked to have its moves. `sheet_order.tests` sets the order of 1,000 of them beside plain models of the rules above. A sheet of 384 lines, in which every panel moves, is shown, downloaded and laid out for printing. `restore.tests` reads back both saved plans after each press of three random sessions of replacing, restoring, undoing and redoing. `keys.tests` sets the Survey tab's fields beside a model in Chromium, with real keys, through three sessions of typing, undo and redo. `report.tests` checks the note's warnings for 200 plans and files. `test/real_browser.py` needs Python and Chromium. It presses Print part way through a walk-through, tries the browser's own Undo in a field, and kills the browser after some edits.
 
 ## Where the brief was silent
 

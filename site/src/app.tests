@@ -32,13 +32,15 @@ test "the page survives a random session, and its sheet still leads to its map" 
   }
 }
 
-test "both tabs fit a phone, where a string is mended by taps" {
+test "all three tabs fit a phone, where a string is mended by taps" {
   tab = open_sample()
   tab.resize(390, 800)
   tab.tap(at(1, 3))
   tab.tap("Fit N01, 410 W")
   expect held_at(tab, 1, 3) == "N01, 410 W" and not tab.overflows_horizontally(css("html"))
   open_sheet(tab)
+  expect not tab.overflows_horizontally(css("html"))
+  tab.click("Survey")
   expect not tab.overflows_horizontally(css("html"))
 }
 

@@ -1,14 +1,13 @@
 import codec
-import csv
 import random
 import sha256
 import ./block { Place }
 import ./corrections { PalletCount }
-import ./earlier_sheet { by_panel }
-import ./panels { Panel, Survey, Watts }
+import ./moves_model { by_panel }
+import ./panels { Panel, Watts }
 import ./progress { kilowatts }
 import ./samples { UsualPanel, sample_survey }
-import ./sheet { Move }
+import ./sheet
 import ./sheet_lines
 import ./storm { StormNumber }
 
@@ -107,32 +106,23 @@ fn new_in_ticked(plan: Plan) -> Int {
   plan.layout.places[192..].count(place => place is :rack(slot) and plan.stripped.has(slot / 8))
 }
 
-// The digest is that of the last version in which every survey was invented.
-test "every uncorrected storm keeps its suggestion, its patch and their moves" {
+// Restore tells a suggestion from her own moves by working it out again, so a saved one would turn
+// into her work if these changed. If that's intended, take the new digest from the failure.
+test "a storm's number settles its suggestion and its patch, down to their ticks and downloads" {
   set_time_limit(180s)
   var all = sha256.Sha256.new()
   for storm in 1..=999 {
     plan = Plan.for_storm(storm)
     for repair in [suggested(plan), patched(plan)] {
+      moves = sheet.moves_for(repair.layout)
+      expect by_panel(moves) == by_panel(moves_model.moves_for(repair.layout))
       all.add(repair.stripped.map(block.string_name).join(" "))
-      earlier = earlier_sheet.moves_for(repair.layout)
-      all.add(earlier_csv(plan.survey, earlier))
-      expect by_panel(sheet.moves_for(repair.layout)) == by_panel(earlier)
+      all.add(sheet_lines.to_csv(sheet_lines.lines_of(plan.survey, moves)))
     }
   }
 
   expect codec.hex(all.digest())
-    == "4c9c549136240eaffeda8f7226e8309ad3ee24b7cf4d2115389c03cc9ed43317"
-}
-
-// The download as it was then, with no String column.
-fn earlier_csv(survey: Survey, moves: [Move]) -> Text {
-  var writer = csv.Writer.for_people(',')
-  for row in csv.rows(sheet_lines.to_csv(sheet_lines.lines_of(survey, moves)), ',') {
-    writer.write_row(row[..1] + row[2..])
-  }
-
-  writer.take_text()
+    == "88f045bcba1f2ef4647d7710b0721fe38c25a37a728a243356f471e0a0f2ebf3"
 }
 
 fn running(plan: Plan) -> Int { block.strings.count(string => plan.string_watts(string) > 0) }

@@ -69,7 +69,7 @@ test "a saved plan isn't read if its map loses a panel, or has one that its surv
   expect json.try_decode<Plan>(saved.replace(`{"rack":191},`, `{"rack":191},"stock",`)) is none
 }
 
-test "a plan that was saved when every pallet was the same still opens" {
+test "a saved plan that has no pallet's rating or site opens with the usual ones" {
   var plan = Plan.for_storm(7)
   plan.fill_with_new(3)
   plan.set_stripped(3, true)

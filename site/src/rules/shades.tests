@@ -16,7 +16,7 @@ test shades {
   [1, 200, 400, 410, 600, 800, 999] => [0, 1, 2, 2, 3, 4, 5]
 }
 
-test "every storm has the shades and the weakened panels that fixed ratings used to give it" {
+test "in every storm, each bin of ratings has a shade, and just the panels below the bins are weakened" {
   set_time_limit(120s)
   for number in 1..=999 {
     survey = storm.survey_after(number)

@@ -1,4 +1,4 @@
-import ./earlier_sheet { by_panel }
+import ./moves_model { by_panel }
 import ./samples { tangled_layout }
 
 expect moves_for(Layout.as_found(288)).is_empty()
@@ -52,9 +52,9 @@ test "no panel is lifted more than twice" (
   expect moves.all(move => moves.count(other => other.panel == move.panel) <= 2)
 }
 
-test "any map has the moves that it had when the crew did one job at a time" {
+test "on any map, each panel goes straight to its place, but for one of each ring" {
   for seed in 0..2000 {
     drawn = tangled_layout(seed)
-    expect by_panel(moves_for(drawn)) == by_panel(earlier_sheet.moves_for(drawn))
+    expect by_panel(moves_for(drawn)) == by_panel(moves_model.moves_for(drawn))
   }
 }

@@ -1,6 +1,6 @@
-// The order of the whole sheet, by hand and beside plain models of the ticket and of README.md.
+// The order of the whole sheet, by hand and beside plain models of README.md's rules for it.
 import ./advice
-import ./earlier_sheet
+import ./moves_model
 import ./layout { Layout }
 import ./panels { serial }
 import ./plan { Plan }
@@ -74,9 +74,9 @@ fn slot_number(move: Move) -> Int {
 
 fn string_number(move: Move) -> Int { slot_number(move) / 8 }
 
-// The ticket's order, whether or not it can be followed.
-fn as_asked(drawn: Layout) -> List<Move> {
-  moves = earlier_sheet.moves_for(drawn)
+// One string at a time, with the quick ones first, whether or not a crew could follow that.
+fn quickest_first(drawn: Layout) -> List<Move> {
+  moves = moves_model.moves_for(drawn)
   moves.sorted_by(
     move => (
       slot_number(move) == 192,
@@ -101,11 +101,11 @@ fn work_through(done: [Move], wanted: [Move]) -> List<Move> {
   made
 }
 
-// This tries every set of strings. Of those that can be finished, the one with fewest lines is
-// next.
-fn as_in_readme(drawn: Layout) -> List<Move> {
-  asked = as_asked(drawn)
-  var done = List<Move>(), left = asked.filter(move => slot_number(move) < 192)
+// That order, once strings and lines have waited for their positions to be cleared. This tries
+// every set of strings. Of those that can be finished, the one with fewest lines is next.
+fn with_waits(drawn: Layout) -> List<Move> {
+  preferred = quickest_first(drawn)
+  var done = List<Move>(), left = preferred.filter(move => slot_number(move) < 192)
   while not left.is_empty() {
     var sets: List<List<Int>> = [[]]
     for string in 0..24 {
@@ -121,30 +121,35 @@ fn as_in_readme(drawn: Layout) -> List<Move> {
     left.retain(move => not set.has(string_number(move)))
   }
 
-  done + asked.filter(move => slot_number(move) == 192)
+  done + preferred.filter(move => slot_number(move) == 192)
 }
 
-test "the sheet is in the ticket's order wherever that can be followed, and otherwise README's" {
+test "the quickest string goes first, and a string or a line only waits for an occupied position" {
   set_time_limit(180s)
   var clashes = 0
   for seed in 0..1000 {
     drawn = tangled_layout(seed)
-    asked = as_asked(drawn)
-    if work_through([], asked) == asked { expect moves_for(drawn) == asked } else { clashes += 1 }
-    expect moves_for(drawn) == as_in_readme(drawn)
+    preferred = quickest_first(drawn)
+    if work_through([], preferred) == preferred {
+      expect moves_for(drawn) == preferred
+    } else {
+      clashes += 1
+    }
+
+    expect moves_for(drawn) == with_waits(drawn)
   }
 
   // Both kinds of map were tried.
   expect 200 < clashes < 800
 }
 
-test "no storm's suggestion or patch splits a string, or leaves the ticket's order needlessly" {
+test "no storm's suggestion or patch splits a string, or makes a quick one wait needlessly" {
   set_time_limit(180s)
   for storm in 1..=999 {
     plan = Plan.for_storm(storm)
     for repair in [advice.suggested(plan), advice.patched(plan)] {
-      (moves, asked) = (moves_for(repair.layout), as_asked(repair.layout))
-      if work_through([], asked) == asked { expect moves == asked }
+      (moves, preferred) = (moves_for(repair.layout), quickest_first(repair.layout))
+      if work_through([], preferred) == preferred { expect moves == preferred }
 
       var strings = List<Int>()
       for move in moves {

@@ -89,7 +89,7 @@ test "typing that leaves a field as it's saved doesn't hold up Ctrl+Z" {
   expect tally(tab)[1] == "32" and tab.is_enabled("Redo")
 }
 
-test "Escape still closes a panel's fields, and takes none of their typing" {
+test "Escape closes a panel's fields, and takes none of their typing" {
   set_time_limit(120s)
   tab = open_survey_in_chromium()
   for button in ["Rate", at(1, 1)] { tab.click(button) }

@@ -41,7 +41,7 @@ test "a saved plan with a broken new panel gives way to a fresh one, whose strin
   expect tab.is_visible("String 1A now gives 3,280 W.")
 }
 
-test "a plan that an earlier version saved is carried on with" {
+test "a plan that an earlier version left in local storage opens, and can be edited" {
   tab = open_blank_tab()
   var plan = Plan(1, sample_survey())
   plan.set_stripped(0, true)

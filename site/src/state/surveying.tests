@@ -1,4 +1,4 @@
-import test_tabs { css, open_tab }
+import test_tabs { css }
 import ../crew
 import ../helpers {
   held_at, load_survey, note, open_plan, open_sheet, open_suggestion, open_survey, output, refusals,

@@ -1,8 +1,8 @@
 import random
-import test_tabs { css, open_tab }
+import test_tabs { css }
 import ../crew
 import ../helpers {
-  at, carry, held_at, open_mended_sample, open_plan, open_sample, open_sheet, open_suggestion,
+  at, carry, open_mended_sample, open_plan, open_sample, open_sheet, open_suggestion,
   scrap_warnings,
 }
 import ../rules/panels { Panel, PanelId }

@@ -25,7 +25,7 @@ fn fit(tab: BrowserTab, serial: Str, to: Str) {
   tab.click(to)
 }
 
-test "the suggestion takes the quick strings first, and its figures are the same" {
+test "the suggestion takes the quick strings first, and recovers 33.11 kW" {
   set_time_limit(120s)
   tab = open_suggestion()
   sheet = look_at_sheet(tab)

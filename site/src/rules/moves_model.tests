@@ -1,4 +1,6 @@
-// The sheet as it was when the crew did one job at a time. Today's has to have the same moves.
+// A slow, plain model of which moves a map needs. Each panel goes straight to its last place, but
+// for the lowest of each ring, which waits in stock. It says nothing about the sheet's order, and
+// is kept apart from sheet.stet so that one slip can't change both.
 import ./layout { Layout }
 import ./sheet { Move }
 
@@ -22,5 +24,5 @@ pub fn moves_for(drawn: Layout) -> List<Move> {
   }
 }
 
-// A panel's own moves stay in their order.
+// For comparing two lists of moves in any order. A panel's own moves stay in theirs.
 pub fn by_panel(moves: [Move]) -> List<Move> { moves.sorted_by(move => move.panel) }
