@@ -2,7 +2,9 @@
 import json
 import random { Rng }
 import test_tabs { BrowserTab, css, open_tab }
-import ../helpers { at, carry, enter, held_at, open_mended_sample, open_survey, saved_plan, title }
+import ../helpers {
+  at, carry, enter, held_at, open_mended_sample, open_survey, saved_plan, ticked, title,
+}
 import ../rules/advice
 import ../rules/plan { Plan }
 import ../rules/samples { sample_survey }
@@ -81,6 +83,22 @@ test "redoing a Restore and what came after it keeps the plan that was replaced 
   expect title(tab)[0] == "East field" and tab.is_checked("Strip 2A")
 }
 
+test "undoing back through a Restore leaves its plan in Restore as it was brought back" {
+  set_time_limit(120s)
+  tab = open_survey()
+  tab.click("New survey")
+  enter(tab, "Site name", "East field")
+  for button in ["Plan", "New storm", "Strip 1A", "Restore", "Strip 2A", "New storm"] {
+    tab.click(button)
+  }
+
+  for _ in 0..3 { tab.click("Undo") }
+  expect title(tab)[1] == "No. 2" and ticked(tab) == "1A"
+  tab.reload()
+  tab.click("Restore")
+  expect title(tab)[0] == "East field" and ticked(tab) == "None yet"
+}
+
 test "redoing a Restore swaps her two plans, even if it first brought back a third" {
   set_time_limit(120s)
   tab = open_with_restore_undone()
@@ -154,6 +172,17 @@ test "neither a blank survey nor the suggestion for it pushes her plan out of Re
   expect title(tab)[1] == "No. 1" and tab.is_visible("Move sheet (2)")
 }
 
+test "a new survey that's corrected back is blank again, but a storm stays her own survey" {
+  set_time_limit(120s)
+  (button, restored, sheet_tab) =
+    each(("New survey", "No. 1", "Move sheet (2)"), ("Start over", "Own survey", "Move sheet (0)"))
+  tab = open_tab("/")
+  carry(tab, at(1, 1), at(1, 23))
+  for target in ["Survey", button, at(1, 6), at(1, 6)] { tab.click(target) }
+  restore_after_new_storm(tab)
+  expect title(tab) == ["Larkfield Solar, block 7", restored] and tab.is_visible(sheet_tab)
+}
+
 test "a new survey is her work once it has a correction, a tick or a move of her own" {
   set_time_limit(120s)
   tab = open_blank_survey()
@@ -182,6 +211,15 @@ test "the page's own plans for her survey don't push out the moves that she made
   work = saved_plan(tab)
   for button in ["Suggest a plan", "Start over", "Suggest a plan", "Restore"] { tab.click(button) }
   expect saved_plan(tab) == work
+}
+
+test "a new name makes it another survey, whose suggestion pushes out her earlier moves" {
+  set_time_limit(120s)
+  tab = open_survey()
+  for button in [at(1, 6), "Plan", "Strip 1B", "Suggest a plan", "Survey"] { tab.click(button) }
+  enter(tab, "Site name", "East field")
+  for button in ["Start over", "Restore", "Plan"] { tab.click(button) }
+  expect title(tab)[0] == "East field" and ticked(tab) == "3C, 4B, 5B, 8C"
 }
 
 // The rest of this file holds random sessions to what README.md says about Restore.

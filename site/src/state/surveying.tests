@@ -1,8 +1,8 @@
 import test_tabs { css }
 import ../crew
 import ../helpers {
-  held_at, load_survey, note, open_plan, open_sheet, open_suggestion, open_survey, output, refusals,
-  scrap_warnings, tally, title,
+  figures, held_at, load_survey, note, open_plan, open_sheet, open_suggestion, open_survey, output,
+  refusals, scrap_warnings, tally, title,
 }
 import ../rules/advice
 import ../rules/plan { Plan }
@@ -132,4 +132,24 @@ test "the note says how many broken panels a file left out, and how to start wit
   expect tab.texts(css("#as-found"))
     == ["2 panels are broken. 22 of 24 strings run, and give 58.08 kW."]
   expect note(tab) == "The file lists 2 panels, and corrected 2."
+}
+
+test "a file's warnings come before the panels that it scrapped, and the plan carries on" {
+  set_time_limit(120s)
+  tab = open_suggestion()
+  tab.click("Survey")
+  load_survey(tab, "Row,Pos,Watts,State\n1,23,330,sound\n4,9,300,broken\n2,2,330,broken\n")
+  expect note(tab)
+    == "The file lists 3 panels, and corrected 3. "
+      + "Of the panels that it turned from broken to sound, 1 is still in scrap. "
+      + "The survey still has 28 broken panels that aren't in the file. "
+      + "To start from an undamaged block, press New survey and load the file again. "
+      + "P081 went to scrap, and left a gap at row 1, pos 23."
+
+  tab.click("Plan")
+  expect figures(tab) == ["28.36 kW", "82", "2,138 m"]
+  expect tab.texts(css("#scrap .count")) == ["29 broken, 1 sound"]
+  open_sheet(tab)
+  expect scrap_warnings(tab) == ["This sheet scraps 1 sound panel."]
+  expect tab.is_visible("These strings will still give nothing: 1C, 2A.")
 }

@@ -16,6 +16,19 @@ test "a gap is offered its best matches" {
   expect held_at(tab, 1, 17) == "P014, 300 W" and held_at(tab, 1, 14) == "gap"
 }
 
+test "with no donors, the one match is a new panel, and the inspector says how to free some" {
+  set_time_limit(120s)
+  hint = "Strip a string to free some donors."
+  tab = open_tab("/")
+  tab.click(at(1, 23))
+  expect tab.texts(css(".matches span")) == ["Fit N01 56 m"] and tab.is_visible(hint)
+
+  // P081 is further than P082, but is the closer match.
+  tab.click("Strip 4B")
+  expect tab.texts(css(".matches span")) == ["Fit P086 25 m", "Fit P081 30 m", "Fit P082 29 m"]
+  expect not tab.is_visible(hint)
+}
+
 test "a match that's in stock is measured from where it was found, as the sheet carries it" {
   set_time_limit(120s)
   tab = open_tab("/")

@@ -87,6 +87,30 @@ test "a new survey is whole, and New storm goes on from the last storm" {
   expect title(tab) == ["Larkfield Solar, block 7", "No. 3"]
 }
 
+test "the note says what each correction did, and the figures and the file's name follow" {
+  set_time_limit(120s)
+  tab = open_survey()
+  tab.click(at(1, 23))
+  expect note(tab) == "P023 is marked sound."
+
+  for button in ["Rate", at(1, 1)] { tab.click(button) }
+  for (field, typed, said) in [
+    ("Watts of P001", "250", "P001 is rated 250 W."),
+    ("Watts of all in 1A", "300", "Each panel found in string 1A is rated 300 W."),
+    ("New panels", "1", "The pallet has 1 new panel."),
+    ("Watts of each", "450", "The new panels are rated 450 W."),
+    ("Site name", "East field", "The site is named “East field”."),
+  ] {
+    enter(tab, field, typed)
+    expect note(tab) == said
+  }
+
+  expect tab.texts(css("#as-found"))
+    == ["28 panels are broken. 13 of 24 strings run, and give 31.28 kW."]
+  tab.click("Save survey")
+  expect tab.downloads().map(file => file.name) == ["survey-East field.csv"]
+}
+
 test "a rating follows through to the map, and each correction is one step" {
   set_time_limit(180s)
   tab = open_survey()
