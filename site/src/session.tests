@@ -34,7 +34,7 @@ fn State.watts(self, serial: Str) -> Int {
   if @broken.has(serial) { 0 } else { @ratings.get(serial) else @pallet_watts }
 }
 
-fn State.pallet(self) -> Int { @ground.size - 192 }
+fn State.pallet_count(self) -> Int { @ground.size - 192 }
 
 fn State.output(self, ground: Ground) -> Int {
   var levels = Map<Text, Int>()
@@ -82,19 +82,19 @@ fn put_by_keys(tab: BrowserTab, edit model: Model, serial: Str, to: Str) {
 }
 
 fn fill(tab: BrowserTab, edit model: Model, string: Int) {
-  pallet = panels_in(model.now.ground, "Stock").filter(serial => serial.starts_with("N"))
+  in_stock = panels_in(model.now.ground, "Stock").filter(serial => serial.starts_with("N"))
   wanting = List
     .filled_by(8, i => place_name(8 * string + i))
     .filter(place => not panels_in(model.now.ground, place).any(serial => serial.starts_with("N")))
 
   tab.click(css("#slot-{8 * string}"))
-  can_fill = 0 < wanting.size <= pallet.size
+  can_fill = 0 < wanting.size <= in_stock.size
   expect tab.is_enabled("Fill with new") == can_fill
   if not can_fill { return }
 
   tab.click("Fill with new")
   var next = copy model.now
-  for i, place in wanting { next.put(pallet[i], place) }
+  for i, place in wanting { next.put(in_stock[i], place) }
   model.record(next)
 }
 
@@ -110,7 +110,7 @@ fn redo(tab: BrowserTab, edit model: Model) {
 
 // The figures and the map are the model's, and so is the ground that the sheet's words lead to.
 fn expect_model(tab: BrowserTab, model: Model) {
-  found = crew.as_found(pallet: model.now.pallet())
+  found = crew.as_found(pallet: model.now.pallet_count())
   recovered = F64(model.now.output(model.now.ground) - model.now.output(found)) / 1000.0
   handled = model.now.ground.count((serial, place) => found.get(serial) != place)
   expect figures(tab)[..2] == ["{recovered.to_fixed(2)} kW", "{handled}"]
@@ -119,7 +119,7 @@ fn expect_model(tab: BrowserTab, model: Model) {
   crew.expect_map(tab, model.now.ground)
 
   open_sheet(tab)
-  expect crew.follow_sheet(tab, pallet: model.now.pallet()).last() == model.now.ground
+  expect crew.follow_sheet(tab, pallet: model.now.pallet_count()).last() == model.now.ground
   tab.click("Plan")
 }
 
@@ -204,7 +204,9 @@ fn count_pallet(tab: BrowserTab, edit model: Model, count: Int) {
   next.ground.retain((serial, _) => serial.starts_with("P"))
   for place in places + List.filled_by(count, _ => "Stock") {
     if place == "Stock" { spares -= 1 }
-    if place != "Stock" or spares >= 0 { next.ground["N{(next.pallet() + 1).zero_pad(2)}"] = place }
+    if place != "Stock" or spares >= 0 {
+      next.ground["N{(next.pallet_count() + 1).zero_pad(2)}"] = place
+    }
   }
 
   model.record(next)

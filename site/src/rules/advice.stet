@@ -14,15 +14,15 @@ pub fn ceiling(plan: Plan, string: StringId) -> Int {
 
 // The gaps and broken panels in the strings that are being kept.
 pub fn holes(plan: Plan) -> List<Slot> {
-  claim every slot in result { not plan.stripped.has(block.string_of(slot)) }
+  claim every slot in result { not plan.ticked.has(block.string_of(slot)) }
 
-  kept = block.strings.filter(string => not plan.stripped.has(string))
+  kept = block.strings.filter(string => not plan.ticked.has(string))
   kept.flat_map(block.slots_of).filter(slot => plan.is_hole(slot))
 }
 
-// The survivors that are in a stripped string or in stock.
+// The survivors that are in a ticked string or in stock.
 pub fn donors(plan: Plan) -> List<PanelId> {
-  in_strings = plan.stripped.flat_map(block.slots_of).filter_map(slot => plan.layout.panel_at(slot))
+  in_strings = plan.ticked.flat_map(block.slots_of).filter_map(slot => plan.layout.panel_at(slot))
   spare = in_strings + plan.layout.panels_in(:stock)
   spare.filter(panel => not is_new(panel) and not plan.survey[panel].is_broken)
 }
@@ -34,7 +34,7 @@ pub fn matches(plan: Plan, slot: Slot) -> List<PanelId> {
 
   level = ceiling(plan, block.string_of(slot))
   var offered = donors(plan)
-  if plan.pallet().first() is some(top) { offered.push(top) }
+  if plan.new_in_stock().first() is some(top) { offered.push(top) }
 
   offered.sorted_by(panel => {
     2 * watts_lost(plan.survey[panel].watts, level) + walking.meters(home_of(panel), :rack(slot))
@@ -49,7 +49,10 @@ fn watts_lost(watts: Int, level: Int) -> Int {
 // The obvious repair, which puts a new panel wherever one is broken, row by row, while they last.
 pub fn patched(plan: Plan) -> Plan {
   var repair = plan.untouched()
-  for slot in holes(repair) { repair.put(repair.pallet().first() else break, :rack(slot)) }
+  for slot in holes(repair) {
+    repair.put(repair.new_in_stock().first() else break, :rack(slot))
+  }
+
   repair
 }
 
@@ -59,7 +62,7 @@ pub fn suggested(plan: Plan) -> Plan {
   claim result.has_survey_of(plan)
 
   // Each string that it ticks has its eight new panels, so the pallet isn't left short.
-  claim result.has_only_new_in(result.stripped)
+  claim result.has_only_new_in(result.ticked)
 
   (stripping, patching) = (by_stripping(plan), by_patching(plan))
   if stripping.block_watts() > patching.block_watts() { stripping } else { patching }
@@ -67,7 +70,7 @@ pub fn suggested(plan: Plan) -> Plan {
 
 // Strips the strings that are worst hit and weakest, since they have the least to lose.
 fn by_stripping(plan: Plan) -> Plan {
-  claim result.has_survey_of(plan) and result.has_only_new_in(result.stripped)
+  claim result.has_survey_of(plan) and result.has_only_new_in(result.ticked)
 
   var suggestion = plan.untouched()
   given_up = beyond_mending(suggestion)
@@ -79,12 +82,12 @@ fn by_stripping(plan: Plan) -> Plan {
   for_output = kept.count(string => ceiling(suggestion, string) < plan.pallet_watts)
   count = min(max(for_donors, for_output), plan.pallet_count() / string_length)
   for string in ranked[..count] {
-    invariant every dead in given_up { not suggestion.stripped.has(dead) }
+    invariant every dead in given_up { not suggestion.ticked.has(dead) }
 
-    suggestion.set_stripped(string, true)
+    suggestion.set_ticked(string, true)
   }
 
-  if not suggestion.fill_stripped() { panic("the pallet has enough for these strings") }
+  if not suggestion.fill_ticked() { panic("the pallet has enough for these strings") }
   set_weakened_aside(edit suggestion, kept.size * string_length)
   mend_at_the_cost_of(edit suggestion, given_up)
   suggestion
@@ -111,12 +114,12 @@ fn beyond_mending(plan: Plan) -> List<StringId> {
 // The strings that are given up lend their survivors. They aren't ticked, since a tick asks for new
 // panels, and the crew is spared lifting whatever isn't wanted from them.
 fn mend_at_the_cost_of(edit plan: Plan, given_up: [StringId]) {
-  proved require every string in given_up { not plan.stripped.has(string) }
-  proved require plan.has_only_new_in(plan.stripped)
-  claim plan.differs_only_in_layout(old plan) and plan.has_only_new_in(plan.stripped)
+  proved require every string in given_up { not plan.ticked.has(string) }
+  proved require plan.has_only_new_in(plan.ticked)
+  claim plan.differs_only_in_layout(old plan) and plan.has_only_new_in(plan.ticked)
 
   slots = given_up.flat_map(block.slots_of)
-  prove every slot in slots { not plan.stripped.has(block.string_of(slot)) }
+  prove every slot in slots { not plan.ticked.has(block.string_of(slot)) }
   for slot in slots {
     if not plan.is_hole(slot) and plan.layout.panel_at(slot) is some(panel) {
       plan.put(panel, :stock)
@@ -125,23 +128,23 @@ fn mend_at_the_cost_of(edit plan: Plan, given_up: [StringId]) {
 
   mend(edit plan, holes(plan).filter(hole => not slots.has(hole)))
   for slot in slots {
-    invariant plan.differs_only_in_layout(old plan) and plan.has_only_new_in(plan.stripped)
+    invariant plan.differs_only_in_layout(old plan) and plan.has_only_new_in(plan.ticked)
 
     if plan.layout.places[slot] is not :rack(_) { plan.put(slot, :rack(slot)) }
   }
 }
 
-// Fills the stripped strings with new panels, and every other hole with its best match. If the
+// Fills the ticked strings with new panels, and every other hole with its best match. If the
 // pallet is short, she has to choose what to give up, so this does nothing.
 pub fn finish(edit plan: Plan) {
   // The ticks are hers.
-  claim plan.stripped == old plan.stripped
+  claim plan.ticked == old plan.ticked
 
   // A short pallet changes nothing, and otherwise every ticked string ends with eight new panels.
-  spec is_short = (old plan).new_needed() > (old plan).pallet().size
-  claim if is_short { identical(plan, old plan) } else { plan.has_only_new_in(plan.stripped) }
+  spec is_short = (old plan).new_needed() > (old plan).new_in_stock().size
+  claim if is_short { identical(plan, old plan) } else { plan.has_only_new_in(plan.ticked) }
 
-  if not plan.fill_stripped() { return }
+  if not plan.fill_ticked() { return }
 
   set_weakened_aside(edit plan, slot_count)
   mend(edit plan, holes(plan))
@@ -149,10 +152,10 @@ pub fn finish(edit plan: Plan) {
 
 // Gives each of these holes its best match, for as long as there are any.
 fn mend(edit plan: Plan, slots: [Slot]) {
-  spec are_kept = every slot in slots { not (old plan).stripped.has(block.string_of(slot)) }
-  claim plan.stripped == old plan.stripped
-  claim if are_kept and (old plan).has_only_new_in(plan.stripped) {
-    plan.has_only_new_in(plan.stripped)
+  spec are_kept = every slot in slots { not (old plan).ticked.has(block.string_of(slot)) }
+  claim plan.ticked == old plan.ticked
+  claim if are_kept and (old plan).has_only_new_in(plan.ticked) {
+    plan.has_only_new_in(plan.ticked)
   }
 
   // The strongest strings choose first, since fewer donors are good enough for them.
@@ -163,13 +166,13 @@ fn mend(edit plan: Plan, slots: [Slot]) {
 
 // How many new panels went from the stock into unticked strings, between these two plans.
 pub fn new_scattered(before: Plan, after: Plan) -> Int {
-  strings = before.pallet().filter_map(panel => after.layout.places[panel].string())
-  strings.count(string => not after.stripped.has(string))
+  strings = before.new_in_stock().filter_map(panel => after.layout.places[panel].string())
+  strings.count(string => not after.ticked.has(string))
 }
 
 // If there are more sound panels than positions, the most weakened needn't stay on the racks.
 fn set_weakened_aside(edit plan: Plan, positions: Int) {
-  claim plan.stripped == old plan.stripped
+  claim plan.ticked == old plan.ticked
   claim every panel: PanelId {
     if is_new(panel) {
       plan.layout.places.get(panel) == (old plan).layout.places.get(panel)

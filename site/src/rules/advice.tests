@@ -15,7 +15,7 @@ fn watts(plan: Plan) -> Int { output.block_watts(plan.survey, plan.layout) }
 
 test "the best match is the nearest one that doesn't hold the string back" {
   var plan = Plan(1, sample_survey())
-  plan.set_stripped(1, true)
+  plan.set_ticked(1, true)
   expect holes(plan) == [2] and donors(plan) == [9, 10, 11, 12, 13, 14]
   plan.put(16, :scrap)
   expect matches(plan, 16) == [14, 13, 12, 11, 10, 192, 9]
@@ -23,26 +23,26 @@ test "the best match is the nearest one that doesn't hold the string back" {
 
 test "patching in place gains nothing from the stronger panels" {
   plan = patched(Plan(1, sample_survey()))
-  expect watts(plan) == output.watts_if_unbroken(sample_survey()) and plan.pallet().size == 29
+  expect watts(plan) == output.watts_if_unbroken(sample_survey()) and plan.new_in_stock().size == 29
 }
 
 test "finishing waits until she has unticked what the pallet can't fill" {
   var plan = Plan(1, sample_survey())
   plan.correct(:rate(9, 269))
-  for string in [5, 4, 3, 2, 1] { plan.set_stripped(string, true) }
+  for string in [5, 4, 3, 2, 1] { plan.set_ticked(string, true) }
   before = plan
   finish(edit plan)
   expect plan == before
 
-  plan.set_stripped(1, false)
+  plan.set_ticked(1, false)
   finish(edit plan)
-  expect plan.stripped == [5, 4, 3, 2] and plan.layout.places[9] == :stock
+  expect plan.ticked == [5, 4, 3, 2] and plan.layout.places[9] == :stock
   expect watts(plan) == 4 * 3280 + 20 * 2400
 }
 
 test "finishing stops when there's nothing left to fit" {
   var plan = Plan(1, sample_survey())
-  for panel in plan.pallet()[1..] { plan.put(panel, :scrap) }
+  for panel in plan.new_in_stock()[1..] { plan.put(panel, :scrap) }
   finish(edit plan)
   expect holes(plan) == [8, 15]
 }
@@ -62,10 +62,10 @@ test "whatever she has done, finishing scraps nothing sound, and leaves no hole 
   var plan = Plan.for_storm(storm)
   for (panel, to) in edits { plan.put(panel, to) }
   for string in ticks {
-    plan.set_stripped(string, true)
+    plan.set_ticked(string, true)
 
     // She heeds the warning. The next test tries plans that are short.
-    if plan.shortfall() > 0 { plan.set_stripped(string, false) }
+    if plan.shortfall() > 0 { plan.set_ticked(string, false) }
   }
 
   before = plan
@@ -87,13 +87,13 @@ test "finishing keeps her ticks, and fills them all with new panels or else chan
 ) {
   var plan = Plan.for_storm(storm)
   for (panel, to) in edits { plan.put(panel, to) }
-  for string in [ticks.0, ticks.1, ticks.2, ticks.3] { plan.set_stripped(string, true) }
-  if ticks.4 is some(fifth) { plan.set_stripped(fifth, true) }
+  for string in [ticks.0, ticks.1, ticks.2, ticks.3] { plan.set_ticked(string, true) }
+  if ticks.4 is some(fifth) { plan.set_ticked(fifth, true) }
   before = plan
   finish(edit plan)
 
-  expect plan.stripped == before.stripped
-  positions = 8 * before.stripped.size
+  expect plan.ticked == before.ticked
+  positions = 8 * before.ticked.size
   in_stock = before.layout.places[192..].count(place => place == :stock)
   if positions - new_in_ticked(before) > in_stock {
     expect plan == before
@@ -103,7 +103,7 @@ test "finishing keeps her ticks, and fills them all with new panels or else chan
 }
 
 fn new_in_ticked(plan: Plan) -> Int {
-  plan.layout.places[192..].count(place => place is :rack(slot) and plan.stripped.has(slot / 8))
+  plan.layout.places[192..].count(place => place is :rack(slot) and plan.ticked.has(slot / 8))
 }
 
 // Restore tells a suggestion from her own moves by working it out again, so a saved one would turn
@@ -116,7 +116,7 @@ test "a storm's number settles its suggestion and its patch, down to their ticks
     for repair in [suggested(plan), patched(plan)] {
       moves = sheet.moves_for(repair.layout)
       expect by_panel(moves) == by_panel(moves_model.moves_for(repair.layout))
-      all.add(repair.stripped.map(block.string_name).join(" "))
+      all.add(repair.ticked.map(block.string_name).join(" "))
       all.add(sheet_lines.to_csv(sheet_lines.lines_of(plan.survey, moves)))
     }
   }
@@ -183,7 +183,7 @@ test "with any survey, the suggestion runs all that it can, isn't short, and is 
   plan.correct(:rate_pallet(pallet_watts))
   suggestion = suggested(plan)
   expect running(suggestion) == min((192 - broken + count) / 8, 24)
-  expect suggestion.shortfall() == 0 and new_in_ticked(suggestion) == 8 * suggestion.stripped.size
+  expect suggestion.shortfall() == 0 and new_in_ticked(suggestion) == 8 * suggestion.ticked.size
   expect watts(suggestion) >= watts(patched(plan))
   expect suggestion.untouched() == plan
   expect suggestion.layout.panels_in(:scrap).all(panel => plan.survey[panel].is_broken)

@@ -1,6 +1,6 @@
 // What the strings produce. A string performs at the level of its weakest panel, and one with a gap
 // or a broken panel counts for nothing.
-import ./block { Slot, StringId, first_slot, string_count, string_length }
+import ./block { Slot, StringId, string_count, string_length }
 import ./layout { Layout }
 import ./panels { Panel, Survey, most_watts }
 

@@ -15,7 +15,8 @@ pub type Plan {
   pub readonly storm: StormNumber,
   pub readonly survey: Survey,
   pub readonly layout: Layout,
-  pub readonly stripped: List<StringId> = [],
+  // The strings that she has chosen to strip for donors, and then fill with new panels.
+  pub readonly ticked: List<StringId> = [],
   // An empty pallet has no panel to keep its rating.
   pub readonly pallet_watts: Watts = usual_pallet_watts,
   pub readonly site: SiteName = "Larkfield Solar, block 7",
@@ -33,11 +34,12 @@ pub type Plan {
   claim has_sound_pallet(@survey, @pallet_watts)
   // A string that was listed twice would have its donors counted twice.
   // allow(slow-guard): there are only 24 strings, so a longer list soon repeats one.
-  claim every later in 0..@stripped.size {
-    every earlier in 0..later { @stripped[earlier] != @stripped[later] }
+  claim every later in 0..@ticked.size {
+    every earlier in 0..later { @ticked[earlier] != @ticked[later] }
   }
 
-pub Plan is Json
+// Saved plans have their own word for the ticks, and have to go on opening.
+pub Plan is Json { ticked as "stripped" }
 
 pub fn Plan.new(storm: StormNumber, take survey: Survey) -> Plan {
   proved require has_sound_pallet(survey, usual_pallet_watts)
@@ -57,7 +59,7 @@ pub fn Plan.for_new_survey(last_storm: StormNumber) -> Plan {
 pub fn Plan.untouched(self) -> Plan {
   claim result.has_survey_of(self)
 
-  Plan { ..self, layout: Layout.as_found(@survey.size), stripped: [] }
+  Plan { ..self, layout: Layout.as_found(@survey.size), ticked: [] }
 }
 
 // How many new panels there are, wherever they've gone.
@@ -115,7 +117,7 @@ pub fn Plan.has_survey_of(self, other: Plan) -> Bool {
 }
 
 pub spec fn Plan.differs_only_in_layout(self, other: Plan) -> Bool {
-  @has_survey_of(other) and @stripped == other.stripped
+  @has_survey_of(other) and @ticked == other.ticked
 }
 
 pub fn Plan.put(edit self, panel: PanelId, to: Place) {
@@ -195,22 +197,22 @@ pub proof fn walk_through_follows_the_sheet(plan: Plan, made: Int) {
   if 0 <= made <= moves.size { sheet.can_be_followed_part_way(moves, made) }
 }
 
-// Stripping a string only marks it. Its survivors stay where they are until they're wanted.
-pub fn Plan.set_stripped(edit self, string: StringId, is_stripped: Bool) {
+// Ticking a string only marks it. Its survivors stay where they are until they're wanted.
+pub fn Plan.set_ticked(edit self, string: StringId, is_ticked: Bool) {
   claim @has_survey_of(old self) and @layout == old @layout
   claim every other: StringId {
-    @stripped.has(other) == if other == string { is_stripped } else { (old @stripped).has(other) }
+    @ticked.has(other) == if other == string { is_ticked } else { (old @ticked).has(other) }
   }
 
-  @stripped.retain(other => other != string)
-  if is_stripped { @stripped.push(string) }
+  @ticked.retain(other => other != string)
+  if is_ticked { @ticked.push(string) }
 }
 
 // Whether a slot is empty or has a broken panel.
 pub fn Plan.is_hole(self, slot: Slot) -> Bool { output.slot_level(@survey, @layout, slot) == 0 }
 
-// The new panels that are in stock.
-pub fn Plan.pallet(self) -> List<PanelId> {
+// The part of the pallet that she hasn't fitted or scrapped.
+pub fn Plan.new_in_stock(self) -> List<PanelId> {
   claim every panel: PanelId {
     result.has(panel) == (is_new(panel) and @layout.places.get(panel) == :stock)
   }
@@ -275,16 +277,16 @@ proof fn needs_are_independent(a: Plan, b: Plan, string: StringId) {
 }
 
 // The ticked strings need one new panel for each of their positions that hasn't one.
-pub fn Plan.new_needed(self) -> Int { @stripped.sum(string => @slots_without_new(string).size) }
+pub fn Plan.new_needed(self) -> Int { @ticked.sum(string => @slots_without_new(string).size) }
 
 // By how many the pallet is short of that, which is 0 if it has enough.
-pub fn Plan.shortfall(self) -> Int { max(@new_needed() - @pallet().size, 0) }
+pub fn Plan.shortfall(self) -> Int { max(@new_needed() - @new_in_stock().size, 0) }
 
-// Any survivors that are still in the string go to stock. If the pallet hasn't enough for the whole
+// Any survivors that are still in the string go to stock. If the stock hasn't enough for the whole
 // string, this changes nothing and returns false.
 pub fn Plan.fill_with_new(edit self, string: StringId) -> ignorable Bool {
   claim never panics
-  claim result == ((old self).pallet().size >= (old self).slots_without_new(string).size)
+  claim result == ((old self).new_in_stock().size >= (old self).slots_without_new(string).size)
   claim if not result { identical(self, old self) }
   claim @differs_only_in_layout(old self)
 
@@ -296,12 +298,13 @@ pub fn Plan.fill_with_new(edit self, string: StringId) -> ignorable Bool {
   claim if result { @string_watts(string) == string_length * @pallet_watts }
 
   // It takes no more than this string needs, and leaves the others' needs as they were.
-  claim @pallet().size >= (old self).pallet().size - (old self).slots_without_new(string).size
+  claim @new_in_stock().size
+    >= (old self).new_in_stock().size - (old self).slots_without_new(string).size
   claim every other: StringId {
     other == string or @slots_without_new(other) == (old self).slots_without_new(other)
   }
 
-  // The string's originals leave it, and the only other panels to move come to it from the pallet.
+  // The string's originals leave it, and the only other panels to move come to it from the stock.
   claim every panel in 0..@survey.size {
     (was, now) = (old @layout.places[panel], @layout.places[panel])
     if is_new(panel) {
@@ -313,14 +316,14 @@ pub fn Plan.fill_with_new(edit self, string: StringId) -> ignorable Bool {
     }
   }
 
-  (slots, pallet) = (@slots_without_new(string), @pallet())
-  if pallet.size < slots.size { return false }
+  (slots, in_stock) = (@slots_without_new(string), @new_in_stock())
+  if in_stock.size < slots.size { return false }
 
   for i, slot in slots {
-    // The first i of the pallet are in the first i slots, whose originals have gone to the yard.
+    // The first i new panels are in the first i slots, whose originals have gone to the yard.
     invariant @differs_only_in_layout(old self)
-    invariant every done in 0..i { @layout.places[pallet[done]] == :rack(slots[done]) }
-    invariant every left in i..pallet.size { @layout.places[pallet[left]] == :stock }
+    invariant every done in 0..i { @layout.places[in_stock[done]] == :rack(slots[done]) }
+    invariant every left in i..in_stock.size { @layout.places[in_stock[left]] == :stock }
     invariant every panel in 0..@survey.size {
       (was, now) = (old @layout.places[panel], @layout.places[panel])
       now == was
@@ -331,11 +334,11 @@ pub fn Plan.fill_with_new(edit self, string: StringId) -> ignorable Bool {
         }
     }
 
-    @put(pallet[i], :rack(slot))
+    @put(in_stock[i], :rack(slot))
   }
 
-  // The rest of the pallet is still in stock.
-  proof pigeonhole(pallet[slots.size..], panel => panel, @pallet())
+  // The rest of them are still in stock.
+  proof pigeonhole(in_stock[slots.size..], panel => panel, @new_in_stock())
   prove every other: StringId {
     if other != string {
       @slots_without_new(other) == (old self).slots_without_new(other)
@@ -348,23 +351,23 @@ pub fn Plan.fill_with_new(edit self, string: StringId) -> ignorable Bool {
 }
 
 // Fills every ticked string. If the pallet is short, this changes nothing and returns false.
-pub fn Plan.fill_stripped(edit self) -> Bool {
-  claim result == ((old self).new_needed() <= (old self).pallet().size)
-  claim if result { @has_only_new_in(@stripped) } else { identical(self, old self) }
+pub fn Plan.fill_ticked(edit self) -> Bool {
+  claim result == ((old self).new_needed() <= (old self).new_in_stock().size)
+  claim if result { @has_only_new_in(@ticked) } else { identical(self, old self) }
   claim @differs_only_in_layout(old self)
 
   if @shortfall() > 0 { return false }
 
-  for i, string in copy @stripped {
-    // The first i are filled, and the pallet still has enough for the rest.
+  for i, string in copy @ticked {
+    // The first i are filled, and the stock still has enough for the rest.
     invariant @differs_only_in_layout(old self)
-    invariant @has_only_new_in(@stripped[..i])
-    invariant every left in i..@stripped.size {
-      @slots_without_new(@stripped[left]) == (old self).slots_without_new(@stripped[left])
+    invariant @has_only_new_in(@ticked[..i])
+    invariant every left in i..@ticked.size {
+      @slots_without_new(@ticked[left]) == (old self).slots_without_new(@ticked[left])
     }
 
-    invariant @pallet().size
-      >= (old @stripped)[i..].sum(left => (old self).slots_without_new(left).size)
+    invariant @new_in_stock().size
+      >= (old @ticked)[i..].sum(left => (old self).slots_without_new(left).size)
 
     @fill_with_new(string)
   }
@@ -380,7 +383,7 @@ pub fn Plan.correct(edit self, correction: Correction) -> ignorable Bool {
   claim if not result { identical(self, old self) }
 
   // Her ticks stay, and so do the new panels that she has fitted or scrapped.
-  claim @stripped == old @stripped
+  claim @ticked == old @ticked
   claim every slot: Slot { @layout.has_new_at(slot) == (old @layout).has_new_at(slot) }
   claim @layout.new_in_use() == (old @layout).new_in_use()
 

@@ -30,7 +30,7 @@ test "filling a string scraps what's broken, stocks the survivors and keeps what
   expect plan.string_watts(1) == 3280 and plan.layout.panel_at(12) == 200
   expect plan.layout.panels_in(:scrap) == [8, 15]
   expect plan.layout.panels_in(:stock)[..6] == [9, 10, 11, 12, 13, 14]
-  expect plan.pallet().size == 24
+  expect plan.new_in_stock().size == 24
 }
 
 test "a string isn't half filled when the pallet runs short" {
@@ -72,7 +72,7 @@ test "a saved plan isn't read if its map loses a panel, or has one that its surv
 test "a saved plan that has no pallet's rating or site opens with the usual ones" {
   var plan = Plan.for_storm(7)
   plan.fill_with_new(3)
-  plan.set_stripped(3, true)
+  plan.set_ticked(3, true)
   (survey, layout) = (json.encode(plan.survey), json.encode(plan.layout))
   saved = `{"storm":7,"survey":` + survey + `,"layout":` + layout + `,"stripped":[3]}`
   expect json.try_decode<Plan>(saved) == plan
@@ -82,7 +82,7 @@ test "a saved plan that has no pallet's rating or site opens with the usual ones
 test "a pallet can have any count from 0 to 96" {
   count = each(0, 7, 8, 96)
   var plan = Plan(1, sample_survey()[..192] + List.filled(count, Panel { watts: 410 }))
-  expect plan.pallet().size == count and plan.fill_with_new(1) == (count >= 8)
+  expect plan.new_in_stock().size == count and plan.fill_with_new(1) == (count >= 8)
 }
 
 test "a newly broken panel goes to scrap, unless it's where it was found" {
@@ -119,7 +119,7 @@ test "a smaller pallet comes out of the stock, and the labels close up" {
   expect plan.correct(:count_pallet(4))
   expect plan.layout.places[192..] == [:stock, :rack(2), :scrap, :rack(8)]
   expect plan.correct(:count_pallet(96))
-  expect plan.pallet().size == 93 and plan.pallet().last().map(serial) == "N96"
+  expect plan.new_in_stock().size == 93 and plan.new_in_stock().last().map(serial) == "N96"
 }
 
 test "an empty pallet keeps its rating" {

@@ -12,7 +12,7 @@ const bins = [300, 315, 330]
 const drift = 3
 
 // A few panels are hit and still work, but give less than they did.
-const bruised_count = 4
+const weakened_count = 4
 
 pub fn survey_after(storm: StormNumber) -> Survey {
   claim panels.has_sound_pallet(result, usual_pallet_watts)
@@ -22,7 +22,7 @@ pub fn survey_after(storm: StormNumber) -> Survey {
 
   // The pallet always has enough to replace every broken panel.
   broken_count = usual_pallet_count - rng.between(2, 5)
-  for order, slot in hits(edit rng, broken_count + bruised_count) {
+  for order, slot in hits(edit rng, broken_count + weakened_count) {
     if order < broken_count {
       survey[slot].is_broken = true
     } else {

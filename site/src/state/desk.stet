@@ -127,10 +127,10 @@ pub fn put(panel: PanelId, to: Place) {
   @news = forecast.sentences(before, panel, to).join(" ")
 }
 
-pub fn toggle_stripped(string: StringId) {
-  is_stripped = not @current.stripped.has(string)
-  _ = change(edited => edited.set_stripped(string, is_stripped)) else return
-  @news = if is_stripped {
+pub fn toggle_tick(string: StringId) {
+  is_ticked = not @current.ticked.has(string)
+  _ = change(edited => edited.set_ticked(string, is_ticked)) else return
+  @news = if is_ticked {
     "String {string_name(string)} is to be stripped. Drag its survivors onto gaps and broken panels elsewhere."
   } else {
     "String {string_name(string)} is to be kept."
@@ -150,7 +150,7 @@ pub fn finish() {
   before = change(edited => advice.finish(edit edited)) else return
   if before.shortfall() > 0 {
     needed = before.new_needed().with_noun("new panel", "new panels")
-    @news = "The ticked strings need {needed}, and the stock has {before.pallet().size}. "
+    @news = "The ticked strings need {needed}, and the stock has {before.new_in_stock().size}. "
       + "Untick a string, or bring new panels back to stock."
     return
   }

@@ -5,7 +5,7 @@ import ../rules/plan { Plan }
 
 with test_tabs
 
-test "a string is stripped from the map or the inspector, and nothing moves yet" {
+test "a string is ticked from the map or the inspector, and nothing moves yet" {
   tab = open_sample()
   tab.click("Strip 1B")
   expect tab.is_checked("Strip 1B") and not tab.is_checked("Strip 1A")

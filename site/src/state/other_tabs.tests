@@ -39,7 +39,7 @@ test "a tab that missed another's edit doesn't undo over it" {
 fn edit_unheard(tab: BrowserTab) {
   var plan = Plan(1, sample_survey())
   plan.put(192, :rack(2))
-  for panel in plan.pallet() { plan.put(panel, :scrap) }
+  for panel in plan.new_in_stock() { plan.put(panel, :scrap) }
   save_unheard(tab, plan)
 }
 
@@ -73,9 +73,9 @@ test "a tab that missed another's edit counts the newest plan's pallet before it
   tab = open_sample()
   tab.click("Strip 1B")
   var plan = Plan(1, sample_survey())
-  plan.set_stripped(1, true)
+  plan.set_ticked(1, true)
   plan.fill_with_new(1)
-  for panel in plan.pallet() + [192] { plan.put(panel, :scrap) }
+  for panel in plan.new_in_stock() + [192] { plan.put(panel, :scrap) }
   save_unheard(tab, plan)
 
   tab.click("Do steps 2 and 3 for me")

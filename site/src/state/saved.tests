@@ -44,7 +44,7 @@ test "a saved plan with a broken new panel gives way to a fresh one, whose strin
 test "a plan that an earlier version left in local storage opens, and can be edited" {
   tab = open_blank_tab()
   var plan = Plan(1, sample_survey())
-  plan.set_stripped(0, true)
+  plan.set_ticked(0, true)
   tab.store(:local, "plan", json.encode(plan))
   tab.visit("/")
   tab.click("Strip 1B")

@@ -33,12 +33,12 @@ fn about_the_pallet(plan: Plan) -> Text {
 
 // A brief guide leaves out its explanations, to make room for the inspector.
 pub view Guide(plan: Plan, is_brief: Bool) {
-  live has_begun = not plan.stripped.is_empty()
-  live names = plan.stripped.sorted().map(string_name).join(", ")
+  live has_begun = not plan.ticked.is_empty()
+  live names = plan.ticked.sorted().map(string_name).join(", ")
   live holes = advice.holes(plan).size
   live donors = advice.donors(plan).size.with_noun("donor", "donors")
-  live filled = plan.stripped.count(string => plan.slots_without_new(string).is_empty())
-  live is_filled = @filled == plan.stripped.size
+  live filled = plan.ticked.count(string => plan.slots_without_new(string).is_empty())
+  live is_filled = @filled == plan.ticked.size
   live shortfall = plan.shortfall()
   live new_panels = plan.pallet_count().with_noun("new panel", "new panels")
   live refills = (plan.pallet_count() / string_length).with_noun("string", "strings")
@@ -60,7 +60,7 @@ pub view Guide(plan: Plan, is_brief: Bool) {
       <Step
         title="Refill"
         is_done={@has_begun and @is_filled}
-        progress="{@filled} of {plan.stripped.size} filled"
+        progress="{@filled} of {plan.ticked.size} filled"
         warning={if @shortfall > 0 { "The pallet is {@shortfall} short." } else { none }}
       >
         "Select each stripped string, and fill it with new."

@@ -123,9 +123,9 @@ test "the note says why nothing was done, whatever it was showing" {
 test "a new panel that went into an unticked string is reported when the stock runs out, too" {
   // String 1B has no survivors to give, and 1A has three holes. The pallet has nine panels.
   var plan = Plan(1, sample_survey())
-  plan.set_stripped(1, true)
+  plan.set_ticked(1, true)
   for panel in [0, 1, 9, 10, 11, 12, 13, 14] { plan.put(panel, :scrap) }
-  for panel in plan.pallet()[9..] { plan.put(panel, :scrap) }
+  for panel in plan.new_in_stock()[9..] { plan.put(panel, :scrap) }
 
   tab = open_plan(plan)
   tab.click("Do steps 2 and 3 for me")
@@ -136,7 +136,7 @@ test "a new panel that went into an unticked string is reported when the stock r
 
 test "with every string ticked, the pallet is 160 short" {
   var plan = Plan.for_storm(1)
-  for string in 0..24 { plan.set_stripped(string, true) }
+  for string in 0..24 { plan.set_ticked(string, true) }
   tab = open_plan(plan)
   tab.click("Do steps 2 and 3 for me")
   expect refill_warnings(tab) == ["The pallet is 160 short."]
@@ -181,7 +181,7 @@ test "the guide's words follow her pallet and her damage" {
 test "when a small pallet runs out, she isn't sent to a scrap heap that has nothing sound" {
   var plan = Plan.for_storm(1)
   plan.correct(:count_pallet(8))
-  plan.set_stripped(8, true)
+  plan.set_ticked(8, true)
   tab = open_plan(plan)
   tab.click("Do steps 2 and 3 for me")
   expect note(tab)
@@ -191,7 +191,7 @@ test "when a small pallet runs out, she isn't sent to a scrap heap that has noth
 test "a pallet of fewer than eight is refused when it's short, like any other" {
   var plan = Plan.for_storm(1)
   plan.correct(:count_pallet(7))
-  plan.set_stripped(8, true)
+  plan.set_ticked(8, true)
   tab = open_plan(plan)
   tab.click("Do steps 2 and 3 for me")
   expect note(tab) == refusal(8, 7) and tab.is_visible("Move sheet (0)")

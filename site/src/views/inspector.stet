@@ -29,17 +29,17 @@ pub view Inspector(plan: Plan, slot: Slot) {
       <strong>{symbol.describe(plan, plan.layout.panel_at(slot))}</strong>
     </header>
     <PanelButtons plan={plan} panel={plan.layout.panel_at(slot)}/>
-    if plan.is_hole(slot) and not plan.stripped.has(@string) { <Matches plan={plan} slot={slot}/> }
+    if plan.is_hole(slot) and not plan.ticked.has(@string) { <Matches plan={plan} slot={slot}/> }
   </section>
 }
 
 view StringButtons(plan: Plan, string: StringId) {
   live needed = plan.slots_without_new(string).size
-  live available = plan.pallet().size
+  live available = plan.new_in_stock().size
 
   <div class="buttons">
-    <button class="small" on.click={desk.toggle_stripped(string)}>
-      if plan.stripped.has(string) { "Keep string" } else { "Strip for donors" }
+    <button class="small" on.click={desk.toggle_tick(string)}>
+      if plan.ticked.has(string) { "Keep string" } else { "Strip for donors" }
     </button>
     <button
       class="small"
@@ -49,7 +49,7 @@ view StringButtons(plan: Plan, string: StringId) {
       "Fill with new"
     </button>
   </div>
-  if plan.stripped.has(string) and @needed > @available {
+  if plan.ticked.has(string) and @needed > @available {
     <p class="muted">"Filling it takes {@needed} new, and the stock has {@available}."</p>
   }
 }

@@ -23,7 +23,7 @@ text { font: 11px var(--lettering); fill: var(--pencil) }
 .outline { stroke-width: 2.5 }
 .cursor { stroke-width: 2 }
 
-.stripped { fill: var(--donor-wash) }
+.ticked { fill: var(--donor-wash) }
 
 .strip-box { cursor: pointer }
 .strip-box text { text-anchor: end }

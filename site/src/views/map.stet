@@ -78,9 +78,9 @@ view StringGroup(plan: Plan, string: StringId) {
   live corner = drawing.corner_of(string)
 
   <g role="group" aria-label="String {block.string_name(string)}">
-    if plan.stripped.has(string) {
+    if plan.ticked.has(string) {
       <rect
-        class="stripped"
+        class="ticked"
         x={@corner.x - 5}
         y={@corner.y - 21}
         width={drawing.string_width + 10}
@@ -89,7 +89,7 @@ view StringGroup(plan: Plan, string: StringId) {
     }
     <Tag plan={plan} string={string}/>
     if not rehearsal.is_part_way {
-      <StripBox string={string} is_checked={plan.stripped.has(string)}/>
+      <StripBox string={string} is_checked={plan.ticked.has(string)}/>
     }
     for slot in block.slots_of(string) { <Position plan={plan} slot={slot}/> }
   </g>
@@ -115,8 +115,8 @@ view StripBox(string: StringId, is_checked: Bool) {
     tabindex={if string == selection.string { 0 } else { -1 }}
     aria-label="Strip {block.string_name(string)}"
     aria-checked={is_checked}
-    on.click={desk.toggle_stripped(string)}
-    on.keydown.space.prevent={if not event.repeat { desk.toggle_stripped(string) }}
+    on.click={desk.toggle_tick(string)}
+    on.keydown.space.prevent={if not event.repeat { desk.toggle_tick(string) }}
   >
     <rect class="reach" x="-48" y="-7" width="66" height="23"/>
     <text x="-5" y="9">"strip"</text>

@@ -48,7 +48,7 @@ test "a match that's in stock is measured from where it was found, as the sheet 
 test "a match that she has moved along the rack is ranked and measured from where it was found" {
   set_time_limit(120s)
   var plan = Plan(1, sample_survey())
-  plan.set_stripped(1, true)
+  plan.set_ticked(1, true)
   plan.put(16, :scrap)
   plan.put(14, :rack(10))
   tab = open_plan(plan)

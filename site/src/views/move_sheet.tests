@@ -92,7 +92,7 @@ test "the longest sheet is shown, printed and downloaded in full" {
   var plan = Plan(1, sample_survey().map(panel => Panel { ..panel, is_broken: false }))
   plan.correct(:count_pallet(96))
   for panel in 0..192 by 2 { plan.put(panel, :rack(panel + 1)) }
-  for panel in plan.pallet() { plan.put(panel, :scrap) }
+  for panel in plan.new_in_stock() { plan.put(panel, :scrap) }
 
   tab = open_plan(plan)
   open_sheet(tab)

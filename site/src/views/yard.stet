@@ -6,20 +6,20 @@ import ../state/hand
 import ./symbol { Swatch }
 
 pub view Stock(plan: Plan) {
-  live pallet = plan.pallet()
+  live new_panels = plan.new_in_stock()
   live spares = plan.layout.panels_in(:stock).filter(panel => not panels.is_new(panel))
 
   <section id="stock" class="bay" aria-label="Stock">
     <header>
       <h2 class="caption">"Stock"</h2>
       <span class="count">
-        "{@pallet.size} new, {@spares.size.with_noun("survivor", "survivors")}"
+        "{@new_panels.size} new, {@spares.size.with_noun("survivor", "survivors")}"
       </span>
     </header>
     <div class="pile">
       <div class="pallet" class.large={plan.pallet_count() > panels.usual_pallet_count}>
-        if @pallet.first() is some(top) { <LoosePanel plan={plan} panel={top}/> }
-        for i in 0..plan.pallet_count() { <i class.taken={i >= @pallet.size}></i> }
+        if @new_panels.first() is some(top) { <LoosePanel plan={plan} panel={top}/> }
+        for i in 0..plan.pallet_count() { <i class.taken={i >= @new_panels.size}></i> }
       </div>
       for panel in @spares { <LoosePanel plan={plan} panel={panel}/> }
     </div>
