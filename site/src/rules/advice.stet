@@ -6,6 +6,15 @@ import ./panels { PanelId, home_of, is_new, is_weakened }
 import ./plan { Plan }
 import ./walking
 
+// A match trades output against walking: the crew goes this much further to save one watt. So
+// distance decides among panels that are nearly alike, and the rating decides among the rest.
+const meters_per_watt = 2
+
+// The choice of strings to strip trades damage against strength: each hole ranks a string as if it
+// ran this much weaker. That's a little over the 15 W between a storm's bins, so one more hole
+// outweighs being one bin stronger, but not two.
+const watts_per_hole = 20
+
 // The most that a string can run at once its holes are filled, which is its weakest sound panel.
 pub fn ceiling(plan: Plan, string: StringId) -> Int {
   levels = block.slots_of(string).map(slot => output.slot_level(plan.survey, plan.layout, slot))
@@ -37,7 +46,8 @@ pub fn matches(plan: Plan, slot: Slot) -> List<PanelId> {
   if plan.new_in_stock().first() is some(top) { offered.push(top) }
 
   offered.sorted_by(panel => {
-    2 * watts_lost(plan.survey[panel].watts, level) + walking.meters(home_of(panel), :rack(slot))
+    lost = watts_lost(plan.survey[panel].watts, level)
+    meters_per_watt * lost + walking.meters(home_of(panel), :rack(slot))
   })
 }
 
@@ -47,7 +57,7 @@ fn watts_lost(watts: Int, level: Int) -> Int {
 }
 
 // The obvious repair, which puts a new panel wherever one is broken, row by row, while they last.
-pub fn patched(plan: Plan) -> Plan {
+pub fn patch_in_place(plan: Plan) -> Plan {
   var repair = plan.untouched()
   for slot in holes(repair) {
     repair.put(repair.new_in_stock().first() else break, :rack(slot))
@@ -64,8 +74,8 @@ pub fn suggested(plan: Plan) -> Plan {
   // Each string that it ticks has its eight new panels, so the pallet isn't left short.
   claim result.has_only_new_in(result.ticked)
 
-  (stripping, patching) = (by_stripping(plan), by_patching(plan))
-  if stripping.block_watts() > patching.block_watts() { stripping } else { patching }
+  (with_ticks, without_ticks) = (by_stripping(plan), without_stripping(plan))
+  if with_ticks.block_watts() > without_ticks.block_watts() { with_ticks } else { without_ticks }
 }
 
 // Strips the strings that are worst hit and weakest, since they have the least to lose.
@@ -75,7 +85,9 @@ fn by_stripping(plan: Plan) -> Plan {
   var suggestion = plan.untouched()
   given_up = beyond_mending(suggestion)
   kept = block.strings.filter(string => not given_up.has(string))
-  ranked = kept.sorted_by(string => ceiling(suggestion, string) - 20 * holes_in(suggestion, string))
+  ranked = kept.sorted_by(string => {
+    ceiling(suggestion, string) - watts_per_hole * holes_in(suggestion, string)
+  })
 
   // A string is worth stripping if its donors are needed, or if new panels would be stronger.
   for_donors = kept.sum(string => holes_in(suggestion, string)).ceil_div(string_length)
@@ -93,9 +105,10 @@ fn by_stripping(plan: Plan) -> Plan {
   suggestion
 }
 
-// This only touches strings that the patch left dead, so it can't recover less than the patch does.
-fn by_patching(plan: Plan) -> Plan {
-  var suggestion = patched(plan)
+// Patches in place, and mends what that leaves with the survivors of the worst strings. It only
+// touches strings that the patch left dead, so it can't recover less than the patch does.
+fn without_stripping(plan: Plan) -> Plan {
+  var suggestion = patch_in_place(plan)
   mend_at_the_cost_of(edit suggestion, beyond_mending(suggestion))
   suggestion
 }
@@ -120,6 +133,8 @@ fn mend_at_the_cost_of(edit plan: Plan, given_up: [StringId]) {
 
   slots = given_up.flat_map(block.slots_of)
   prove every slot in slots { not plan.ticked.has(block.string_of(slot)) }
+
+  // In stock, their sound panels are there for the other strings to choose from.
   for slot in slots {
     if not plan.is_hole(slot) and plan.layout.panel_at(slot) is some(panel) {
       plan.put(panel, :stock)
@@ -127,10 +142,14 @@ fn mend_at_the_cost_of(edit plan: Plan, given_up: [StringId]) {
   }
 
   mend(edit plan, holes(plan).filter(hole => not slots.has(hole)))
+
+  // The survivors that weren't wanted go back where they were found, and so does any broken panel
+  // that the patch had scrapped from these strings.
   for slot in slots {
     invariant plan.differs_only_in_layout(old plan) and plan.has_only_new_in(plan.ticked)
 
-    if plan.layout.places[slot] is not :rack(_) { plan.put(slot, :rack(slot)) }
+    original = panels.found_in(slot)
+    if plan.layout.places[original] is not :rack(_) { plan.put(original, :rack(slot)) }
   }
 }
 

@@ -22,7 +22,7 @@ test "the best match is the nearest one that doesn't hold the string back" {
 }
 
 test "patching in place gains nothing from the stronger panels" {
-  plan = patched(Plan(1, sample_survey()))
+  plan = patch_in_place(Plan(1, sample_survey()))
   expect watts(plan) == output.watts_if_unbroken(sample_survey()) and plan.new_in_stock().size == 29
 }
 
@@ -51,7 +51,7 @@ test "a suggestion mends every string, and beats patching in place" {
   plan = Plan.for_storm(each(1..=40))
   suggestion = suggested(plan)
   expect block.strings.all(string => suggestion.string_watts(string) > 0)
-  expect watts(suggestion) > watts(patched(plan)) + 2000
+  expect watts(suggestion) > watts(patch_in_place(plan)) + 2000
 }
 
 test "whatever she has done, finishing scraps nothing sound, and leaves no hole that it could mend" (
@@ -113,7 +113,7 @@ test "a storm's number settles its suggestion and its patch, down to their ticks
   var all = sha256.Sha256.new()
   for storm in 1..=999 {
     plan = Plan.for_storm(storm)
-    for repair in [suggested(plan), patched(plan)] {
+    for repair in [suggested(plan), patch_in_place(plan)] {
       moves = sheet.moves_for(repair.layout)
       expect by_panel(moves) == by_panel(moves_model.moves_for(repair.layout))
       all.add(repair.ticked.map(block.string_name).join(" "))
@@ -135,14 +135,14 @@ test "with too few new panels, the suggestion gives up some strings to run the r
   var plan = Plan.for_storm(1)
   plan.correct(:count_pallet(PalletCount(count)))
   expect running(suggested(plan)) == strings
-  expect kilowatts(recovered(patched(plan))) == "{by_patch} kW"
-  expect recovered(suggested(plan)) >= recovered(patched(plan))
+  expect kilowatts(recovered(patch_in_place(plan))) == "{by_patch} kW"
+  expect recovered(suggested(plan)) >= recovered(patch_in_place(plan))
 }
 
 test "patching goes row by row until the pallet runs out" {
   var plan = Plan(1, sample_survey())
   plan.correct(:count_pallet(2))
-  expect patched(plan).layout.places[192..] == [:rack(2), :rack(8)]
+  expect patch_in_place(plan).layout.places[192..] == [:rack(2), :rack(8)]
 }
 
 test "a string that's given up only loses the survivors that are wanted" {
@@ -156,7 +156,7 @@ test "a weaker pallet is only used where it has to be" {
   plan.correct(:rate_pallet(300))
   expect suggested(plan) == plan
   plan.correct(:mark(0, true))
-  expect suggested(plan) == patched(plan) and recovered(patched(plan)) == 2400
+  expect suggested(plan) == patch_in_place(plan) and recovered(patch_in_place(plan)) == 2400
 }
 
 type Damage = Int where 0 <= it <= 192
@@ -184,7 +184,7 @@ test "with any survey, the suggestion runs all that it can, isn't short, and is 
   suggestion = suggested(plan)
   expect running(suggestion) == min((192 - broken + count) / 8, 24)
   expect suggestion.shortfall() == 0 and new_in_ticked(suggestion) == 8 * suggestion.ticked.size
-  expect watts(suggestion) >= watts(patched(plan))
+  expect watts(suggestion) >= watts(patch_in_place(plan))
   expect suggestion.untouched() == plan
   expect suggestion.layout.panels_in(:scrap).all(panel => plan.survey[panel].is_broken)
 }

@@ -1,6 +1,6 @@
 // The panels, as the survey after the storm found them.
 import json { Json }
-import ./block { Place, slot_count, string_length }
+import ./block { Place, Slot, slot_count, string_length }
 
 pub const largest_pallet = 96
 pub const most_panels = slot_count + largest_pallet
@@ -48,6 +48,9 @@ pub fn is_weakened(survey: Survey, panel: PanelId) -> Bool {
 pub fn home_of(panel: PanelId) -> Place {
   if panel < slot_count { :rack(panel) } else { :stock }
 }
+
+// The original that the storm left in a slot.
+pub fn found_in(slot: Slot) -> PanelId { slot }
 
 pub fn serial(panel: PanelId) -> Text {
   if is_new(panel) {

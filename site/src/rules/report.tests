@@ -5,7 +5,7 @@ import ./advice
 fn plan_and_file(seed: Int) -> (Plan, Map<Slot, Panel>) {
   var rng = random.new(seed), listed = Map<Slot, Panel>()
   var plan = Plan.for_storm(rng.between(1, 999))
-  if rng.below(2) == 0 { plan = advice.patched(plan) }
+  if rng.below(2) == 0 { plan = advice.patch_in_place(plan) }
   for _ in 0..rng.below(40) { plan.put(rng.below(224), :scrap) }
 
   percent_listed = [0, 3, 50, 97, 100][rng.below(5)]

@@ -147,7 +147,7 @@ test "no storm's suggestion or patch splits a string, or makes a quick one wait 
   set_time_limit(180s)
   for storm in 1..=999 {
     plan = Plan.for_storm(storm)
-    for repair in [advice.suggested(plan), advice.patched(plan)] {
+    for repair in [advice.suggested(plan), advice.patch_in_place(plan)] {
       (moves, preferred) = (moves_for(repair.layout), quickest_first(repair.layout))
       if work_through([], preferred) == preferred { expect moves == preferred }
 

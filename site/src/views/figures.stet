@@ -8,7 +8,7 @@ import ./chart { Chart }
 
 pub view Figures(plan: Plan, stages: List<Stage>) {
   live untouched = plan.untouched()
-  live patched = progress.stages_of(advice.patched(@untouched))
+  live patched = progress.stages_of(advice.patch_in_place(@untouched))
   live suggested = progress.stages_of(advice.suggested(@untouched))
   live if_unbroken = output.watts_if_unbroken(@untouched.survey)
 
