@@ -1,6 +1,7 @@
 // The block, seen from above.
 import ../rules/block { Place, Slot, StringId, row_count, row_length }
 import ../rules/drawing
+import ../rules/panels { PanelId }
 import ../rules/plan { Plan }
 import ../rules/walking { Spot }
 import ../state/desk
@@ -11,45 +12,54 @@ import ../state/surveying
 import ./symbol { Symbol }
 import ./trails { Arrowhead, Route, Trails }
 
+// The Plan and Move sheet tabs' map, where she ticks strings and moves panels.
 pub view BlockMap(plan: Plan) {
-  <div id="map-frame">
-    <svg
-      id="map"
-      viewBox="0 0 {drawing.width} {drawing.height}"
-      role="group"
-      aria-label="Map of the block"
-    >
-      <Arrowhead/>
-      <Grid/>
-      for string in block.strings { <StringGroup plan={plan} string={string}/> }
-      if rehearsal.latest is some(move) {
-        <Route key={rehearsal.moves_made} from={move.from} to={move.to}/>
-      }
-      if selection.slot is some(slot) {
-        <Outline slot={slot}/>
-        <Journeys plan={plan} slot={slot}/>
-      }
-      if hand.aim is some(:rack(slot)) { <Frame slot={slot} class="aim"/> }
-    </svg>
-  </div>
+  <Drawing label="Map of the block">
+    <Arrowhead/>
+    for string in block.strings {
+      <StringGroup plan={plan} string={string}>
+        if not rehearsal.is_part_way {
+          <StripBox string={string} is_checked={plan.ticked.has(string)}/>
+        }
+        for slot in block.slots_of(string) { <MovablePosition plan={plan} slot={slot}/> }
+      </StringGroup>
+    }
+    if rehearsal.latest is some(move) {
+      <Route key={rehearsal.moves_made} from={move.from} to={move.to}/>
+    }
+    if selection.slot is some(slot) {
+      <Outline slot={slot}/>
+      <Journeys plan={plan} slot={slot}/>
+    }
+    if hand.aim is some(:rack(slot)) { <Frame slot={slot} class="aim"/> }
+  </Drawing>
 }
 
+// The Survey tab's map, where a press corrects the panel that was found there.
 pub view SurveyMap(plan: Plan) {
+  <Drawing label="Map of the block as found">
+    for string in block.strings {
+      <StringGroup plan={plan} string={string}>
+        for slot in block.slots_of(string) {
+          <Position
+            plan={plan}
+            slot={slot}
+            panel={panels.found_in(slot)}
+            on.click={surveying.press(slot)}
+            on.key_press={surveying.press(slot)}
+          />
+        }
+      </StringGroup>
+    }
+    if selection.slot is some(slot) { <Outline slot={slot}/> }
+  </Drawing>
+}
+
+view Drawing(label: Str, children: view()) {
   <div id="map-frame">
-    <svg
-      id="map"
-      viewBox="0 0 {drawing.width} {drawing.height}"
-      role="group"
-      aria-label="Map of the block as found"
-    >
+    <svg id="map" viewBox="0 0 {drawing.width} {drawing.height}" role="group" aria-label={label}>
       <Grid/>
-      for string in block.strings {
-        <g role="group" aria-label="String {block.string_name(string)}">
-          <Tag plan={plan} string={string}/>
-          for slot in block.slots_of(string) { <FoundPosition plan={plan} slot={slot}/> }
-        </g>
-      }
-      if selection.slot is some(slot) { <Outline slot={slot}/> }
+      children()
     </svg>
   </div>
 }
@@ -74,7 +84,7 @@ view Grid() {
   </g>
 }
 
-view StringGroup(plan: Plan, string: StringId) {
+view StringGroup(plan: Plan, string: StringId, children: view()) {
   live corner = drawing.corner_of(string)
 
   <g role="group" aria-label="String {block.string_name(string)}">
@@ -88,10 +98,7 @@ view StringGroup(plan: Plan, string: StringId) {
       />
     }
     <Tag plan={plan} string={string}/>
-    if not rehearsal.is_part_way {
-      <StripBox string={string} is_checked={plan.ticked.has(string)}/>
-    }
-    for slot in block.slots_of(string) { <Position plan={plan} slot={slot}/> }
+    children()
   </g>
 }
 
@@ -125,20 +132,38 @@ view StripBox(string: StringId, is_checked: Bool) {
   </g>
 }
 
-view Position(plan: Plan, slot: Slot) {
+// The arrow keys select a neighbor, which `on.arrow` hears. `on.key_press` hears Enter and Space.
+view Position(plan: Plan, slot: Slot, panel: PanelId?, on.key_press, on.arrow: Slot, ...g) {
   live center = drawing.center_of(:rack(slot))
-  live panel = plan.layout.panel_at(slot)
 
   fn press_key(event: KeyEvent) {
     if selection.neighbor(slot, event.key) is some(next) {
       selection.focus(next)
-      hand.aim_at(:rack(next))
+      on.arrow(next)
       event.prevent_default()
     } else if event.key is "Enter" | " " {
-      if not event.repeat { pick_up_or_put_down() }
+      if not event.repeat { on.key_press() }
       event.prevent_default()
     }
   }
+
+  <g
+    id="slot-{slot}"
+    class="position"
+    transform="translate({@center.x} {@center.y})"
+    role="button"
+    tabindex={if slot == (selection.slot else 0) { 0 } else { -1 }}
+    aria-label="{Place.rack(slot).label()}: {symbol.describe(plan, panel)}"
+    on.keydown={press_key(event)}
+    ...
+  >
+    <Symbol look={symbol.look_of(plan, panel)}/>
+  </g>
+}
+
+// A position whose panel can be picked up, and where the one in hand can be put down.
+view MovablePosition(plan: Plan, slot: Slot) {
+  live panel = plan.layout.panel_at(slot)
 
   fn pick_up_or_put_down() {
     if hand.held is none {
@@ -148,49 +173,18 @@ view Position(plan: Plan, slot: Slot) {
     }
   }
 
-  <g
-    id="slot-{slot}"
-    class="position"
+  <Position
+    plan={plan}
+    slot={slot}
+    panel={@panel}
     class.held={@panel is not none and @panel == hand.held}
-    transform="translate({@center.x} {@center.y})"
-    role="button"
-    tabindex={if slot == (selection.slot else 0) { 0 } else { -1 }}
-    aria-label="{Place.rack(slot).label()}: {symbol.describe(plan, @panel)}"
     on.click={if hand.held is none { selection.focus(slot) } else { hand.put_down(:rack(slot)) }}
     on.pointerdown={if @panel is some(panel) { hand.press(panel, event) }}
     on.pointermove={hand.aim_at(:rack(slot))}
     on.focus={hand.aim_at_focus(:rack(slot))}
-    on.keydown={press_key(event)}
-  >
-    <Symbol look={symbol.look_of(plan, @panel)}/>
-  </g>
-}
-
-view FoundPosition(plan: Plan, slot: Slot) {
-  live center = drawing.center_of(:rack(slot))
-
-  fn press_key(event: KeyEvent) {
-    if selection.neighbor(slot, event.key) is some(next) {
-      selection.focus(next)
-      event.prevent_default()
-    } else if event.key is "Enter" | " " {
-      if not event.repeat { surveying.press(slot) }
-      event.prevent_default()
-    }
-  }
-
-  <g
-    id="slot-{slot}"
-    class="position"
-    transform="translate({@center.x} {@center.y})"
-    role="button"
-    tabindex={if slot == (selection.slot else 0) { 0 } else { -1 }}
-    aria-label="{Place.rack(slot).label()}: {symbol.describe(plan, slot)}"
-    on.click={surveying.press(slot)}
-    on.keydown={press_key(event)}
-  >
-    <Symbol look={symbol.look_of(plan, slot)}/>
-  </g>
+    on.arrow={hand.aim_at(:rack(value))}
+    on.key_press={pick_up_or_put_down()}
+  />
 }
 
 // A heavy line goes round the whole string, and a lighter one round the selected position.
