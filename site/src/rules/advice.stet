@@ -86,11 +86,11 @@ fn by_stripping(plan: Plan) -> Plan {
   given_up = beyond_mending(suggestion)
   kept = block.strings.filter(string => not given_up.has(string))
   ranked = kept.sorted_by(string => {
-    ceiling(suggestion, string) - watts_per_hole * holes_in(suggestion, string)
+    ceiling(suggestion, string) - watts_per_hole * suggestion.holes_in(string)
   })
 
   // A string is worth stripping if its donors are needed, or if new panels would be stronger.
-  for_donors = kept.sum(string => holes_in(suggestion, string)).ceil_div(string_length)
+  for_donors = kept.sum(string => suggestion.holes_in(string)).ceil_div(string_length)
   for_output = kept.count(string => ceiling(suggestion, string) < plan.pallet_watts)
   count = min(max(for_donors, for_output), plan.pallet_count() / string_length)
   for string in ranked[..count] {
@@ -113,14 +113,10 @@ fn without_stripping(plan: Plan) -> Plan {
   suggestion
 }
 
-fn holes_in(plan: Plan, string: StringId) -> Int {
-  block.slots_of(string).count(slot => plan.is_hole(slot))
-}
-
 // If there aren't sound panels enough for every string, these are the ones to leave dead.
 fn beyond_mending(plan: Plan) -> List<StringId> {
   can_run = min(plan.survey.count(panel => not panel.is_broken) / string_length, string_count)
-  ranked = block.strings.sorted_by(string => (-holes_in(plan, string), ceiling(plan, string)))
+  ranked = block.strings.sorted_by(string => (-plan.holes_in(string), ceiling(plan, string)))
   ranked[..string_count - can_run]
 }
 

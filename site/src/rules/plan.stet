@@ -68,11 +68,19 @@ pub fn Plan.untouched(self) -> Plan {
 // How many new panels there are, wherever they've gone.
 pub fn Plan.pallet_count(self) -> Int { @survey.size - slot_count }
 
+// How many panels the survey has as broken, whether they're still on the racks or in scrap.
+pub fn Plan.broken_count(self) -> Int { @survey.count(panel => panel.is_broken) }
+
 pub fn Plan.string_watts(self, string: StringId) -> Int {
   output.string_watts(@survey, @layout, string)
 }
 
 pub fn Plan.block_watts(self) -> Int { output.block_watts(@survey, @layout) }
+
+// The strings that give nothing, in map order.
+pub fn Plan.dead_strings(self) -> List<StringId> {
+  block.strings.filter(string => @string_watts(string) == 0)
+}
 
 // Whether two plans are for the same block, with the same damage, ratings and pallet.
 pub fn Plan.has_survey_of(self, other: Plan) -> Bool {
@@ -89,6 +97,10 @@ pub spec fn Plan.differs_only_in_layout(self, other: Plan) -> Bool {
 
 // Whether a slot is empty or has a broken panel.
 pub fn Plan.is_hole(self, slot: Slot) -> Bool { output.slot_level(@survey, @layout, slot) == 0 }
+
+pub fn Plan.holes_in(self, string: StringId) -> Int {
+  block.slots_of(string).count(slot => @is_hole(slot))
+}
 
 // The part of the pallet that she hasn't fitted or scrapped.
 pub fn Plan.new_in_stock(self) -> List<PanelId> {

@@ -153,6 +153,11 @@ pub fn end_of(all: [Stage]) -> Stage {
 
 pub fn kilowatts(watts: Int) -> Text { "{(F64(watts) / 1000.0).to_fixed(2)} kW" }
 
+pub fn output_summary(plan: Plan) -> Text {
+  running = string_count - plan.dead_strings().size
+  "{running} of {string_count} strings run, and give {kilowatts(plan.block_watts())}."
+}
+
 pub fn Stage.summary(self) -> Text {
   "{kilowatts(@recovered)}, {@handled.with_noun("panel", "panels")}, {@meters.with_commas()} m"
 }

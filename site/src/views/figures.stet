@@ -1,6 +1,5 @@
 // Output recovered against the work that it takes, beside two other ways of doing the job.
 import ../rules/advice
-import ../rules/block { string_count }
 import ../rules/output
 import ../rules/plan { Plan }
 import ../rules/progress { Stage, end_of, kilowatts }
@@ -13,8 +12,6 @@ pub view Figures(plan: Plan, stages: List<Stage>) {
   live if_unbroken = output.watts_if_unbroken(@untouched.survey)
 
   live end = end_of(stages)
-  live watts = output.block_watts(plan.survey, plan.layout)
-  live running = block.strings.count(string => plan.string_watts(string) > 0)
 
   <section class="figures" aria-label="Figures">
     <dl>
@@ -26,7 +23,7 @@ pub view Figures(plan: Plan, stages: List<Stage>) {
       <div><dt class="caption">"Carried"</dt><dd>"{@end.meters.with_commas()} m"</dd></div>
     </dl>
     <p id="block-output">
-      "{@running} of {string_count} strings run, and give {kilowatts(@watts)}. "
+      "{progress.output_summary(plan)} "
       "With nothing broken, the block would give {kilowatts(@if_unbroken)}."
     </p>
     <div class="charts">

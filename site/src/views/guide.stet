@@ -13,7 +13,7 @@ fn finish() {
 
 fn about_the_damage(plan: Plan) -> Text {
   if not plan.is_own { return "Hail has broken panels all over this block." }
-  broken = plan.survey.count(panel => panel.is_broken)
+  broken = plan.broken_count()
   if broken == 0 { return "Nothing in this block is broken." }
   "Hail has broken {broken.with_noun("panel", "panels")} in this block."
 }

@@ -95,13 +95,13 @@ view Bars(plan: Plan, selected: Slot) {
 }
 
 fn verdict(plan: Plan, string: StringId) -> Text {
-  slots = block.slots_of(string)
-  holes = slots.count(slot => plan.is_hole(slot))
+  holes = plan.holes_in(string)
   if holes > 0 {
     return "It counts for nothing until it has {holes.with_noun("more sound panel", "more sound panels")}."
   }
 
   watts = plan.string_watts(string)
+  slots = block.slots_of(string)
   wasted = slots.sum(slot => output.slot_level(plan.survey, plan.layout, slot)) - watts
   if wasted == 0 { return "It's perfectly matched, and wastes nothing." }
   "It runs at its weakest, {watts / string_length} W, and wastes {wasted.with_commas()} W."

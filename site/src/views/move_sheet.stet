@@ -30,7 +30,7 @@ fn download() {
 }
 
 pub view MoveSheet() {
-  live dead = block.strings.filter(string => desk.current.string_watts(string) == 0)
+  live dead = desk.current.dead_strings()
   live wasted = desk.current.sound_in_scrap().size
 
   <section class="move-sheet" aria-label="Sheet for the crew">

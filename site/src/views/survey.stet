@@ -1,11 +1,11 @@
 // The Survey tab's controls, with which she enters what she found.
 import icons { Icon }
 import uploads
-import ../rules/block { Place, Slot, string_count }
+import ../rules/block { Place, Slot }
 import ../rules/corrections { count_rule, name_rule, rating_rule }
 import ../rules/panels { serial }
 import ../rules/plan { Plan }
-import ../rules/progress { kilowatts }
+import ../rules/progress
 import ../state/desk
 import ../state/selection
 import ../state/surveying
@@ -93,14 +93,11 @@ view RatingsAt(plan: Plan, slot: Slot) {
 }
 
 pub view Survey(plan: Plan) {
-  live broken = plan.survey.count(panel => panel.is_broken)
-  live running = block.strings.count(string => plan.string_watts(string) > 0)
-
   <section class="part" aria-label="As found">
     <h2 class="caption">"As found"</h2>
     <p id="as-found">
-      "{@broken.with_noun("panel is", "panels are")} broken. "
-      "{@running} of {string_count} strings run, and give {kilowatts(plan.block_watts())}."
+      "{plan.broken_count().with_noun("panel is", "panels are")} broken. "
+      {progress.output_summary(plan)}
     </p>
     <p class="muted">
       "This is the block before any moves. Your plan carries on through each correction."

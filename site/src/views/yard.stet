@@ -29,7 +29,7 @@ pub view Stock(plan: Plan) {
 
 pub view Scrap(plan: Plan) {
   live scrapped = plan.layout.panels_in(:scrap)
-  live sound = @scrapped.count(panel => not plan.survey[panel].is_broken)
+  live sound = plan.sound_in_scrap().size
 
   <section id="scrap" class="bay" aria-label="Scrap">
     <header>
