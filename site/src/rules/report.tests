@@ -1,5 +1,4 @@
 import random
-import ./advice
 
 // A storm with some of its panels scrapped, and a file that lists anything from none to all.
 fn plan_and_file(seed: Int) -> (Plan, Map<Slot, Panel>) {
@@ -22,7 +21,7 @@ fn plan_and_file(seed: Int) -> (Plan, Map<Slot, Panel>) {
 fn counts_said(plan: Plan, listed: Map<Slot, Panel>, words: Str) -> List<Int?> {
   var after = copy plan
   after.correct(:load(listed))
-  said = sentences(plan, :load(listed), after).filter(sentence => sentence.contains(words))
+  said = of_correction(plan, :load(listed), after).filter(sentence => sentence.contains(words))
   said.map(sentence => sentence.split(' ').list().filter_map(word => word.to_int()).first())
 }
 

@@ -3,7 +3,7 @@ import storage
 import extra/undo { History }
 import widgets/toasts
 import ../rules/advice
-import ../rules/block { Place, StringId, string_name }
+import ../rules/block { Place, StringId }
 import ../rules/corrections { Correction }
 import ../rules/forecast
 import ../rules/panels { PanelId }
@@ -24,8 +24,7 @@ var history = History<Version>.new(max_steps: 500)
 var latest_cause = Cause.editing
 
 // What the latest edit did.
-pub var news =
-  "A string runs at its weakest panel's level, and counts for nothing with a gap or a broken panel."
+pub var news: Text = report.welcome
 
 // Earlier versions saved the plan here, where a browser that's killed loses the latest edits.
 live saved_earlier = storage.slot("plan", Plan.for_storm(1))
@@ -54,7 +53,7 @@ pub live can_restore = @replaced.value is some(work) and work != @current
 // work, so each edit, undo and redo reads the storage again first.
 fn follow_other_tab() {
   @history.clear()
-  @news = "The plan was changed in another tab, or recovered after a crash."
+  @news = report.plan_changed_elsewhere
 }
 
 fn catch_up() {
@@ -94,7 +93,7 @@ pub fn undo_edit() {
   if not @history.undo(edit version) { return }
   if @latest_cause == :restoring { @replaced.set(copy @current) }
   go_to(version)
-  @news = "Undone."
+  @news = report.undone
 }
 
 pub fn redo_edit() {
@@ -114,7 +113,7 @@ pub fn redo_edit() {
   }
 
   go_to(version)
-  @news = "Redone."
+  @news = report.redone
 }
 
 fn go_to(version: Version) {
@@ -130,90 +129,43 @@ pub fn put(panel: PanelId, to: Place) {
 pub fn toggle_tick(string: StringId) {
   is_ticked = not @current.ticked.has(string)
   _ = change(edited => edited.set_ticked(string, is_ticked)) else return
-  @news = if is_ticked {
-    "String {string_name(string)} is to be stripped. Drag its survivors onto gaps and broken panels elsewhere."
-  } else {
-    "String {string_name(string)} is to be kept."
-  }
+  @news = report.of_tick(string, is_ticked)
 }
 
 pub fn fill_with_new(string: StringId) {
   _ = change(edited => edited.fill_with_new(string)) else return
-  @news = if @current.slots_without_new(string).is_empty() {
-    "String {string_name(string)} now gives {@current.string_watts(string).with_commas()} W."
-  } else {
-    "The stock hasn't enough new panels to fill string {string_name(string)}."
-  }
+  @news = report.of_filling(string, @current)
 }
 
 pub fn finish() {
   before = change(edited => advice.finish(edit edited)) else return
-  if before.shortfall() > 0 {
-    needed = before.new_needed().with_noun("new panel", "new panels")
-    @news = "The ticked strings need {needed}, and the stock has {before.new_in_stock().size}. "
-      + "Untick a string, or bring new panels back to stock."
-    return
-  }
-
-  holes = advice.holes(@current).size
-  @news = if holes == 0 {
-    "Every string is whole. Swap or move panels to see if you can do better."
-  } else if not @current.sound_in_scrap().is_empty() {
-    "The stock ran out with {holes} still to mend. Take the sound panels back out of scrap."
-  } else {
-    "The stock ran out with {holes} still to mend. There aren't enough sound panels for every string."
-  }
-
-  scattered = advice.new_scattered(before, @current)
-  if scattered > 0 {
-    strings = if scattered == 1 { "an unticked string" } else { "unticked strings" }
-    @news = "{scattered.with_noun("new panel", "new panels")} went into {strings}. {@news}"
-  }
+  @news = report.of_finishing(before, @current)
 }
 
 // Returns the reason, if the correction wasn't made.
 pub fn correct(correction: Correction) -> Text? {
-  before = change(edited => edited.correct(correction))
-    else return "The survey was changed in another tab, so check it and try again."
-  if correction is :count_pallet(count) and count != @current.pallet_count() {
-    in_use = @current.layout.new_in_use()
-    return "The count can't be below {in_use}, the number of new panels on racks and in scrap."
-  }
-
-  @news = report.sentences(before, correction, @current).join(" ")
+  before = change(edited => edited.correct(correction)) else return report.survey_changed_elsewhere
+  if report.refusal_of(correction, @current) is some(reason) { return reason }
+  @news = report.of_correction(before, correction, @current).join(" ")
   none
 }
 
-pub fn suggest() {
-  replace_plan(
-    advice.suggested(@current),
-    "This plan comes from a rule of thumb. See if you can beat it.",
-  )
-}
+pub fn suggest() { replace_plan(advice.suggested(@current), report.suggested) }
 
-pub fn start_over() {
-  replace_plan(@current.untouched(), "The block is as the storm left it.")
-}
+pub fn start_over() { replace_plan(@current.untouched(), report.started_over) }
 
 pub fn next_storm() {
   number = @current.storm % storm_count + 1
-  replace_plan(Plan.for_storm(number), "This is storm no. {number}.")
+  replace_plan(Plan.for_storm(number), report.of_new_storm(number))
 }
 
 pub fn new_survey() {
-  replace_plan(
-    Plan.for_new_survey(@current.storm),
-    "This is a new survey, with nothing broken yet.",
-  )
+  replace_plan(Plan.for_new_survey(@current.storm), report.new_survey)
 }
 
 pub fn restore() {
   @replaced.read_again()
-  replace_plan(
-    @replaced.value else return,
-    "This is the last plan of yours that was replaced.",
-    cause: :restoring,
-  )
+  replace_plan(@replaced.value else return, report.restored, cause: :restoring)
 }
 
 fn replace_plan(next: Plan, what_it_is: Str, cause: Cause = :replacing) {
@@ -223,7 +175,7 @@ fn replace_plan(next: Plan, what_it_is: Str, cause: Cause = :replacing) {
 
   keep_if_hers(before, next)
   if loses_survey(before, next) or before != before.untouched() {
-    toasts.show("Your plan was replaced. Undo brings it back.")
+    toasts.show(report.work_replaced)
   }
 }
 
