@@ -6,6 +6,7 @@ import ../rules/advice
 import ../rules/block { Place, StringId }
 import ../rules/corrections { Correction }
 import ../rules/forecast
+import ../rules/her_work
 import ../rules/panels { PanelId }
 import ../rules/plan { Plan }
 import ../rules/progress
@@ -174,33 +175,9 @@ fn replace_plan(next: Plan, what_it_is: Str, cause: Cause = :replacing) {
   if before == next { return }
 
   keep_if_hers(before, next)
-  if loses_survey(before, next) or before != before.untouched() {
-    toasts.show(report.work_replaced)
-  }
+  if her_work.deserves_a_warning(before, next) { toasts.show(report.work_replaced) }
 }
 
 fn keep_if_hers(before: Plan, next: Plan) {
-  if loses_survey(before, next)
-      or has_own_moves(before)
-      or (has_own_survey(before) and not has_kept_moves_for(before)) {
-    @replaced.set(copy before)
-  }
-}
-
-fn loses_survey(before: Plan, next: Plan) -> Bool {
-  has_own_survey(before) and not next.has_survey_of(before)
-}
-
-// A survey that's just as New survey gives it has nothing of hers in it, like an untouched storm.
-fn has_own_survey(plan: Plan) -> Bool {
-  plan.is_own and not plan.has_survey_of(Plan.for_new_survey(plan.storm))
-}
-
-// The suggestion is only ever a press away, so it doesn't take the place of her own work.
-fn has_own_moves(plan: Plan) -> Bool { plan != plan.untouched() and plan != advice.suggested(plan) }
-
-// Her survey is her own work too, but one that's still on the desk mustn't push out the moves that
-// she made on it.
-fn has_kept_moves_for(plan: Plan) -> Bool {
-  @replaced.value is some(kept) and kept.has_survey_of(plan) and has_own_moves(kept)
+  if her_work.goes_to_restore(before, next, @replaced.value) { @replaced.set(copy before) }
 }
