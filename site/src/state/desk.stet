@@ -1,6 +1,5 @@
 // The plan that's being worked on, which is saved in the browser, and its history.
 import storage
-import extra/undo { History }
 import widgets/toasts
 import ../rules/advice
 import ../rules/block { Place, StringId }
@@ -14,15 +13,7 @@ import ../rules/report
 import ../rules/sheet
 import ../rules/sheet_lines
 import ../rules/storm { storm_count }
-
-// What put a plan on the desk, which decides what Undo and Redo do to the one in Restore.
-type Cause = editing | replacing | restoring
-
-// The desk as she left it, by an edit, an undo or a redo.
-data Version { plan: Plan, cause: Cause, in_restore: Plan? }
-
-var history = History<Version>.new(max_steps: 500)
-var latest_cause = Cause.editing
+import ./history { Cause }
 
 // What the latest edit did.
 pub var news: Text = report.welcome
@@ -46,24 +37,18 @@ pub live stages = progress.stages(@current.survey, @moves)
 pub live is_unreadable =
   @saved.is_unreadable or (@saved.found is none and @saved_earlier.is_unreadable)
 
-pub live can_undo = @history.can_undo()
-pub live can_redo = @history.can_redo()
 pub live can_restore = @replaced.value is some(work) and work != @current
 
 // Undo would otherwise erase the other tab's work. A tab that was frozen may not have heard of that
 // work, so each edit, undo and redo reads the storage again first.
 fn follow_other_tab() {
-  @history.clear()
+  history.clear()
   @news = report.plan_changed_elsewhere
 }
 
 fn catch_up() {
   @saved.read_again()
   @replaced.read_again()
-}
-
-fn version_of(plan: Plan) -> Version {
-  Version { plan, cause: @latest_cause, in_restore: @replaced.value }
 }
 
 // Returns the plan as it was. If another tab has gone on to a different storm or survey, the edit
@@ -80,46 +65,37 @@ fn change(make_change: pure fn(edit Plan), cause: Cause = :editing) -> Plan? {
   })
 
   // An edit that changes nothing leaves no step to undo.
-  if before != @current {
-    @history.record(version_of(before))
-    @latest_cause = cause
-  }
+  if before != @current { history.record(cause, before) }
 
   before
 }
 
 pub fn undo_edit() {
   catch_up()
-  var version = version_of(@current)
-  if not @history.undo(edit version) { return }
-  if @latest_cause == :restoring { @replaced.set(copy @current) }
-  go_to(version)
+  step = history.undo(@current, @replaced.value) else return
+  if step.cause == :restoring { @replaced.set(copy @current) }
+  @saved.set(step.plan)
   @news = report.undone
 }
 
 pub fn redo_edit() {
   catch_up()
-  var version = version_of(@current)
-  if not @history.redo(edit version) { return }
-  match version.cause {
-    :editing => {}
-    // Undoing an earlier Restore may have changed what it holds.
-    :replacing => @replaced.set(version.in_restore)
-    // Restore now holds another plan than it brought back, and that one mustn't be lost.
-    :restoring if @can_restore and @replaced.value != version.plan => {
-      @history.undo(edit version)
-      return restore()
-    }
-    :restoring => keep_if_hers(copy @current, version.plan)
+
+  // Restore now holds another plan than it brought back, and that one mustn't be lost.
+  if history.next_redo is some(next) and next.cause == :restoring {
+    if @can_restore and @replaced.value != next.plan { return restore() }
   }
 
-  go_to(version)
-  @news = report.redone
-}
+  step = history.redo(@current) else return
+  match step.cause {
+    :editing => {}
+    // Undoing an earlier Restore may have changed what it holds.
+    :replacing => @replaced.set(step.in_restore)
+    :restoring => keep_if_hers(copy @current, step.plan)
+  }
 
-fn go_to(version: Version) {
-  @saved.set(version.plan)
-  @latest_cause = version.cause
+  @saved.set(step.plan)
+  @news = report.redone
 }
 
 pub fn put(panel: PanelId, to: Place) {

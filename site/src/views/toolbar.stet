@@ -1,13 +1,14 @@
 // The buttons that act on the whole plan.
 import icons { Icon }
 import ../state/desk
+import ../state/history
 
 pub view Toolbar() {
   <div class="row end toolbar">
-    <button class="ghost" disabled={not desk.can_undo} on.click={desk.undo_edit()}>
+    <button class="ghost" disabled={not history.can_undo} on.click={desk.undo_edit()}>
       <Icon name={icons.undo_2}/><span>"Undo"</span>
     </button>
-    <button class="ghost" disabled={not desk.can_redo} on.click={desk.redo_edit()}>
+    <button class="ghost" disabled={not history.can_redo} on.click={desk.redo_edit()}>
       <Icon name={icons.redo_2}/><span>"Redo"</span>
     </button>
     <button class="ghost" disabled={not desk.can_restore} on.click={desk.restore()}>
