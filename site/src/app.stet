@@ -4,6 +4,7 @@ import widgets/toasts
 import ./state/desk
 import ./state/keys
 import ./state/rehearsal
+import ./state/saved
 import ./state/screen
 import ./state/selection
 import ./views/figures { Figures }
@@ -39,7 +40,7 @@ view Page() {
       <Toolbar/>
     </header>
     <main>
-      if desk.is_unreadable {
+      if saved.is_unreadable {
         <p class="alert warning" role="alert">
           "The saved plan couldn't be read, so this is a fresh one."
         </p>

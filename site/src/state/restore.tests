@@ -234,10 +234,11 @@ fn saved_in(tab: BrowserTab) -> Saved {
   }
 }
 
-// `other_side` is what was saved before a step that can be undone, or after one that can be redone.
-data Step { button: Text, other_side: Saved }
+// `other_side` is what was saved before a press that can be undone, or after one that can be
+// redone.
+data Press { button: Text, other_side: Saved }
 
-data Session { now: Saved, past: List<Step> = [], future: List<Step> = [] }
+data Session { now: Saved, past: List<Press> = [], future: List<Press> = [] }
 
 // Whether Start over or Suggest a plan would give her this plan, from that survey.
 fn is_a_press_from(plan: Plan, survey: Plan) -> Bool {
@@ -277,7 +278,7 @@ fn Session.press(edit self, tab: BrowserTab, button: Str) {
     expect @now.in_restore == before.in_restore
   }
 
-  @past.push(Step { button, other_side: before })
+  @past.push(Press { button, other_side: before })
   @future = []
 }
 
@@ -292,7 +293,7 @@ fn Session.undo(edit self, tab: BrowserTab) {
   expect @now.on_desk == step.other_side.on_desk
   expect @now.in_restore
     == if step.button == "Restore" { some(before.on_desk) } else { before.in_restore }
-  @future.push(Step { button: step.button, other_side: before })
+  @future.push(Press { button: step.button, other_side: before })
 }
 
 fn Session.redo(edit self, tab: BrowserTab) {
@@ -312,7 +313,7 @@ fn Session.redo(edit self, tab: BrowserTab) {
     expect @now.on_desk == step.other_side.on_desk and @now.in_restore == before.in_restore
   }
 
-  @past.push(Step { button: step.button, other_side: before })
+  @past.push(Press { button: step.button, other_side: before })
 }
 
 fn Session.take_step(edit self, tab: BrowserTab, edit rng: Rng) {

@@ -1,5 +1,5 @@
 import test_tabs { BrowserTab, css, open_tab }
-import ../helpers { at, figures, held_at, note, open_plan, open_sample, ticked }
+import ../helpers { at, figures, note, open_plan, open_sample, ticked }
 import ../rules/plan { Plan }
 import ../rules/samples { sample_survey }
 

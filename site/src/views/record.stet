@@ -3,6 +3,7 @@ import ../rules/panels { serial }
 import ../rules/plan { Plan }
 import ../state/desk
 import ../state/hand
+import ../state/news
 import ../state/rehearsal
 import ./map { BlockMap, SurveyMap }
 import ./survey { Ratings, SurveyTools }
@@ -64,5 +65,5 @@ live note = if not hand.preview.is_empty() {
 } else if rehearsal.is_part_way {
   "Before the first move."
 } else {
-  desk.news
+  news.latest
 }

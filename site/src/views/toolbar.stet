@@ -2,6 +2,7 @@
 import icons { Icon }
 import ../state/desk
 import ../state/history
+import ../state/restore
 
 pub view Toolbar() {
   <div class="row end toolbar">
@@ -11,7 +12,7 @@ pub view Toolbar() {
     <button class="ghost" disabled={not history.can_redo} on.click={desk.redo_edit()}>
       <Icon name={icons.redo_2}/><span>"Redo"</span>
     </button>
-    <button class="ghost" disabled={not desk.can_restore} on.click={desk.restore()}>
+    <button class="ghost" disabled={not restore.has_another_plan} on.click={desk.restore_plan()}>
       <Icon name={icons.archive_restore}/><span>"Restore"</span>
     </button>
     <button
