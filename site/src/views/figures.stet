@@ -12,6 +12,7 @@ pub view Figures(plan: Plan, stages: List<Stage>) {
   live if_unbroken = output.watts_if_unbroken(@untouched.survey)
 
   live end = end_of(stages)
+  live summary = progress.output_summary(plan)
 
   <section class="figures" aria-label="Figures">
     <dl>
@@ -23,7 +24,7 @@ pub view Figures(plan: Plan, stages: List<Stage>) {
       <div><dt class="caption">"Carried"</dt><dd>"{@end.meters.with_commas()} m"</dd></div>
     </dl>
     <p id="block-output">
-      "{progress.output_summary(plan)} "
+      "{@summary} "
       "With nothing broken, the block would give {kilowatts(@if_unbroken)}."
     </p>
     <div class="charts">

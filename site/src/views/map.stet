@@ -21,7 +21,21 @@ pub view BlockMap(plan: Plan) {
         if not rehearsal.is_part_way {
           <StripBox string={string} is_checked={plan.ticked.has(string)}/>
         }
-        for slot in block.slots_of(string) { <MovablePosition plan={plan} slot={slot}/> }
+        for slot in block.slots_of(string) {
+          panel = plan.layout.panel_at(slot)
+          <Position
+            plan={plan}
+            slot={slot}
+            panel={panel}
+            class.held={panel is not none and panel == hand.held}
+            on.click={select_or_put_down(slot)}
+            on.pointerdown={hand.press(panel else return, event)}
+            on.pointermove={hand.aim_at(:rack(slot))}
+            on.focus={hand.aim_at_focus(:rack(slot))}
+            on.arrow={hand.aim_at(:rack(value))}
+            on.key_press={pick_up_or_put_down(slot, panel)}
+          />
+        }
       </StringGroup>
     }
     if rehearsal.latest is some(move) {
@@ -33,6 +47,18 @@ pub view BlockMap(plan: Plan) {
     }
     if hand.aim is some(:rack(slot)) { <Frame slot={slot} class="aim"/> }
   </Drawing>
+}
+
+fn select_or_put_down(slot: Slot) {
+  if hand.held is none { selection.focus(slot) } else { hand.put_down(:rack(slot)) }
+}
+
+fn pick_up_or_put_down(slot: Slot, panel: PanelId?) {
+  if hand.held is none {
+    hand.pick_up(panel else return)
+  } else {
+    hand.put_down_by_key(:rack(slot))
+  }
 }
 
 // The Survey tab's map, where a press corrects the panel that was found there.
@@ -134,8 +160,6 @@ view StripBox(string: StringId, is_checked: Bool) {
 
 // The arrow keys select a neighbor, which `on.arrow` hears. `on.key_press` hears Enter and Space.
 view Position(plan: Plan, slot: Slot, panel: PanelId?, on.key_press, on.arrow: Slot, ...g) {
-  live center = drawing.center_of(:rack(slot))
-
   fn press_key(event: KeyEvent) {
     if selection.neighbor(slot, event.key) is some(next) {
       selection.focus(next)
@@ -147,10 +171,11 @@ view Position(plan: Plan, slot: Slot, panel: PanelId?, on.key_press, on.arrow: S
     }
   }
 
+  center = drawing.center_of(:rack(slot))
   <g
     id="slot-{slot}"
     class="position"
-    transform="translate({@center.x} {@center.y})"
+    transform="translate({center.x} {center.y})"
     role="button"
     tabindex={if slot == (selection.slot else 0) { 0 } else { -1 }}
     aria-label="{Place.rack(slot).label()}: {symbol.describe(plan, panel)}"
@@ -159,32 +184,6 @@ view Position(plan: Plan, slot: Slot, panel: PanelId?, on.key_press, on.arrow: S
   >
     <Symbol look={symbol.look_of(plan, panel)}/>
   </g>
-}
-
-// A position whose panel can be picked up, and where the one in hand can be put down.
-view MovablePosition(plan: Plan, slot: Slot) {
-  live panel = plan.layout.panel_at(slot)
-
-  fn pick_up_or_put_down() {
-    if hand.held is none {
-      hand.pick_up(@panel else return)
-    } else {
-      hand.put_down_by_key(:rack(slot))
-    }
-  }
-
-  <Position
-    plan={plan}
-    slot={slot}
-    panel={@panel}
-    class.held={@panel is not none and @panel == hand.held}
-    on.click={if hand.held is none { selection.focus(slot) } else { hand.put_down(:rack(slot)) }}
-    on.pointerdown={if @panel is some(panel) { hand.press(panel, event) }}
-    on.pointermove={hand.aim_at(:rack(slot))}
-    on.focus={hand.aim_at_focus(:rack(slot))}
-    on.arrow={hand.aim_at(:rack(value))}
-    on.key_press={pick_up_or_put_down()}
-  />
 }
 
 // A heavy line goes round the whole string, and a lighter one round the selected position.

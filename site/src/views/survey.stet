@@ -93,11 +93,14 @@ view RatingsAt(plan: Plan, slot: Slot) {
 }
 
 pub view Survey(plan: Plan) {
+  live broken = plan.broken_count()
+  live summary = progress.output_summary(plan)
+
   <section class="part" aria-label="As found">
     <h2 class="caption">"As found"</h2>
     <p id="as-found">
-      "{plan.broken_count().with_noun("panel is", "panels are")} broken. "
-      {progress.output_summary(plan)}
+      "{@broken.with_noun("panel is", "panels are")} broken. "
+      {@summary}
     </p>
     <p class="muted">
       "This is the block before any moves. Your plan carries on through each correction."
